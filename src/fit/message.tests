@@ -1,0 +1,34 @@
+test "numbers are stored in the message's byte order" {
+  var little = Message.new(20), big = Message { layout: Layout { kind: 20, order: :big } }
+  little.set(5, :uint32, 0x0102_0304)
+  big.set(5, :uint32, 0x0102_0304)
+  expect little.values == [4, 3, 2, 1] and big.values == [1, 2, 3, 4]
+  expect little.get(5) == 0x0102_0304 and big.get(5) == 0x0102_0304
+}
+
+test "a missing value is all ones, and not zero" {
+  var message = Message.new(20)
+  message.set(3, :uint8, none)
+  expect message.values == [0xff]
+  expect message.get(3) is none and message.get(4) is none
+}
+
+test "setting or removing a field leaves the others alone" {
+  var message = Message.new(20)
+  message.set(1, :uint8, 11)
+  message.set(2, :uint16, 22)
+  message.set(3, :uint32, 33)
+  message.set(1, :uint16, 1111)
+  message.remove(2)
+  expect message.get(1) == 1111 and message.get(2) is none and message.get(3) == 33
+  expect message.values.size == 6
+}
+
+test "a float or an array isn't taken for a number" {
+  field = each(
+    Field { number: 5, size: 4, type_code: 0x88 },
+    Field { number: 5, size: 4, type_code: 0x02 },
+  )
+  message = Message { layout: Layout { kind: 20, fields: [field] }, values: [0, 0, 0, 1] }
+  expect message.get(5) fails NotANumber { kind: 20, field: 5 }
+}
