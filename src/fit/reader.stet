@@ -1,0 +1,140 @@
+// Turns a FIT file into messages that each carry their own layout and their full time.
+must only panic explicitly
+
+import cursor { ByteOrder, Cursor }
+import ./framing
+import ./message { Field, Layout, Message }
+import ./timestamps { ShortTime, Time }
+
+pub table Fault  | message: LogLine {
+  not_fit        | "it isn't a FIT file"
+  bad_checksum   | "its checksum is wrong, so it's damaged"
+  cut_short      | "it ends in the middle of a message"
+  bad_byte_order | "a definition has an unknown byte order"
+  bad_time_field | "a definition has a timestamp that isn't four bytes long"
+  undefined_slot | "a message uses a slot that has no definition"
+  no_anchor      | "a short time comes before any full timestamp"
+  time_overflow  | "a short time is past the last one that FIT can hold"
+}
+
+pub data Damaged { fault: Fault, offset: Int }
+
+Damaged is Shown {
+  fn text(self) -> LogLine { "{@fault.message} (at byte {@offset})" }
+}
+
+// What to do with the next bytes of a data message.
+type Step = keep(u8) | skip(u8) | read_time
+
+data Definition { layout: Layout, steps: List<Step> = [] }
+
+// All that a message's meaning depends on, apart from its own bytes.
+type Decoder { slots: [Definition?; framing.slot_count], anchor: Time? = none }
+
+pub fn read(file: [u8]) -> List<Message> fails Damaged {
+  (start, end) = data_range(file)
+  stated = file.le16(end) else fail Damaged { fault: :cut_short, offset: file.size }
+  if stated != framing.checksum(file[..end]) { fail Damaged { fault: :bad_checksum, offset: end } }
+
+  var decoder = Decoder { slots: [none; framing.slot_count] }, messages = List<Message>()
+  var input = cursor.new(file[start..end])
+  while not input.is_at_end() {
+    offset = start + input.position()
+    next = decoder.next(edit input) catch e {
+      match e {
+        Fault(fault) => fail Damaged { fault, offset }
+        cursor.Error(_) => fail Damaged { fault: :cut_short, offset }
+      }
+    }
+
+    if take next is some(message) { messages.push(message) }
+  }
+
+  messages
+}
+
+// Returns where the header says that the messages start and end.
+fn data_range(file: [u8]) -> (Size, Size) {
+  claim if succeeds { result.0 <= result.1 and result.0 <= file.size }
+
+  not_fit = Damaged { fault: :not_fit, offset: 0 }
+  header = file.slice(0, file.first() else fail not_fit) else fail not_fit
+  if header.size < framing.short_header_size { fail not_fit }
+  if not header[framing.signature_at..].starts_with(framing.signature) { fail not_fit }
+
+  (header.size, header.size + header.load_le32(framing.data_size_at))
+}
+
+// Reads one message. Returns none for a definition, which only changes a slot.
+fn Decoder.next(edit self, edit input: Cursor) -> Message? {
+  header = input.u8()
+  if header & framing.short_time_flag != 0 {
+    return @read_data((header >> 5) & 0x03, Int(header & 0x1f), edit input)
+  }
+
+  slot = header & 0x0f
+  if header & framing.definition_flag == 0 { return @read_data(slot, none, edit input) }
+
+  @slots[slot] = read_definition(header & framing.developer_flag != 0, edit input)
+  none
+}
+
+fn read_definition(has_developer_fields: Bool, edit input: Cursor) -> Definition {
+  _reserved = input.u8()
+  order: ByteOrder = match input.u8() {
+    0 => :little
+    1 => :big
+    else => fail Fault.bad_byte_order
+  }
+
+  var definition = Definition { layout: Layout { kind: input.u16(order), order } }
+  for _ in 0..input.u8() {
+    definition.add(Field { number: input.u8(), size: input.u8(), type_code: input.u8() })
+  }
+
+  if has_developer_fields {
+    for _ in 0..input.u8() {
+      (_number, size, _developer) = (input.u8(), input.u8(), input.u8())
+      definition.steps.push(:skip(size))
+    }
+  }
+
+  definition
+}
+
+// Fields that are empty, repeated or numbered 255 ("no field") are skipped. That leaves each layout
+// room for any field that's missing from it, within FIT's limit of 255.
+fn Definition.add(edit self, field: Field) {
+  if field.size == 0 { return }
+  if field.number == framing.time_field {
+    if field.size != 4 { fail Fault.bad_time_field }
+    @steps.push(:read_time)
+  } else if field.number == 255 or @layout.fields.any(known => known.number == field.number) {
+    @steps.push(:skip(field.size))
+  } else {
+    @layout.fields.push(field)
+    @steps.push(:keep(field.size))
+  }
+}
+
+fn Decoder.read_data(edit self, slot: u8, short: ShortTime?, edit input: Cursor) -> Message {
+  require slot < framing.slot_count
+
+  definition = @slots[slot] else fail Fault.undefined_slot
+  var message = Message { layout: definition.layout }
+  for step in definition.steps {
+    match step {
+      :keep(size) => message.values.extend(input.bytes(size))
+      :skip(size) => _ = input.bytes(size)
+      :read_time => message.time = Time.of(input.u32(definition.layout.order))
+    }
+  }
+
+  if message.time is none and short is some(bits) {
+    anchor = @anchor else fail Fault.no_anchor
+    message.time = timestamps.expand(anchor, bits) else fail Fault.time_overflow
+  }
+
+  @anchor = message.time else @anchor
+  message
+}

@@ -1,0 +1,92 @@
+// The files here are written out by hand, byte by byte.
+
+fn file_of(messages: [List<u8>]) -> List<u8> {
+  body = messages.flatten()
+  var file: List<u8> = [12, 0x10, 0, 0]
+  file.put_le32(u32(body.size))
+  file.extend(".FIT")
+  file.extend(body)
+  file.put_le16(framing.checksum(file))
+  file
+}
+
+// Slot 5 is a sample with a time and a heart rate, and slot 1 is a sample with a heart rate alone.
+const define_full: List<u8> = [0x45, 0, 0, 20, 0, 2, 253, 4, 0x86, 3, 1, 2]
+const define_short: List<u8> = [0x41, 0, 0, 20, 0, 1, 3, 1, 2]
+const sample_at_0x13d: List<u8> = [0x05, 0x3d, 1, 0, 0, 150]
+
+test "short times count on from the latest time, and roll over" {
+  messages = read(file_of([
+    define_full,
+    define_short,
+    sample_at_0x13d,
+    [0xa0 | 0x1f, 151],
+    [0xa0 | 0x02, 152],
+    [0xa0 | 0x02, 153],
+    [0xa0 | 0x01, 154],
+  ]))
+  expect messages.map(each => each.time else 0) == [0x13d, 0x13f, 0x142, 0x142, 0x161]
+  expect messages.map(each => each.values[0]) == [150, 151, 152, 153, 154]
+}
+
+test "any kind of message is an anchor, unless its time is missing" {
+  messages = read(file_of([
+    define_short,
+    [0x42, 0, 0, 23, 0, 1, 253, 4, 0x86],
+    [0x02, 0, 2, 0, 0],
+    [0x02, 0xff, 0xff, 0xff, 0xff],
+    [0xa0 | 0x05, 150],
+  ]))
+  expect messages[1].time is none and messages[2].time == 0x205
+}
+
+test "a slot that's defined again changes only the messages after it" {
+  [before, after] = read(file_of([
+    define_full,
+    sample_at_0x13d,
+    [0x45, 0, 1, 0, 20, 2, 5, 4, 0x86, 253, 4, 0x86],
+    [0x05, 0, 0, 1, 2, 0, 0, 1, 0x40],
+  ])) else panic("there are two messages")
+  expect before.get(3) == 150 and before.get(5) is none
+  expect after.kind() == 20 and after.get(5) == 0x102 and after.time == 0x140
+}
+
+test "empty, repeated and unnumbered fields are skipped" {
+  messages = read(file_of([
+    [0x40, 0, 0, 20, 0, 5, 7, 0, 2, 3, 1, 2, 3, 1, 2, 255, 1, 2, 4, 1, 2],
+    [0x00, 150, 1, 2, 88],
+  ]))
+  expect messages[0].layout.fields.map(field => field.number) == [3, 4]
+  expect messages[0].values == [150, 88]
+}
+
+test "a message that can't be understood is refused, with its place" {
+  expect read(file_of([define_full, [0x06]])) fails Damaged { fault: :undefined_slot, offset: 24 }
+  expect read(file_of([define_short, [0xa0, 1]])) fails Damaged { fault: :no_anchor, offset: 21 }
+  expect read(file_of([define_full, [0x05, 1]])) fails Damaged { fault: :cut_short, offset: 24 }
+  expect read(file_of([[0x40, 0, 2, 20, 0, 0]])) fails Damaged { fault: :bad_byte_order, .. }
+  expect read(file_of([[0x40, 0, 0, 20, 0, 1, 253, 2, 0x84]])) fails Damaged {
+    fault: :bad_time_field,
+    ..,
+  }
+
+  expect read(file_of([
+    define_full,
+    define_short,
+    [0x05, 0xfe, 0xff, 0xff, 0xff, 1],
+    [0xa0, 1],
+  ])) fails Damaged { fault: :time_overflow, .. }
+}
+
+test "other files are refused" {
+  expect read(each("", "\n", "<?xml version='1.0'?>".repeat(9))) fails Damaged {
+    fault: :not_fit,
+    ..,
+  }
+}
+
+test "a changed bit fails the checksum" {
+  var file = file_of([define_full, sample_at_0x13d])
+  file[each(12..32)] ^= 0x10
+  expect read(file) fails Damaged { fault: :bad_checksum, .. }
+}
