@@ -1,0 +1,61 @@
+// A run as samples and pauses, whatever file it came from.
+import ./fit/message { Message }
+import ./fit/timestamps { Time }
+
+// These are FIT's ranges. A heart rate can't be zero, so zero can't stand in for a missing one.
+pub type Centimeters = Int where 0 <= it < 0xffff_ffff
+pub type HeartRate = Int where 1 <= it < 0xff
+
+// `distance` is the total so far. `extras` has the sample's other fields, such as its position.
+pub data Sample { time: Time, distance: Centimeters?, heart_rate: HeartRate?, extras: Message }
+
+// What the odometer showed at some time.
+pub data Reading { time: Time, distance: Centimeters }
+
+pub type Cause = timer_stopped | not_recorded
+pub data Pause { start: Time, end: Time, cause: Cause } where start < end
+
+pub type Track { pub readonly samples: List<Sample>, pub readonly pauses: List<Pause> }
+  claim @samples.size > 0 and is_in_time_order(@samples)
+  claim distance_never_falls(@samples)
+  claim every pause in @pauses {
+    @samples[0].time <= pause.start and pause.end <= @samples[@samples.size - 1].time
+  }
+  claim every i in 1..@pauses.size { @pauses[i - 1].end <= @pauses[i].start }
+
+pub spec fn is_in_time_order(samples: [Sample]) -> Bool {
+  every j in 0..samples.size {
+    every i in 0..j { samples[i].time <= samples[j].time }
+  }
+}
+
+pub spec fn distance_never_falls(samples: [Sample]) -> Bool {
+  every j in 0..samples.size {
+    every i in 0..j {
+      if samples[i].distance is some(before) and samples[j].distance is some(after) {
+        before <= after
+      }
+    }
+  }
+}
+
+pub fn Track.new(take samples: List<Sample>) -> Track {
+  require samples.size > 0, samples.is_sorted_by(sample => sample.time)
+  proved require distance_never_falls(samples)
+
+  Track { samples, pauses: [] }
+}
+
+pub fn Track.start(self) -> Time { @samples[0].time }
+pub fn Track.end(self) -> Time { @samples[@samples.size - 1].time }
+
+// Adds the part of a pause that's within the run and after the pauses so far, if there is one.
+pub fn Track.add_pause(edit self, start: Time, end: Time, cause: Cause) {
+  claim @samples == old @samples
+
+  from = max(start, @pauses.last()?.end else @start())
+  to = min(end, @end())
+  if from < to { @pauses.push(Pause { start: from, end: to, cause }) }
+}
+
+pub fn Sample.reading(self) -> Reading? { Reading { time: @time, distance: try @distance } }
