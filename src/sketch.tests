@@ -27,3 +27,24 @@ pub fn track_of(samples: [Sample], pauses: [(Int, Int)] = []) -> Track {
 pub fn pause_seconds(track: Track) -> List<(Int, Int)> {
   track.pauses.map(pause => (pause.start - zero, pause.end - zero))
 }
+
+pub fn seconds(track: Track) -> List<Int> { track.samples.map(each => each.time - zero) }
+
+pub fn centimeters(track: Track) -> List<Int?> {
+  track.samples.map(each => if each.distance is some(known) { some(Int(known)) } else { none })
+}
+
+// A sample as a watch would write it. Unlike a Sample, it can have a heart rate of zero.
+pub fn sample_message(second: Int, meters: Int?, heart_rate: Int? = none) -> Message {
+  var message = Message.new(20, zero + second)
+  if meters is some(known) { message.set(5, :uint32, known * 100) }
+  message.set(3, :uint8, heart_rate)
+  message
+}
+
+pub fn timer_message(second: Int, event_type: Int) -> Message {
+  var message = Message.new(21, zero + second)
+  message.set(0, :choice, 0)
+  message.set(1, :choice, event_type)
+  message
+}

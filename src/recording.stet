@@ -1,0 +1,122 @@
+// Finds the run in one file's messages, and counts what had to be mended on the way.
+import ./fit/message { Message }
+import ./fit/profile { EventType }
+import ./fit/timestamps { Time }
+import ./ordering
+import ./track { Centimeters, HeartRate, Sample, Track, distance_never_falls }
+
+pub data Recording { track: Track, repairs: Repairs }
+
+// Each is a number of samples. The first two kinds are left out.
+pub data Repairs { untimed: Int = 0, out_of_order: Int = 0, distance_held: Int = 0 }
+
+pub table Unusable | message: LogLine {
+  not_activity     | "it isn't a recording of an activity"
+  no_samples       | "it has no samples"
+  clock_not_set    | "none of its samples has a date, so the watch's clock wasn't set"
+}
+
+Unusable is Shown {
+  fn text(self) -> LogLine { @message }
+}
+
+pub fn from_messages(messages: [Message]) -> Recording {
+  file_id = messages.first_where(each => each.kind() == profile.file_id)
+  if file_id is some(id) and id.get(profile.file_id_type) != profile.activity_file {
+    fail Unusable.not_activity
+  }
+
+  count = messages.count(each => each.kind() == profile.sample)
+  if count == 0 { fail Unusable.no_samples }
+
+  dated = messages.filter_map(each => to_sample(each))
+  var samples = ordering.longest_in_order(dated.map(each => Int(each.time))).map(at => dated[at])
+  if samples.is_empty() { fail Unusable.clock_not_set }
+
+  repairs = Repairs {
+    untimed: count - dated.size,
+    out_of_order: dated.size - samples.size,
+    distance_held: hold_distance(edit samples),
+  }
+
+  var run = Track.new(samples)
+  add_timer_pauses(edit run, messages)
+  Recording { track: run, repairs }
+}
+
+fn calendar_time(message: Message) -> Time? {
+  time = try message.time
+  if time >= timestamps.first_calendar_time { time } else { none }
+}
+
+// Returns none for another kind of message, or a sample that can't be placed in time.
+fn to_sample(message: Message) -> Sample? {
+  if message.kind() != profile.sample { return none }
+  time = try calendar_time(message)
+
+  // Some watches write a heart rate of zero when the sensor has no contact.
+  heart_rate = if message.get(profile.sample_heart_rate) is some(n) {
+    HeartRate.of(n)
+  } else {
+    none
+  }
+
+  distance = if message.get(profile.sample_distance) is some(n) { Centimeters.of(n) } else { none }
+
+  var extras = Message { ..message, time: none }
+  extras.remove(profile.sample_heart_rate)
+  extras.remove(profile.sample_distance)
+
+  // These would fall back to zero in the middle of the joined run.
+  for total in profile.sample_running_totals { extras.remove(total) }
+
+  Sample { time, distance, heart_rate, extras }
+}
+
+// Holds the distance at its highest value wherever it dips. Returns how many samples that changed.
+fn hold_distance(edit samples: List<Sample>) -> Int {
+  claim distance_never_falls(samples)
+  claim samples.size == old samples.size
+  claim if distance_never_falls(old samples) { samples == old samples }
+
+  var highest: Centimeters = 0, held = 0
+  for at in 0..samples.size {
+    invariant if distance_never_falls(old samples) {
+      samples == old samples and every later in at..samples.size {
+        if samples[later].distance is some(distance) { highest <= distance }
+      }
+    }
+
+    distance = samples[at].distance else continue
+    if distance < highest {
+      samples[at].distance = highest
+      held += 1
+    } else {
+      highest = distance
+    }
+  }
+
+  held
+}
+
+fn add_timer_pauses(edit run: Track, messages: [Message]) {
+  var stopped_at: Time? = none
+  for each in messages {
+    change = timer_change(each) else continue
+    time = calendar_time(each) else continue
+    if change is not :start {
+      stopped_at = stopped_at else time
+    } else if stopped_at.take() is some(start) {
+      run.add_pause(start, time, :timer_stopped)
+    }
+  }
+
+  if stopped_at is some(start) { run.add_pause(start, run.end(), :timer_stopped) }
+}
+
+fn timer_change(message: Message) -> EventType? {
+  if message.kind() != profile.event { return none }
+  if message.get(profile.event_subject) != profile.timer_subject { return none }
+  code = try message.get(profile.event_type)
+  EventType.all.first_where(each => each.code == code)
+}

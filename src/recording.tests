@@ -1,0 +1,72 @@
+import ./sketch { centimeters, pause_seconds, sample_message, seconds, timer_message }
+
+test "a heart rate that's absent, marked as missing or zero is missing" {
+  var absent = sample_message(3, 0)
+  absent.remove(3)
+  run = from_messages([
+    sample_message(0, 0, 140),
+    sample_message(1, 0, none),
+    sample_message(2, 0, 0),
+    absent,
+  ]).track
+  expect run.samples.map(each => each.heart_rate) == [some(140), none, none, none]
+}
+
+test "other fields are kept, apart from running totals" {
+  var message = sample_message(0, 5, 140)
+  message.set(4, :uint8, 88)
+  message.set(29, :uint32, 12_000)
+  extras = from_messages([message]).track.samples[0].extras
+  expect extras.layout.fields.size == 1 and extras.get(4) == 88
+}
+
+test "a distance that dips is held until it recovers" {
+  recording = from_messages([
+    sample_message(0, 100),
+    sample_message(1, 0),
+    sample_message(2, none),
+    sample_message(3, 99),
+    sample_message(4, 101),
+  ])
+  expect centimeters(recording.track) == [some(10_000), 10_000, none, 10_000, 10_100]
+  expect recording.repairs == Repairs { distance_held: 2 }
+}
+
+test "samples with no date or a stray time are left out and counted" {
+  recording = from_messages([
+    Message.new(20, 45),
+    Message.new(20),
+    sample_message(0, 0),
+    sample_message(900_000_000, 3),
+    sample_message(2, 6),
+    sample_message(2, 6),
+  ])
+  expect seconds(recording.track) == [0, 2, 2]
+  expect recording.repairs == Repairs { untimed: 2, out_of_order: 1 }
+}
+
+test "a pause lasts from the timer's first stop to its next start" {
+  var other_event = timer_message(5, 1)
+  other_event.set(0, :choice, 9)
+  run = from_messages([
+    timer_message(0, 0),
+    sample_message(0, 0),
+    other_event,
+    timer_message(10, each(1, 4, 8, 9)),
+    timer_message(12, 4),
+    timer_message(20, 0),
+    timer_message(25, 0),
+    timer_message(28, 3),
+    timer_message(40, 4),
+    sample_message(50, 100),
+  ]).track
+  expect pause_seconds(run) == [(10, 20), (40, 50)]
+}
+
+test "a file with no run in it is refused" {
+  var course = Message.new(0)
+  course.set(0, :choice, 6)
+  expect from_messages([course, sample_message(0, 0)]) fails Unusable.not_activity
+  expect from_messages([timer_message(0, 0)]) fails Unusable.no_samples
+  expect from_messages([Message.new(20, 45)]) fails Unusable.clock_not_set
+}
