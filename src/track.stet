@@ -59,3 +59,13 @@ pub fn Track.add_pause(edit self, start: Time, end: Time, cause: Cause) {
 }
 
 pub fn Sample.reading(self) -> Reading? { Reading { time: @time, distance: try @distance } }
+
+pub fn Track.last_reading_by(self, time: Time) -> Reading? {
+  at = try @samples.find_last_where(each => each.time <= time and each.distance is not none)
+  @samples[at].reading()
+}
+
+pub fn Track.first_reading_after(self, time: Time) -> Reading? {
+  at = try @samples.find_where(each => each.time > time and each.distance is not none)
+  @samples[at].reading()
+}

@@ -1,0 +1,139 @@
+// Joins two tracks into one.
+import ./fit/timestamps { Time }
+import ./track { Centimeters, Reading, Sample, Track }
+
+pub data TooFar {}
+
+TooFar is Shown {
+  fn text(self) -> LogLine {
+    "the total distance is more than the 42,949 km that FIT can hold"
+  }
+}
+
+// Whether `a` should be the earlier track of a join. Of two that start together, it's the longer.
+pub fn goes_first(a: Track, b: Track) -> Bool {
+  claim if result { a.start() <= b.start() } else { b.start() <= a.start() }
+
+  (a.start(), -a.end()) <= (b.start(), -b.end())
+}
+
+// Returns how many of `later`'s samples are from a time that `earlier` already covers.
+pub fn overlap(earlier: Track, later: Track) -> Size {
+  claim result <= later.samples.size
+  claim every i, sample in later.samples { (i < result) == (sample.time <= earlier.end()) }
+
+  later.samples.find_where(sample => sample.time > earlier.end()) else later.samples.size
+}
+
+pub fn join(earlier: Track, later: Track) -> Track fails TooFar {
+  require earlier.start() <= later.start()
+
+  spec kept = later.samples[overlap(earlier, later)..]
+  spec seam = earlier.samples.size
+
+  // Only distances that are too large for FIT when they're added together can be refused.
+  claim if fails {
+    any a in earlier.samples {
+      any b in kept {
+        a.distance is some(x) and b.distance is some(y) and x + y >= 0xffff_ffff
+      }
+    }
+  }
+
+  // The earlier samples are unchanged. The later ones that aren't in the overlap follow, and only
+  // their distances differ.
+  claim if succeeds {
+    result.samples.size == seam + kept.size and result.samples[..seam] == earlier.samples
+  }
+
+  claim if succeeds {
+    every i, sample in kept { differs_only_in_distance(result.samples[seam + i], sample) }
+  }
+
+  // Between any two of the later samples, the runner goes as far as the watch said.
+  claim if succeeds {
+    every i in 0..kept.size {
+      every j in 0..kept.size {
+        gain(result.samples[seam + i], result.samples[seam + j]) == gain(kept[i], kept[j])
+      }
+    }
+  }
+
+  // After a gap, the first distance is the same as the last one before it.
+  claim if succeeds and earlier.end() < later.start() {
+    every i in 0..seam {
+      every j in seam..result.samples.size {
+        if are_consecutive_readings(result.samples, i, j) {
+          gain(result.samples[i], result.samples[j]) == 0
+        }
+      }
+    }
+  }
+
+  // A gap is a pause, from the last sample before it to the first one after it.
+  claim if succeeds and earlier.end() < later.start() {
+    any pause in result.pauses {
+      pause.start == earlier.end() and pause.end == later.start() and pause.cause is :not_recorded
+    }
+  }
+
+  reached = earlier.last_reading_by(earlier.end()) else Reading { time: earlier.end(), distance: 0 }
+
+  // With no baseline, none of the samples that are added has a distance to shift.
+  baseline = odometer_at(later, reached.time)
+  shift = reached.distance - (baseline else 0)
+
+  var samples = copy earlier.samples
+  for sample in later.samples[overlap(earlier, later)..] { samples.push(shifted(sample, shift)) }
+
+  var joined = Track.new(samples)
+  for pause in earlier.pauses { joined.add_pause(pause.start, pause.end, pause.cause) }
+  joined.add_pause(earlier.end(), later.start(), :not_recorded)
+  for pause in later.pauses {
+    joined.add_pause(max(pause.start, earlier.end()), pause.end, pause.cause)
+  }
+
+  joined
+}
+
+fn shifted(sample: Sample, shift: Int) -> Sample fails TooFar {
+  proved require if sample.distance is some(distance) { distance + shift >= 0 }
+
+  distance = sample.distance else return sample
+  Sample { ..sample, distance: Centimeters.of(distance + shift) else fail TooFar {} }
+}
+
+// Returns what a track's odometer showed at `time`, or none if it has no reading after that. Before
+// its first reading nothing was measured, so that counts as standing still.
+fn odometer_at(run: Track, time: Time) -> Int? {
+  claim every sample in run.samples {
+    if sample.time > time and sample.distance is some(distance) {
+      result is some(shown) and shown <= distance
+    }
+  }
+
+  after = try run.first_reading_after(time)
+  before = run.last_reading_by(time) else return after.distance
+  share = (after.distance - before.distance).mul_div(
+    time - before.time,
+    after.time - before.time,
+    :down,
+  ) else panic("a share is no more than the whole")
+  before.distance + share
+}
+
+spec fn differs_only_in_distance(a: Sample, b: Sample) -> Bool {
+  a.time == b.time
+    and a.heart_rate == b.heart_rate
+    and a.extras == b.extras
+    and (a.distance is none) == (b.distance is none)
+}
+
+spec fn gain(from: Sample, to: Sample) -> Int? { (try to.distance) - (try from.distance) }
+
+spec fn are_consecutive_readings(samples: [Sample], i: Int, j: Int) -> Bool {
+  0 <= i < j < samples.size
+    and samples[i].distance is not none
+    and samples[j].distance is not none
+    and every between in i + 1..j { samples[between].distance is none }
+}

@@ -1,0 +1,105 @@
+import ./sketch { centimeters, pause_seconds, sample, seconds, track_of }
+
+test "the distance carries on from where it stopped, whatever the watch restarted from" {
+  restart = each(0, 7, 90_000)
+  joined = join(
+    track_of([sample(0, 0), sample(100, 300), sample(101, none)]),
+    track_of([sample(200, none), sample(201, restart), sample(211, restart + 30)]),
+  )
+  expect seconds(joined) == [0, 100, 101, 200, 201, 211]
+  expect centimeters(joined) == [some(0), 30_000, none, none, 30_000, 33_000]
+  expect pause_seconds(joined) == [(101, 200)] and joined.pauses[0].cause is :not_recorded
+}
+
+test "an overlap is counted once, and isn't a pause" {
+  joined = join(
+    track_of([sample(0, 0), sample(90, 270), sample(100, 300, 150)]),
+    track_of([sample(90, 0), sample(100, 31, 99), sample(110, 61, 152)]),
+  )
+  expect seconds(joined) == [0, 90, 100, 110]
+  expect centimeters(joined) == [some(0), 27_000, 30_000, 33_000]
+  expect joined.samples[2].heart_rate == 150 and joined.pauses.is_empty()
+}
+
+test "an overlap that ends between two samples keeps the share after it" {
+  joined =
+    join(track_of([sample(0, 0), sample(100, 300)]), track_of([sample(96, 0), sample(106, 30)]))
+  expect centimeters(joined) == [some(0), 30_000, 31_800]
+}
+
+test "the later odometer covers a stretch in which the earlier one had gone quiet" {
+  joined = join(
+    track_of([sample(0, 0), sample(90, 270), sample(100, none)]),
+    track_of([sample(80, 0), sample(90, 30), sample(100, 60), sample(110, 90)]),
+  )
+  expect centimeters(joined) == [some(0), 27_000, none, 33_000]
+}
+
+test "tracks that meet at one second have no gap" {
+  joined = join(track_of([sample(0, 0), sample(9, 27)]), track_of([sample(9, 0), sample(10, 3)]))
+  expect centimeters(joined) == [some(0), 2700, 3000] and joined.pauses.is_empty()
+}
+
+test "a track inside the other adds nothing" {
+  whole = track_of([sample(0, 0), sample(100, 300)], [(10, 20)])
+  expect join(whole, whole) == whole
+  expect join(whole, track_of([sample(30, 0), sample(60, 500)], [(40, 50)])) == whole
+}
+
+test "timer pauses are kept, and in an overlap only the earlier track's" {
+  earlier = track_of([sample(0, 0), sample(100, 300)], [(10, 20)])
+  expect pause_seconds(join(earlier, track_of([sample(150, 0), sample(200, 9)], [(160, 170)])))
+    == [(10, 20), (100, 150), (160, 170)]
+  overlapping = track_of([sample(50, 0), sample(200, 9)], [(60, 70), (90, 120)])
+  expect pause_seconds(join(earlier, overlapping)) == [(10, 20), (100, 120)]
+}
+
+test "a track with no distances leaves the other's alone" {
+  expect centimeters(join(track_of([sample(0, none)]), track_of([sample(5, 2), sample(6, 5)])))
+    == [none, some(0), 300]
+  expect centimeters(join(track_of([sample(0, 4)]), track_of([sample(5, none)])))
+    == [some(400), none]
+}
+
+test "a total that FIT can't hold is refused" {
+  expect join(
+    track_of([sample(0, 42_949_672)]),
+    track_of([sample(1, 0), sample(2, 1)]),
+  ) fails TooFar {}
+}
+
+test "of two tracks that start together, the longer goes first" {
+  (short, long) = (track_of([sample(0, 0)]), track_of([sample(0, 0), sample(1, 3)]))
+  expect goes_first(long, short) and not goes_first(short, long)
+  expect goes_first(short, track_of([sample(1, 0), sample(9, 3)]))
+}
+
+// One real run is recorded in two pieces, the second with its odometer back at zero.
+test "two pieces give back the run, less only what neither saw" (
+  strides: List<u8>,
+  stop: u8,
+  restart: u8,
+) {
+  var truth = [0] + strides.map(stride => Int(stride))
+  for i in 1..truth.size { truth[i] += truth[i - 1] }
+  (last, first) = (Int(stop) % truth.size, Int(restart) % truth.size)
+
+  joined = join(
+    track_of(List.filled_by(last + 1, i => sample(i, truth[i]))),
+    track_of(List.filled_by(truth.size - first, i => {
+      sample(first + i, truth[first + i] - truth[first])
+    })),
+  )
+
+  unseen = if first > last { truth[first] - truth[last] } else { 0 }
+  var expected = List<Sample>()
+  for second, meters in truth {
+    if second <= last {
+      expected.push(sample(second, meters))
+    } else if second >= first {
+      expected.push(sample(second, meters - unseen))
+    }
+  }
+
+  expect joined.samples == expected
+}
