@@ -1,11 +1,12 @@
 // Finds the run in one file's messages, and counts what had to be mended on the way.
+import ./details { Details }
 import ./fit/message { Message }
 import ./fit/profile { EventType }
 import ./fit/timestamps { Time }
 import ./ordering
 import ./track { Centimeters, HeartRate, Sample, Track, distance_never_falls }
 
-pub data Recording { track: Track, repairs: Repairs }
+pub data Recording { track: Track, details: Details, repairs: Repairs }
 
 // Each is a number of samples. The first two kinds are left out.
 pub data Repairs { untimed: Int = 0, out_of_order: Int = 0, distance_held: Int = 0 }
@@ -21,8 +22,8 @@ Unusable is Shown {
 }
 
 pub fn from_messages(messages: [Message]) -> Recording {
-  file_id = messages.first_where(each => each.kind() == profile.file_id)
-  if file_id is some(id) and id.get(profile.file_id_type) != profile.activity_file {
+  found = details.find(messages)
+  if found.file_id is some(id) and id.get(profile.file_id_type) != profile.activity_file {
     fail Unusable.not_activity
   }
 
@@ -41,7 +42,7 @@ pub fn from_messages(messages: [Message]) -> Recording {
 
   var run = Track.new(samples)
   add_timer_pauses(edit run, messages)
-  Recording { track: run, repairs }
+  Recording { track: run, details: found, repairs }
 }
 
 fn calendar_time(message: Message) -> Time? {

@@ -3,7 +3,15 @@
 
 pub const file_id: u16 = 0
 pub const file_id_type: u8 = 0
+pub const file_id_manufacturer: u8 = 1
+pub const file_id_time_created: u8 = 4
 pub const activity_file = 4
+pub const unlisted_manufacturer = 255
+
+pub const sport: u16 = 12
+pub const sport_sport: u8 = 0
+pub const sport_sub_sport: u8 = 1
+pub const running = 1
 
 pub const sample: u16 = 20
 pub const sample_heart_rate: u8 = 3
@@ -16,6 +24,9 @@ pub const event: u16 = 21
 pub const event_subject: u8 = 0
 pub const event_type: u8 = 1
 pub const timer_subject = 0
+pub const session_subject = 8
+pub const lap_subject = 9
+pub const activity_subject = 26
 
 pub table EventType | code: u8 {
   start             | 0
@@ -24,3 +35,31 @@ pub table EventType | code: u8 {
   stop_disable      | 8
   stop_disable_all  | 9
 }
+
+// Laps and sessions are both summaries, and give these fields the same numbers. They also have an
+// event's subject and type.
+pub const summary_start_time: u8 = 2
+pub const summary_elapsed_ms: u8 = 7
+pub const summary_moving_ms: u8 = 8
+pub const summary_distance: u8 = 9
+pub const summary_index: u8 = 254
+pub const index_count = 4096
+
+pub const lap: u16 = 19
+pub const lap_average_heart_rate: u8 = 15
+pub const lap_highest_heart_rate: u8 = 16
+
+pub const session: u16 = 18
+pub const session_sport: u8 = 5
+pub const session_sub_sport: u8 = 6
+pub const session_average_heart_rate: u8 = 16
+pub const session_highest_heart_rate: u8 = 17
+pub const session_first_lap: u8 = 25
+pub const session_lap_count: u8 = 26
+
+pub const activity: u16 = 34
+pub const activity_moving_ms: u8 = 0
+pub const activity_session_count: u8 = 1
+pub const activity_event_subject: u8 = 3
+pub const activity_event_type: u8 = 4
+pub const activity_local_time: u8 = 5
