@@ -69,3 +69,5 @@ pub fn Track.first_reading_after(self, time: Time) -> Reading? {
   at = try @samples.find_where(each => each.time > time and each.distance is not none)
   @samples[at].reading()
 }
+
+pub fn Track.has_distance(self) -> Bool { @samples.any(each => each.distance is not none) }

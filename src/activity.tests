@@ -1,0 +1,65 @@
+import ./recording
+import ./sketch { sample, track_of, zero }
+
+fn paused_run() -> Track {
+  track_of(
+    [sample(0, 0, 140), sample(300, 1000, 150), sample(400, 1000), sample(430, 1100)],
+    [(300, 400)],
+  )
+}
+
+fn fields(message: Message, numbers: [u8]) -> List<u32?> { numbers.map(n => message.get(n)) }
+
+test "messages come in time order, with every sample inside a running timer" {
+  outline = to_messages(paused_run(), Details {}).map(each => {
+    name = match each.kind() {
+      0 => "file"
+      18 => "session"
+      19 => "lap"
+      20 => "sample"
+      21 => if each.get(1) == 0 { "start" } else { "stop" }
+      34 => "activity"
+      else => "other"
+    }
+
+    if each.time is some(time) { "{name}@{time - zero}" } else { "{name}" }
+  })
+
+  expect outline.join(" ")
+    == "file start@0 sample@0 sample@300 stop@300 lap@300 start@400 sample@400 sample@430 "
+      + "stop@430 lap@430 session@430 activity@430"
+}
+
+test "laps and the session have their totals, and a lap with no heart rate has none" {
+  details = Details { sport: Sport { code: 11, sub_code: 3 }, utc_offset: 3600 }
+  messages = to_messages(paused_run(), details)
+  [first, second] = messages.filter(each => each.kind() == 19) else panic("there are two laps")
+  [.., session, activity] = messages else panic("there are summaries")
+
+  expect fields(first, [254, 2, 7, 8, 9, 15, 16])
+    == [some(0), zero, 300_000, 300_000, 100_000, 145, 150]
+  expect fields(second, [254, 2, 7, 8, 9, 15, 16])
+    == [some(1), zero + 300, 130_000, 30_000, 10_000, none, none]
+  expect fields(session, [2, 5, 6, 7, 8, 9, 16, 17, 26])
+    == [some(zero), 11, 3, 430_000, 330_000, 110_000, 145, 150, 2]
+  expect fields(activity, [0, 1, 5]) == [some(330_000), 1, zero + 430 + 3600]
+}
+
+test "a run with no distances has no total distance" {
+  messages = to_messages(track_of([sample(0, none), sample(9, none)]), Details {})
+  expect messages.filter(each => each.kind() is 18 | 19).map(each => each.get(9)) == [none, none]
+}
+
+test "the messages give back the track" {
+  run = each(
+    paused_run(),
+    track_of([sample(0, none)]),
+    track_of([sample(0, 0), sample(5, 9), sample(9, 9)], [(0, 5), (5, 9)]),
+  )
+  expect recording.from_messages(to_messages(run, Details {})).track == run
+}
+
+test "a run that's too long for FIT's totals is refused" {
+  expect to_messages(track_of([sample(0, 0), sample(4_294_967, 42_949_672)]), Details {}) succeeds
+  expect to_messages(track_of([sample(0, 0), sample(4_294_968, 0)]), Details {}) fails TooLong {}
+}
