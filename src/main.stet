@@ -7,6 +7,7 @@ import system
 import ./fit/reader
 import ./joined
 import ./recording { Recording }
+import ./report
 
 // Joins two FIT recordings of one run, and prints its kilometer splits and pauses.
 data Options {
@@ -27,9 +28,15 @@ data Failure { trouble: Trouble, message: Text }
 
 fn load(file: cli.File) -> Recording {
   bytes = io.read(file.path()) catch e { fail Failure { trouble: :bad_argument, message: "{e}" } }
-  recording.from_messages(reader.read(bytes)) catch e {
+  found = recording.from_messages(reader.read(bytes)) catch e {
     fail Failure { trouble: :bad_recording, message: "{file.text()}: {e}" }
   }
+
+  for warning in report.warnings(found) {
+    Log.line("runjoin: warning: {system.unquoted_line("{file.text()}: {warning}")}")
+  }
+
+  found
 }
 
 fn is_an_input(options: Options) -> Bool {
@@ -59,6 +66,13 @@ fn run(options: Options) {
   file = whole.to_file() catch e { fail Failure { trouble: :bad_recording, message: "{e}" } }
   io.save(options.out.path(), file) catch e {
     fail Failure { trouble: :lost_output, message: "{e}" }
+  }
+
+  io.write_stdout(report.tables(whole)) catch e {
+    fail Failure {
+      trouble: :lost_output,
+      message: "the recording was saved, but not its table: {e}",
+    }
   }
 }
 

@@ -55,6 +55,64 @@ test "two recordings become one, in whichever order they're named" with scenario
   })
 }
 
+test "the table has each kilometer and each pause" with scenarios {
+  with_recordings(() => {
+    expect run_command("a.fit b.fit -o out.fit") == CommandResult {
+      stdout: """
+        Split     Km  Moving  Pace/km  Paused  Heart rate
+        1      1.000    5:00     5:00    0:30         145
+        2      1.000    5:10     5:10    2:00           -
+        3      0.200    1:00     5:00    0:00         160
+        Total  2.200   11:10     5:05    2:30         150
+
+        Paused at (UTC)         Km  Length  Cause
+        2021-09-08 01:48:20  0.030    0:30  timer stopped
+        2021-09-08 01:54:40  1.500    2:00  not recorded
+
+        """,
+    }
+  })
+}
+
+test "an overlap is reported, and nothing is made up for a run with no distances" with scenarios {
+  with_recordings(() => {
+    write_file("c.fit", writer.write([sample_message(0, none), sample_message(60, none)]))
+    expect run_command("c.fit c.fit -o out.fit") == CommandResult {
+      stdout: """
+        Split  Km  Moving  Pace/km  Paused  Heart rate
+        1       -    1:00        -    0:00           -
+        Total   -    1:00        -    0:00           -
+
+        No pauses.
+
+        The recordings overlap, so 2 samples of the later one went unused.
+
+        """,
+      stderr: "runjoin: warning: c.fit: it has no distances, so it adds only time\n".repeat(2),
+    }
+  })
+}
+
+test "whatever was left out or changed gets a warning" with scenarios {
+  with_recordings(() => {
+    write_file("c.fit", writer.write([
+      sample_message(-900_000_000, 0),
+      sample_message(9000, 0),
+      sample_message(600, 10),
+      sample_message(601, 9),
+      sample_message(602, 8),
+    ]))
+    result = run_command("a.fit c.fit -o out.fit")
+    expect result.exit_code == 0
+    expect result.stderr == """
+      runjoin: warning: c.fit: left out 1 sample with no date
+      runjoin: warning: c.fit: left out 1 sample where the clock jumped
+      runjoin: warning: c.fit: the distance fell, and was held level for 2 samples
+
+      """
+  })
+}
+
 test "an original is never overwritten" with scenarios {
   with_recordings(() => {
     expect run_command("a.fit b.fit -o {each("a.fit", "./b.fit")}")

@@ -59,7 +59,7 @@ fn finish_line(run: Track) -> Reading {
 
 // Returns when each whole kilometer between the start and the finish was reached.
 fn kilometer_marks(run: Track, stopwatch: Stopwatch) -> List<Reading> {
-  readings = run.samples.filter_map(sample => sample.reading())
+  readings = run.readings()
   finish = finish_line(run).distance
 
   var marks = List<Reading>(), next = (start_line(run).distance / kilometer + 1) * kilometer

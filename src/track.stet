@@ -60,6 +60,8 @@ pub fn Track.add_pause(edit self, start: Time, end: Time, cause: Cause) {
 
 pub fn Sample.reading(self) -> Reading? { Reading { time: @time, distance: try @distance } }
 
+pub fn Track.readings(self) -> List<Reading> { @samples.filter_map(each => each.reading()) }
+
 pub fn Track.last_reading_by(self, time: Time) -> Reading? {
   at = try @samples.find_last_where(each => each.time <= time and each.distance is not none)
   @samples[at].reading()

@@ -1,0 +1,119 @@
+// The text that the runner sees.
+import time
+import unicode
+import ./fit/timestamps { Time }
+import ./joined { Joined }
+import ./recording { Recording }
+import ./splits { Split }
+import ./track { Cause, Track }
+
+const unknown = "-"
+
+pub fn tables(whole: Joined) -> Text {
+  var text = "{split_table(whole.track)}\n{pause_table(whole.track)}"
+  if whole.overlap > 0 {
+    text.add(
+      "\nThe recordings overlap, so {samples(whole.overlap)} of the later one went unused.\n"
+    )
+  }
+
+  text
+}
+
+// Returns a line for each way in which a recording wasn't taken as it was.
+pub fn warnings(found: Recording) -> List<Text> {
+  var lines = List<Text>()
+  repairs = found.repairs
+  if repairs.untimed > 0 {
+    lines.push("left out {samples(repairs.untimed)} with no date")
+  }
+
+  if repairs.out_of_order > 0 {
+    lines.push("left out {samples(repairs.out_of_order)} where the clock jumped")
+  }
+
+  if repairs.distance_held > 0 {
+    lines.push("the distance fell, and was held level for {samples(repairs.distance_held)}")
+  }
+
+  if not found.track.has_distance() { lines.push("it has no distances, so it adds only time") }
+  lines
+}
+
+fn split_table(run: Track) -> Text {
+  has_distance = run.has_distance()
+  var rows: List<List<Text>> = [["Split", "Km", "Moving", "Pace/km", "Paused", "Heart rate"]]
+  for split in splits.by_kilometer(run) {
+    rows.push(split_row("{split.from.distance / splits.kilometer + 1}", split, has_distance))
+  }
+
+  rows.push(split_row("Total", splits.whole_run(run), has_distance))
+  unicode.format_table(rows, [:left, :right, :right, :right, :right, :right])
+}
+
+fn split_row(name: Str, split: Split, has_distance: Bool) -> List<Text> {
+  pace = split.moving.mul_div(splits.kilometer, split.distance(), :half_even)
+  [
+    name,
+    if has_distance { kilometers(split.distance()) } else { unknown },
+    duration(split.moving),
+    if pace is some(seconds) { duration(seconds) } else { unknown },
+    duration(split.paused()),
+    if split.pulse is some(pulse) { "{pulse.average}" } else { unknown },
+  ]
+}
+
+fn pause_table(run: Track) -> Text {
+  if run.pauses.is_empty() { return "No pauses.\n" }
+
+  readings = run.readings()
+  var rows: List<List<Text>> = [["Paused at (UTC)", "Km", "Length", "Cause"]]
+  for pause in run.pauses {
+    latest = readings[..readings.partition_point(each => each.time <= pause.start)].last()
+    rows.push([
+      date_and_time(pause.start),
+      if latest is some(reading) { kilometers(reading.distance) } else { unknown },
+      duration(pause.end - pause.start),
+      describe(pause.cause),
+    ])
+  }
+
+  unicode.format_table(rows, [:left, :right, :right, :left])
+}
+
+table describe(cause: Cause) -> Str {
+  :timer_stopped => "timer stopped"
+  :not_recorded  => "not recorded"
+}
+
+fn samples(count: Int) -> Text { count.with_noun("sample", "samples") }
+
+// This rounds down to a meter, so that a split that's just short doesn't look complete.
+fn kilometers(centimeters: Int) -> Text {
+  meters = centimeters / 100
+  "{meters / 1000}.{(meters % 1000).zero_pad(3)}"
+}
+
+fn duration(seconds: Int) -> Text {
+  (minutes, rest) = (seconds / 60, (seconds % 60).zero_pad(2))
+  if minutes < 60 { return "{minutes}:{rest}" }
+  "{minutes / 60}:{(minutes % 60).zero_pad(2)}:{rest}"
+}
+
+fn date_and_time(at: Time) -> Text {
+  moment = timestamps.to_moment(at)
+  clock = time.time_of_day(moment)
+  "{time.date(moment)} {clock.hour.zero_pad(2)}:{clock.minute.zero_pad(2)}:{clock.second.zero_pad(2)}"
+}
+
+test duration {
+  0      => "0:00"
+  3599   => "59:59"
+  3600   => "1:00:00"
+  90_061 => "25:01:01"
+}
+
+test kilometers {
+  99_999    => "0.999"
+  4_205_000 => "42.050"
+}
