@@ -1,7 +1,6 @@
 // Joins two recordings, and makes the file that holds the result.
 import ./activity
 import ./details { Details }
-import ./fit/reader
 import ./fit/writer
 import ./join
 import ./recording { Recording }
@@ -32,7 +31,7 @@ pub fn Joined.to_file(self) -> List<u8> {
 }
 
 fn holds(file: [u8], run: Track) -> Bool {
-  found = recording.from_messages(reader.read(file)) catch _ { return false }
+  found = recording.from_file(file) catch _ { return false }
   found.repairs == recording.Repairs {}
     and found.track.samples == run.samples
     and pause_times(found.track) == pause_times(run)

@@ -4,7 +4,6 @@
 import cli
 import io
 import system
-import ./fit/reader
 import ./joined
 import ./recording { Recording }
 import ./report
@@ -28,7 +27,7 @@ data Failure { trouble: Trouble, message: Text }
 
 fn load(file: cli.File) -> Recording {
   bytes = io.read(file.path()) catch e { fail Failure { trouble: :bad_argument, message: "{e}" } }
-  found = recording.from_messages(reader.read(bytes)) catch e {
+  found = recording.from_file(bytes) catch e {
     fail Failure { trouble: :bad_recording, message: "{file.text()}: {e}" }
   }
 

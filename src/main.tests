@@ -41,7 +41,7 @@ test "two recordings become one, in whichever order they're named" with scenario
     expect run_command("b.fit a.fit -o ba.fit").exit_code == 0
     expect saved("ab.fit") == saved("ba.fit")
 
-    whole = recording.from_messages(reader.read(saved("ab.fit"))).track
+    whole = recording.from_file(saved("ab.fit")).track
     expect whole.samples == [
       sample(0, 0, 140),
       sample(10, 30, 150),
@@ -108,6 +108,21 @@ test "whatever was left out or changed gets a warning" with scenarios {
       runjoin: warning: c.fit: left out 1 sample with no date
       runjoin: warning: c.fit: left out 1 sample where the clock jumped
       runjoin: warning: c.fit: the distance fell, and was held level for 2 samples
+
+      """
+  })
+}
+
+test "a recording that was cut off is joined from its last whole sample" with scenarios {
+  with_recordings(() => {
+    whole = before_restart()
+    write_file("cut.fit", whole[..whole.size - 5])
+    result = run_command("cut.fit b.fit -o out.fit")
+    expect result.exit_code == 0
+    expect result.stdout.contains("2021-09-08 01:52:10  1.000    4:30  not recorded")
+    expect result.stderr == """
+      runjoin: warning: cut.fit: it was cut off, so it has no checksum to verify it by
+      runjoin: warning: cut.fit: left out 7 bytes at its end
 
       """
   })

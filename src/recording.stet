@@ -2,14 +2,22 @@
 import ./details { Details }
 import ./fit/message { Message }
 import ./fit/profile { EventType }
+import ./fit/reader
 import ./fit/timestamps { Time }
 import ./ordering
 import ./track { Centimeters, HeartRate, Sample, Track, distance_never_falls }
 
 pub data Recording { track: Track, details: Details, repairs: Repairs }
 
-// Each is a number of samples. The first two kinds are left out.
-pub data Repairs { untimed: Int = 0, out_of_order: Int = 0, distance_held: Int = 0 }
+pub data Repairs {
+  is_unfinished: Bool = false,
+  unread_bytes: Int = 0,
+
+  // Each of these is a number of samples. The first two kinds are left out.
+  untimed: Int = 0,
+  out_of_order: Int = 0,
+  distance_held: Int = 0,
+}
 
 pub table Unusable | message: LogLine {
   not_activity     | "it isn't a recording of an activity"
@@ -19,6 +27,14 @@ pub table Unusable | message: LogLine {
 
 Unusable is Shown {
   fn text(self) -> LogLine { @message }
+}
+
+pub fn from_file(file: [u8]) -> Recording {
+  contents = reader.read(file)
+  var found = from_messages(contents.messages)
+  found.repairs.is_unfinished = not contents.is_finished
+  found.repairs.unread_bytes = contents.unread
+  found
 }
 
 pub fn from_messages(messages: [Message]) -> Recording {

@@ -24,6 +24,14 @@ pub fn tables(whole: Joined) -> Text {
 pub fn warnings(found: Recording) -> List<Text> {
   var lines = List<Text>()
   repairs = found.repairs
+  if repairs.is_unfinished {
+    lines.push("it was cut off, so it has no checksum to verify it by")
+  }
+
+  if repairs.unread_bytes > 0 {
+    lines.push("left out {repairs.unread_bytes.with_noun("byte", "bytes")} at its end")
+  }
+
   if repairs.untimed > 0 {
     lines.push("left out {samples(repairs.untimed)} with no date")
   }

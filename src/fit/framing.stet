@@ -10,6 +10,8 @@ pub const data_size_at = 4
 pub const short_header_size = 12
 pub const long_header_size = 14
 
+pub const checksum_size = 2
+
 pub const slot_count = 16
 
 // A header with a short time has only two bits left to name a slot.

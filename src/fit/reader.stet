@@ -9,7 +9,7 @@ import ./timestamps { ShortTime, Time }
 pub table Fault  | message: LogLine {
   not_fit        | "it isn't a FIT file"
   bad_checksum   | "its checksum is wrong, so it's damaged"
-  cut_short      | "it ends in the middle of a message"
+  cut_short      | "its data ends in the middle of a message"
   bad_byte_order | "a definition has an unknown byte order"
   bad_time_field | "a definition has a timestamp that isn't four bytes long"
   undefined_slot | "a message uses a slot that has no definition"
@@ -31,13 +31,17 @@ data Definition { layout: Layout, steps: List<Step> = [] }
 // All that a message's meaning depends on, apart from its own bytes.
 type Decoder { slots: [Definition?; framing.slot_count], anchor: Time? = none }
 
-pub fn read(file: [u8]) -> List<Message> fails Damaged {
+// A watch only writes a file's size and checksum when the run is saved, so a restart leaves a file
+// that's unfinished. `unread` is how many bytes at the end of the file were left out.
+pub data Contents { messages: List<Message>, is_finished: Bool, unread: Int }
+
+pub fn read(file: [u8]) -> Contents fails Damaged {
   (start, end) = data_range(file)
-  stated = file.le16(end) else fail Damaged { fault: :cut_short, offset: file.size }
+  if end == start { return read_unfinished(file[start..]) }
+  stated = file.le16(end) else return read_unfinished(file[start..min(end, file.size)])
   if stated != framing.checksum(file[..end]) { fail Damaged { fault: :bad_checksum, offset: end } }
 
-  var decoder = Decoder { slots: [none; framing.slot_count] }, messages = List<Message>()
-  var input = cursor.new(file[start..end])
+  var decoder = Decoder.new(), messages = List<Message>(), input = cursor.new(file[start..end])
   while not input.is_at_end() {
     offset = start + input.position()
     next = decoder.next(edit input) catch e {
@@ -50,7 +54,32 @@ pub fn read(file: [u8]) -> List<Message> fails Damaged {
     if take next is some(message) { messages.push(message) }
   }
 
-  messages
+  Contents { messages, is_finished: true, unread: file.size - end - framing.checksum_size }
+}
+
+// Reads as far as the last message that's whole and makes sense.
+fn read_unfinished(body: [u8]) -> Contents {
+  blank = blank_start(body)
+  var decoder = Decoder.new(), messages = List<Message>(), input = cursor.new(body), good: Size = 0
+  while good < blank {
+    next = decoder.next(edit input) catch _ { break }
+
+    // With more blank bytes after it, this message's own may never have been written.
+    if input.position() > blank and not input.is_at_end() { break }
+
+    good = input.position()
+    if take next is some(message) { messages.push(message) }
+  }
+
+  Contents { messages, is_finished: false, unread: body.size - good }
+}
+
+// Returns where a last run of 0x00 or 0xff begins. Storage that was never written looks like that,
+// and would otherwise be read as samples.
+fn blank_start(body: [u8]) -> Int {
+  last = body.last() else return 0
+  if last is not 0x00 | 0xff { return body.size }
+  if body.find_last_where(byte => byte != last) is some(at) { at + 1 } else { 0 }
 }
 
 // Returns where the header says that the messages start and end.
@@ -64,6 +93,8 @@ fn data_range(file: [u8]) -> (Size, Size) {
 
   (header.size, header.size + header.load_le32(framing.data_size_at))
 }
+
+fn Decoder.new() -> Decoder { Decoder { slots: [none; framing.slot_count] } }
 
 // Reads one message. Returns none for a definition, which only changes a slot.
 fn Decoder.next(edit self, edit input: Cursor) -> Message? {

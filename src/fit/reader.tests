@@ -10,13 +10,19 @@ fn file_of(messages: [List<u8>]) -> List<u8> {
   file
 }
 
+fn messages_in(file: [u8]) -> List<Message> {
+  contents = read(file)
+  expect contents.is_finished and contents.unread == 0
+  contents.messages
+}
+
 // Slot 5 is a sample with a time and a heart rate, and slot 1 is a sample with a heart rate alone.
 const define_full: List<u8> = [0x45, 0, 0, 20, 0, 2, 253, 4, 0x86, 3, 1, 2]
 const define_short: List<u8> = [0x41, 0, 0, 20, 0, 1, 3, 1, 2]
 const sample_at_0x13d: List<u8> = [0x05, 0x3d, 1, 0, 0, 150]
 
 test "short times count on from the latest time, and roll over" {
-  messages = read(file_of([
+  messages = messages_in(file_of([
     define_full,
     define_short,
     sample_at_0x13d,
@@ -30,7 +36,7 @@ test "short times count on from the latest time, and roll over" {
 }
 
 test "any kind of message is an anchor, unless its time is missing" {
-  messages = read(file_of([
+  messages = messages_in(file_of([
     define_short,
     [0x42, 0, 0, 23, 0, 1, 253, 4, 0x86],
     [0x02, 0, 2, 0, 0],
@@ -41,7 +47,7 @@ test "any kind of message is an anchor, unless its time is missing" {
 }
 
 test "a slot that's defined again changes only the messages after it" {
-  [before, after] = read(file_of([
+  [before, after] = messages_in(file_of([
     define_full,
     sample_at_0x13d,
     [0x45, 0, 1, 0, 20, 2, 5, 4, 0x86, 253, 4, 0x86],
@@ -52,7 +58,7 @@ test "a slot that's defined again changes only the messages after it" {
 }
 
 test "empty, repeated and unnumbered fields are skipped" {
-  messages = read(file_of([
+  messages = messages_in(file_of([
     [0x40, 0, 0, 20, 0, 5, 7, 0, 2, 3, 1, 2, 3, 1, 2, 255, 1, 2, 4, 1, 2],
     [0x00, 150, 1, 2, 88],
   ]))
@@ -89,4 +95,45 @@ test "a changed bit fails the checksum" {
   var file = file_of([define_full, sample_at_0x13d])
   file[each(12..32)] ^= 0x10
   expect read(file) fails Damaged { fault: :bad_checksum, .. }
+}
+
+// The file as it is while the watch is still recording, with no size or checksum.
+fn unsaved(messages: [List<u8>]) -> List<u8> { file_of([])[..12] + messages.flatten() }
+
+test "a file that's cut anywhere gives the messages before the cut" {
+  parts = [define_full, sample_at_0x13d, define_short, [0xbe, 151]]
+  all = messages_in(file_of(parts))
+  file = each(file_of(parts)[..42].list(), unsaved(parts))
+  for size in 12..=file.size {
+    contents = read(file[..size])
+    expect not contents.is_finished
+    expect contents.messages == all[..[30, 41].count(end => end <= size)]
+    expect contents.unread
+      == min(size, 41) - ([12, 24, 30, 39, 41].last_where(end => end <= size) else 0)
+  }
+}
+
+test "blank storage at the end of an unfinished file isn't read as samples" {
+  blank: u8 = each(0x00, 0xff)
+  define_blank = [if blank == 0 { 0x40 } else { 0x43 }] + define_short[1..]
+  written = [define_full, define_blank, sample_at_0x13d]
+
+  whole = read(unsaved(written + [List.filled(40, blank)]))
+  expect whole.messages.size == 1 and whole.unread == 40
+  torn = read(unsaved(written + [[0x05, 0x3e], List.filled(40, blank)]))
+  expect torn.messages == whole.messages and torn.unread == 42
+}
+
+test "an unfinished file keeps a last message that ends with a missing value" {
+  expect read(unsaved([define_full, [0x05, 0x3d, 1, 0, 0, 0xff]])).messages.size == 1
+}
+
+test "an unfinished file is read up to the first thing that makes no sense" {
+  contents = read(unsaved([define_full, sample_at_0x13d, [0x09], sample_at_0x13d]))
+  expect contents.messages.size == 1 and contents.unread == 7
+}
+
+test "bytes after the checksum are counted" {
+  contents = read(file_of([define_full, sample_at_0x13d]) + [1, 2, 3])
+  expect contents.is_finished and contents.messages.size == 1 and contents.unread == 3
 }

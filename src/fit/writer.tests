@@ -51,7 +51,7 @@ test "what's written reads back the same" (start: u16, sketches: List<Sketch>) {
     messages.push(message)
   }
 
-  expect reader.read(write(messages)) == messages
+  expect reader.read(write(messages)).messages == messages
 }
 
 test "slots are reused when there are more layouts than slots" {
@@ -62,5 +62,5 @@ test "slots are reused when there are more layouts than slots" {
     message
   })
 
-  expect reader.read(write(messages)) == messages
+  expect reader.read(write(messages)).messages == messages
 }
