@@ -19,7 +19,7 @@ pub const short_slot_count = 4
 
 pub const short_time_flag: u8 = 0x80
 pub const definition_flag: u8 = 0x40
-pub const developer_flag: u8 = 0x20
+pub const app_fields_flag: u8 = 0x20
 
 // In every kind of message, this field holds the full time.
 pub const time_field: u8 = 253

@@ -8,12 +8,26 @@ import ./timestamps { Time }
 // `type_code` is FIT's base type, and `size` is in bytes.
 pub data Field { number: u8, size: u8, type_code: u8 }
 
+// A field that an add-on app wrote, such as running power from a foot pod. FIT calls it a developer
+// field. `app` is a number that only means something within one file.
+pub data AppField { number: u8, size: u8, app: u8 }
+
 // What a definition message says. `kind` is FIT's global message number.
-pub data Layout { kind: u16, order: ByteOrder = :little, fields: List<Field> = [] }
+pub data Layout {
+  kind: u16,
+  order: ByteOrder = :little,
+  fields: List<Field> = [],
+  app_fields: List<AppField> = [],
+}
 
 // `values` has the bytes of each field in turn. The time isn't one of the fields, since a file may
 // hold it in the message's header instead.
-pub data Message { layout: Layout, time: Time? = none, values: List<u8> = [] }
+pub data Message {
+  layout: Layout,
+  time: Time? = none,
+  values: List<u8> = [],
+  app_values: List<u8> = [],
+}
 
 // The base types that this program interprets. Each reserves one value to mean "missing".
 pub table Unsigned | code: u8 | size: u8 | missing: u32 {
@@ -78,6 +92,22 @@ pub fn Message.remove(edit self, number: u8) {
   (at, start) = @layout.locate(number) else return
   field = @layout.fields.remove(at)
   @values.remove_range(start, start + field.size)
+}
+
+// Gives each app field the app number that `renumber` returns, or removes it if that's none.
+pub fn Message.renumber_apps(edit self, renumber: fn(AppField) -> u8?) {
+  var fields = List<AppField>(), values = List<u8>(), start = 0
+  for field in @layout.app_fields {
+    if renumber(field) is some(app) {
+      fields.push(AppField { ..field, app })
+      values.extend(@app_values[start..start + field.size])
+    }
+
+    start += field.size
+  }
+
+  @layout.app_fields = fields
+  @app_values = values
 }
 
 // Returns where byte `index` of a number belongs in its value.

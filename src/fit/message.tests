@@ -32,3 +32,11 @@ test "a float or an array isn't taken for a number" {
   message = Message { layout: Layout { kind: 20, fields: [field] }, values: [0, 0, 0, 1] }
   expect message.get(5) fails NotANumber { kind: 20, field: 5 }
 }
+
+test "an app field is renumbered, or removed with its bytes" {
+  app_fields = [AppField { number: 1, size: 2, app: 0 }, AppField { number: 2, size: 1, app: 1 }]
+  var message = Message { layout: Layout { kind: 20, app_fields }, app_values: [7, 8, 9] }
+  message.renumber_apps(field => if field.app == 1 { 5 } else { none })
+  expect message.layout.app_fields == [AppField { number: 2, size: 1, app: 5 }]
+  expect message.app_values == [9]
+}

@@ -3,7 +3,7 @@ must only panic explicitly
 
 import cursor { ByteOrder, Cursor }
 import ./framing
-import ./message { Field, Layout, Message }
+import ./message { AppField, Field, Layout, Message }
 import ./timestamps { ShortTime, Time }
 
 pub table Fault  | message: LogLine {
@@ -24,7 +24,7 @@ Damaged is Shown {
 }
 
 // What to do with the next bytes of a data message.
-type Step = keep(u8) | skip(u8) | read_time
+type Step = keep(u8) | keep_for_app(u8) | skip(u8) | read_time
 
 data Definition { layout: Layout, steps: List<Step> = [] }
 
@@ -106,11 +106,11 @@ fn Decoder.next(edit self, edit input: Cursor) -> Message? {
   slot = header & 0x0f
   if header & framing.definition_flag == 0 { return @read_data(slot, none, edit input) }
 
-  @slots[slot] = read_definition(header & framing.developer_flag != 0, edit input)
+  @slots[slot] = read_definition(header & framing.app_fields_flag != 0, edit input)
   none
 }
 
-fn read_definition(has_developer_fields: Bool, edit input: Cursor) -> Definition {
+fn read_definition(has_app_fields: Bool, edit input: Cursor) -> Definition {
   _reserved = input.u8()
   order: ByteOrder = match input.u8() {
     0 => :little
@@ -123,10 +123,12 @@ fn read_definition(has_developer_fields: Bool, edit input: Cursor) -> Definition
     definition.add(Field { number: input.u8(), size: input.u8(), type_code: input.u8() })
   }
 
-  if has_developer_fields {
+  if has_app_fields {
     for _ in 0..input.u8() {
-      (_number, size, _developer) = (input.u8(), input.u8(), input.u8())
-      definition.steps.push(:skip(size))
+      field = AppField { number: input.u8(), size: input.u8(), app: input.u8() }
+      if field.size == 0 { continue }
+      definition.layout.app_fields.push(field)
+      definition.steps.push(:keep_for_app(field.size))
     }
   }
 
@@ -156,6 +158,7 @@ fn Decoder.read_data(edit self, slot: u8, short: ShortTime?, edit input: Cursor)
   for step in definition.steps {
     match step {
       :keep(size) => message.values.extend(input.bytes(size))
+      :keep_for_app(size) => message.app_values.extend(input.bytes(size))
       :skip(size) => _ = input.bytes(size)
       :read_time => message.time = Time.of(input.u32(definition.layout.order))
     }

@@ -66,6 +66,16 @@ test "empty, repeated and unnumbered fields are skipped" {
   expect messages[0].values == [150, 88]
 }
 
+test "an app's fields follow the watch's own" {
+  [found] = messages_in(file_of([
+    [0x60, 0, 0, 20, 0, 1, 3, 1, 2, 2, 7, 2, 0, 8, 1, 1],
+    [0x00, 150, 1, 2, 3],
+  ])) else panic("there's one message")
+  expect found.values == [150] and found.app_values == [1, 2, 3]
+  expect found.layout.app_fields
+    == [AppField { number: 7, size: 2, app: 0 }, AppField { number: 8, size: 1, app: 1 }]
+}
+
 test "a message that can't be understood is refused, with its place" {
   expect read(file_of([define_full, [0x06]])) fails Damaged { fault: :undefined_slot, offset: 24 }
   expect read(file_of([define_short, [0xa0, 1]])) fails Damaged { fault: :no_anchor, offset: 21 }

@@ -58,6 +58,7 @@ fn Encoder.add(edit self, message: Message) {
   }
 
   @body.extend(message.values)
+  @body.extend(message.app_values)
   @anchor = sample_time
 }
 
@@ -93,7 +94,9 @@ fn Slots.slot_for(edit self, layout: Layout, edit body: List<u8>) -> u8 {
 }
 
 fn write_definition(slot: u8, layout: Layout, edit body: List<u8>) {
-  body.extend([framing.definition_flag | slot, 0])
+  has_app_fields = not layout.app_fields.is_empty()
+  app_flag = if has_app_fields { framing.app_fields_flag } else { 0 }
+  body.extend([framing.definition_flag | app_flag | slot, 0])
   match layout.order {
     :little => {
       body.push(0)
@@ -107,4 +110,9 @@ fn write_definition(slot: u8, layout: Layout, edit body: List<u8>) {
 
   body.push(u8(layout.fields.size))
   for field in layout.fields { body.extend([field.number, field.size, field.type_code]) }
+
+  if has_app_fields {
+    body.push(u8(layout.app_fields.size))
+    for field in layout.app_fields { body.extend([field.number, field.size, field.app]) }
+  }
 }

@@ -1,4 +1,5 @@
 import cursor { ByteOrder }
+import ./message { AppField }
 import ./reader
 
 fn sample_at(time: Time) -> Message {
@@ -34,7 +35,7 @@ test "the header has the size and a checksum" {
 
 type Jump = Int where -3 <= it <= 40
 type FieldNumber = u8 where it < 20
-data Sketch { jump: Jump?, is_event: Bool, is_big: Bool, field: FieldNumber, value: u8 }
+data Sketch { jump: Jump?, is_event: Bool, is_big: Bool, field: FieldNumber, value: u8, app: u8? }
 
 test "what's written reads back the same" (start: u16, sketches: List<Sketch>) {
   var time = 1_000_000 + Int(start), messages = List<Message>()
@@ -43,6 +44,11 @@ test "what's written reads back the same" (start: u16, sketches: List<Sketch>) {
     order: ByteOrder = if sketch.is_big { :big } else { :little }
     var message = Message { layout: Layout { kind, order } }
     message.set(sketch.field, :uint16, Int(sketch.value))
+    if sketch.app is some(app) {
+      message.layout.app_fields.push(AppField { number: sketch.field, size: 1, app })
+      message.app_values.push(app)
+    }
+
     if sketch.jump is some(jump) {
       time += jump
       message.time = time
