@@ -1,5 +1,6 @@
 // Builds a FIT activity from a track: its samples and timer events, a lap for each kilometer, and
 // the summaries that other programs expect at the end.
+import ./apps { Apps }
 import ./details { Details, Sport }
 import ./fit/message { Message }
 import ./fit/profile { EventType }
@@ -15,7 +16,7 @@ TooLong is Shown {
   }
 }
 
-pub fn to_messages(run: Track, details: Details) -> List<Message> {
+pub fn to_messages(run: Track, details: Details, apps: Apps = Apps {}) -> List<Message> {
   whole = splits.whole_run(run)
   if whole.elapsed() * 1000 >= 0xffff_ffff { fail TooLong {} }
 
@@ -32,10 +33,12 @@ pub fn to_messages(run: Track, details: Details) -> List<Message> {
   for index, split in laps { timeline.push(lap(split, index, has_distance)) }
   timeline.sort_by_int(each => each.time else panic("each of these was given a time"))
 
-  timeline.insert(0, details.file_id else new_file_id(run.start()))
-  timeline.push(session(whole, laps.size, has_distance, details.sport))
-  timeline.push(activity(whole, details.utc_offset))
-  timeline
+  var messages: List<Message> = [details.file_id else new_file_id(run.start())]
+  messages.append(apps.to_messages())
+  messages.append(timeline)
+  messages.push(session(whole, laps.size, has_distance, details.sport))
+  messages.push(activity(whole, details.utc_offset))
+  messages
 }
 
 fn new_file_id(created: Time) -> Message {

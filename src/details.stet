@@ -10,7 +10,7 @@ pub data Details { file_id: Message? = none, sport: Sport? = none, utc_offset: I
 
 pub fn find(messages: [Message]) -> Details {
   Details {
-    file_id: messages.first_where(each => each.kind() == profile.file_id),
+    file_id: find_file_id(messages),
     sport: find_sport(messages, profile.sport, profile.sport_sport, profile.sport_sub_sport)
       else find_sport(messages, profile.session, profile.session_sport, profile.session_sub_sport),
     utc_offset: find_utc_offset(messages),
@@ -24,6 +24,13 @@ pub fn Details.filled_from(self, other: Details) -> Details {
     sport: @sport else other.sport,
     utc_offset: @utc_offset else other.utc_offset,
   }
+}
+
+// It's the first message in a file, so no app has been declared yet that could have a field in it.
+fn find_file_id(messages: [Message]) -> Message? {
+  var file_id: Message = try messages.first_where(each => each.kind() == profile.file_id)
+  file_id.renumber_apps(_ => none)
+  file_id
 }
 
 fn find_sport(messages: [Message], kind: u16, field: u8, sub_field: u8) -> Sport? {

@@ -1,4 +1,5 @@
 // Finds the run in one file's messages, and counts what had to be mended on the way.
+import ./apps { Apps }
 import ./details { Details }
 import ./fit/message { Message }
 import ./fit/profile { EventType }
@@ -7,7 +8,7 @@ import ./fit/timestamps { Time }
 import ./ordering
 import ./track { Centimeters, HeartRate, Sample, Track, distance_never_falls }
 
-pub data Recording { track: Track, details: Details, repairs: Repairs }
+pub data Recording { track: Track, details: Details, apps: Apps, repairs: Repairs }
 
 pub data Repairs {
   is_unfinished: Bool = false,
@@ -46,7 +47,8 @@ pub fn from_messages(messages: [Message]) -> Recording {
   count = messages.count(each => each.kind() == profile.sample)
   if count == 0 { fail Unusable.no_samples }
 
-  dated = messages.filter_map(each => to_sample(each))
+  declared = apps.find(messages)
+  dated = messages.filter_map(each => to_sample(each, declared))
   var samples = ordering.longest_in_order(dated.map(each => Int(each.time))).map(at => dated[at])
   if samples.is_empty() { fail Unusable.clock_not_set }
 
@@ -58,7 +60,7 @@ pub fn from_messages(messages: [Message]) -> Recording {
 
   var run = Track.new(samples)
   add_timer_pauses(edit run, messages)
-  Recording { track: run, details: found, repairs }
+  Recording { track: run, details: found, apps: declared, repairs }
 }
 
 fn calendar_time(message: Message) -> Time? {
@@ -67,7 +69,7 @@ fn calendar_time(message: Message) -> Time? {
 }
 
 // Returns none for another kind of message, or a sample that can't be placed in time.
-fn to_sample(message: Message) -> Sample? {
+fn to_sample(message: Message, declared: Apps) -> Sample? {
   if message.kind() != profile.sample { return none }
   time = try calendar_time(message)
 
@@ -83,6 +85,7 @@ fn to_sample(message: Message) -> Sample? {
   var extras = Message { ..message, time: none }
   extras.remove(profile.sample_heart_rate)
   extras.remove(profile.sample_distance)
+  extras.renumber_apps(field => if declared.describes(field) { field.app } else { none })
 
   // These would fall back to zero in the middle of the joined run.
   for total in profile.sample_running_totals { extras.remove(total) }

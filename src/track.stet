@@ -58,6 +58,10 @@ pub fn Track.add_pause(edit self, start: Time, end: Time, cause: Cause) {
   if from < to { @pauses.push(Pause { start: from, end: to, cause }) }
 }
 
+pub fn Track.edit_extras(edit self, change: fn(edit Message)) {
+  for edit each in @samples { change(edit each.extras) }
+}
+
 pub fn Sample.reading(self) -> Reading? { Reading { time: @time, distance: try @distance } }
 
 pub fn Track.readings(self) -> List<Reading> { @samples.filter_map(each => each.reading()) }

@@ -63,3 +63,10 @@ pub const activity_session_count: u8 = 1
 pub const activity_event_subject: u8 = 3
 pub const activity_event_type: u8 = 4
 pub const activity_local_time: u8 = 5
+
+// FIT calls these "developer_data_id" and "field_description".
+pub const app_id: u16 = 207
+pub const app_id_app: u8 = 3
+pub const description: u16 = 206
+pub const description_app: u8 = 0
+pub const description_field: u8 = 1
