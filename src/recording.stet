@@ -2,6 +2,7 @@
 import ./apps { Apps }
 import ./details { Details }
 import ./fit/message { Message }
+import ./fit/packed
 import ./fit/profile { EventType }
 import ./fit/reader
 import ./fit/timestamps { Time }
@@ -31,7 +32,8 @@ Unusable is Shown {
 }
 
 pub fn from_file(file: [u8]) -> Recording {
-  contents = reader.read(file)
+  var contents = reader.read(file)
+  packed.unpack(edit contents.messages)
   var found = from_messages(contents.messages)
   found.repairs.is_unfinished = not contents.is_finished
   found.repairs.unread_bytes = contents.unread

@@ -58,6 +58,11 @@ fn Layout.locate(self, number: u8) -> (Int, Int)? {
   (at, @fields[..at].sum(field => Int(field.size)))
 }
 
+pub fn Message.bytes(self, number: u8) -> [u8]? {
+  (at, start) = try @layout.locate(number)
+  @values[start..start + @layout.fields[at].size]
+}
+
 // Returns none if the message has no such field, or marks its value as missing.
 pub fn Message.get(self, number: u8) -> u32? {
   (at, start) = try @layout.locate(number)

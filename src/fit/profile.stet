@@ -16,6 +16,8 @@ pub const running = 1
 pub const sample: u16 = 20
 pub const sample_heart_rate: u8 = 3
 pub const sample_distance: u8 = 5
+pub const sample_speed: u8 = 6
+pub const sample_packed: u8 = 8
 
 // Counts of calories, cycles and power since the recording began.
 pub const sample_running_totals: [u8; 5] = [18, 19, 28, 29, 33]

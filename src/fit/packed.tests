@@ -1,0 +1,32 @@
+import ./message { Field, Layout }
+
+fn packed_sample(bytes: [u8]) -> Message {
+  Message {
+    layout: Layout { kind: 20, fields: [Field { number: 8, size: 3, type_code: 0x0d }] },
+    values: bytes,
+  }
+}
+
+test "a packed distance counts on from the one before, and rolls over at 256 meters" {
+  var plain = Message.new(20)
+  plain.set(5, :uint32, 100_000)
+  var messages: List<Message> = [
+    packed_sample([0x2c, 0x01, 0xfa]),  // 3 m/s, and 250 m
+    packed_sample([0xff, 0xff, 0xff]),  // missing
+    packed_sample([0x2d, 0x81, 0x04]),  // 3.01 m/s, and 4.5 m
+    plain,
+    packed_sample([0x00, 0x00, 0xe9]),  // 233 m, which is 1001 less 768
+  ]
+  unpack(edit messages)
+
+  expect messages.map(each => each.get(5)) == [some(25_000), none, 26_050, 100_000, 100_100]
+  expect messages.map(each => each.get(6)) == [some(3000), none, 3010, none, 0]
+  expect messages.all(each => each.bytes(8) is none)
+}
+
+test "a packed distance that's too large is refused" {
+  var plain = Message.new(20)
+  plain.set(5, :uint32, 0xffff_fffe)
+  var messages: List<Message> = [plain, packed_sample([0, 0, 0])]
+  expect unpack(edit messages) fails Overflow {}
+}
