@@ -1,0 +1,101 @@
+#!/usr/bin/env python3
+"""Records made-up runs in pieces, joins them with $PROGRAM, and checks every sample that comes out."""
+import os
+import random
+import subprocess
+from collections import namedtuple
+from pathlib import Path
+
+import plain_fit as fit
+
+Moment = namedtuple("Moment", "time distance heart_rate latitude")
+START = 1_168_070_400
+
+
+def make_run(rng, count, steps):
+    time, distance, run = START + rng.randrange(32), 0, []
+    for _ in range(count):
+        heart_rate = rng.choice([None, 0] + [rng.randrange(90, 190)] * 8)
+        run.append(Moment(time, distance, heart_rate, rng.randrange(-2**30, 2**30)))
+        step = rng.choice(steps)
+        time += step
+        distance += step * rng.randrange(200, 400)
+    return run
+
+
+def record(name, piece, order, is_saved):
+    watch = fit.Watch(order)
+    watch.add(fit.FILE_ID, None, [(0, fit.ENUM, 4)])
+    watch.timer(piece[0].time, True)
+    for moment in piece:
+        fields = [
+            (0, fit.SINT32, moment.latitude),
+            (fit.DISTANCE, fit.UINT32, moment.distance - piece[0].distance),
+        ]
+        if moment.heart_rate is not None:
+            fields.append((fit.HEART_RATE, fit.UINT8, moment.heart_rate))
+        watch.add(fit.SAMPLE, moment.time, fields)
+    Path(name).write_bytes(watch.saved() if is_saved else watch.interrupted())
+
+
+def join(first, second, out):
+    result = subprocess.run([os.environ["PROGRAM"], first, second, "-o", out], capture_output=True)
+    assert result.returncode == 0, result.stderr
+
+
+def check(name, run, pieces):
+    """Each piece is a range of positions in the run that a watch recorded."""
+    expected, gaps, unseen, last = [], [], 0, -1
+    for piece in pieces:
+        if 0 <= last < piece[0]:
+            unseen += run[piece[0]].distance - run[last].distance
+            gaps.append((run[last].time, run[piece[0]].time))
+        for moment in run[max(last + 1, piece[0]):piece[-1] + 1]:
+            expected.append(moment._replace(
+                distance=moment.distance - unseen, heart_rate=moment.heart_rate or None))
+        last = max(last, piece[-1])
+
+    messages = fit.read(Path(name).read_bytes())
+    assert messages[0][0] == fit.FILE_ID and messages[-1][0] == fit.ACTIVITY
+    samples, events, laps, [session] = (
+        [values for each, values in messages if each == kind]
+        for kind in (fit.SAMPLE, fit.EVENT, fit.LAP, fit.SESSION))
+
+    assert expected == [
+        Moment(each[fit.TIME], each[fit.DISTANCE], each[fit.HEART_RATE], each[0]) for each in samples]
+
+    edges = [expected[0].time, *(time for gap in gaps for time in gap), expected[-1].time]
+    assert [(each[fit.TIME], each[1]) for each in events] == [
+        (time, 4 * (i % 2)) for i, time in enumerate(edges)]
+
+    elapsed = expected[-1].time - expected[0].time
+    moving = elapsed - sum(end - start for start, end in gaps)
+    for field, total in [(7, elapsed * 1000), (8, moving * 1000), (9, expected[-1].distance)]:
+        assert session[field] == sum(lap[field] for lap in laps) == total
+
+    rates = [moment.heart_rate for moment in expected if moment.heart_rate]
+    assert abs(session[16] - sum(rates) / len(rates)) <= 0.5 if rates else session[16] is None
+
+
+def try_pieces(rng, run, pieces):
+    """Joins the pieces one after another, so any third is joined to the program's own output."""
+    names = [f"piece{i}.fit" for i in range(len(pieces))]
+    for name, piece in zip(names, pieces):
+        record(name, run[piece.start:piece.stop], rng.choice("<>"), rng.random() < 0.5)
+
+    so_far = names[0]
+    for name in names[1:]:
+        join(*rng.sample([so_far, name], 2), f"up-to-{name}")
+        so_far = f"up-to-{name}"
+    check(so_far, run, pieces)
+
+
+for seed in range(100):
+    print("seed", seed)
+    rng = random.Random(seed)
+    run = make_run(rng, 300, [1, 1, 1, 5, 31, 32, 33, 64])
+    starts = [0] + sorted(rng.sample(range(1, 300), rng.choice([1, 2])))
+    try_pieces(rng, run, [range(start, rng.randrange(start, 300) + 1) for start in starts])
+
+print("48 hours, at a sample each second")
+try_pieces(rng, make_run(rng, 172_800, [1]), [range(0, 86_000), range(86_400, 172_800)])
