@@ -53,3 +53,13 @@ test "more apps than FIT can number are refused" {
     recording.from_messages(after),
   ) fails apps.TooManyApps {}
 }
+
+test "a sample with as many fields as FIT allows still has room for its own" {
+  var crowded = Message.new(20, 1_000_000_000)
+  for number in u8(0)..255 {
+    if number is not 3 | 5 | 253 { crowded.set(number, :uint8, 1) }
+  }
+
+  found = recording.from_file(writer.write([crowded]))
+  expect recording.from_file(of(found, found).to_file()).track == found.track
+}
