@@ -13,3 +13,39 @@
 4. A missing heart rate stays missing. It's never written as zero, and never lowers an average.
 5. Time that wasn't recorded is shown as a pause, and my splits add up to my run.
 6. The joined file is a valid recording, written whole or not at all, and never over an original.
+
+## Other rules
+Reading
+- A file with no size in its header, or that ends before its checksum, is unfinished. It's read up
+  to the first message that's incomplete, makes no sense or runs into blank storage (0x00 or 0xff).
+- A finished file is refused if its checksum is wrong or a message makes no sense. Anything after
+  the checksum, even a chained FIT file, is left out with a warning.
+- A file is refused if it isn't an activity, has no sample with a date, or has something other than
+  an unsigned number in a field that the program has to interpret.
+- A sample with no time, or one from before the watch's clock was set, is left out with a warning.
+- If the clock jumps, the fewest samples are left out that leave the rest in order, with a warning.
+  Samples of one recording may share a second.
+- A distance that falls is held at its highest value until it recovers, with a warning.
+- A heart rate of zero counts as missing.
+
+Joining
+- Of two recordings that start together, the longer counts as the earlier, or else the first named.
+- A recording that ends within the other adds nothing, even during the other's pauses.
+- After an overlap, the distance carries on by the later odometer from the time of the earlier one's
+  last reading, interpolated if that falls between two readings.
+- The run lasts from its first sample to its last. Any gap between the recordings is a pause, even
+  one of a second. Within a recording only a stopped timer is, and the watch's distance stands.
+- A run of over 49 days or 42,949 km is refused, since FIT can't hold its totals.
+
+Splits
+- Splits end at whole kilometers of the odometer, timed to the nearest second at an even pace
+  between readings. The total distance is from the first reading to the last.
+- A heart rate is the plain mean of the samples' readings, without those taken inside a pause.
+
+The joined file
+- It replaces any file of that name, other than the two originals.
+- It names the earlier recording's watch. The sport is running unless a recording says otherwise.
+- Samples lose their running totals of calories, cycles and power, which would restart at the join,
+  and any app field that their file didn't describe.
+- A packed speed and distance, as older watches write, becomes a plain speed and distance.
+- The gap is written as a stopped timer, so that's how it's listed if the file is joined again.
