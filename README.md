@@ -43,17 +43,21 @@ read, and 3 if the output can't be written.
 - A gap is a pause, from the last sample before it to the first one after it.
 - An average heart rate is the rounded mean of the readings that exist, and there's none if there
   are no readings.
-- The splits cover the run from start to finish, each beginning where the one before it ends.
-- The command changes files only by a single save, after finding that it isn't to either original.
+- The splits cover the time from the first sample to the last, each beginning where the one before
+  it ends.
+- The command changes files only by a single save, and only after its check against overwriting an
+  original has passed. That the check recognizes an original is only tested.
 
 ## What's checked on every run
 Before it's saved, the joined file is decoded again, and must give the same samples and pauses.
 
 ## What's only tested
-Decoding and encoding the files, finding the samples and timer pauses in them, the distance at the
-end of an overlap, each split's times and which heart rates belong to it, the totals, the tables,
-and that a crash or a failing disk never leaves part of a file. One script checks whole joins, of up
-to 48 hours, against a separate FIT reader in Python.
+- Decoding and encoding the files, and finding the samples and timer pauses in them.
+- That timer pauses survive the join, and the distance at the end of an overlap.
+- Each split's times and distance, which heart rates belong to it, the totals and the tables.
+- That a crash or a failing disk never leaves part of a file.
+
+One script checks whole joins, of up to 48 hours, against a separate FIT reader in Python.
 
 Every test file is made up. No file from a real watch has been tried, and the output hasn't been
 given to Garmin's own tools.

@@ -49,11 +49,15 @@ pub fn by_kilometer(run: Track) -> List<Split> {
 }
 
 fn start_line(run: Track) -> Reading {
+  claim result.time == run.samples[0].time
+
   first = run.samples.first_where(sample => sample.distance is not none)
   Reading { time: run.start(), distance: first?.distance else 0 }
 }
 
 fn finish_line(run: Track) -> Reading {
+  claim result.time == run.samples[run.samples.size - 1].time
+
   Reading { time: run.end(), distance: run.last_reading_by(run.end())?.distance else 0 }
 }
 
