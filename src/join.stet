@@ -1,6 +1,6 @@
 // Joins two tracks into one.
 import ./fit/timestamps { Time }
-import ./track { Centimeters, Reading, Sample, Track }
+import ./track { Centimeters, Reading, Sample, Track, differs_only_in_distance }
 
 pub data TooFar {}
 
@@ -120,13 +120,6 @@ fn odometer_at(run: Track, time: Time) -> Int? {
     :down,
   ) else panic("a share is no more than the whole")
   before.distance + share
-}
-
-spec fn differs_only_in_distance(a: Sample, b: Sample) -> Bool {
-  a.time == b.time
-    and a.heart_rate == b.heart_rate
-    and a.extras == b.extras
-    and (a.distance is none) == (b.distance is none)
 }
 
 spec fn gain(from: Sample, to: Sample) -> Int? { (try to.distance) - (try from.distance) }

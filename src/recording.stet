@@ -7,7 +7,9 @@ import ./fit/profile { EventType }
 import ./fit/reader
 import ./fit/timestamps { Time }
 import ./ordering
-import ./track { Centimeters, HeartRate, Sample, Track, distance_never_falls }
+import ./track {
+  Centimeters, HeartRate, Sample, Track, differs_only_in_distance, distance_never_falls,
+}
 
 pub data Recording { track: Track, details: Details, apps: Apps, repairs: Repairs }
 
@@ -100,9 +102,16 @@ fn hold_distance(edit samples: List<Sample>) -> Int {
   claim distance_never_falls(samples)
   claim samples.size == old samples.size
   claim if distance_never_falls(old samples) { samples == old samples }
+  claim every i, sample in samples { differs_only_in_distance(sample, (old samples)[i]) }
+  claim every i, sample in samples {
+    if sample.distance is some(distance) { distance == highest_distance((old samples)[..i + 1]) }
+  }
+
+  claim result == range_list(0, samples.size).count(i => samples[i] != (old samples)[i])
 
   var highest: Centimeters = 0, held = 0
   for at in 0..samples.size {
+    invariant highest == highest_distance((old samples)[..at])
     invariant if distance_never_falls(old samples) {
       samples == old samples and every later in at..samples.size {
         if samples[later].distance is some(distance) { highest <= distance }
@@ -119,6 +128,11 @@ fn hold_distance(edit samples: List<Sample>) -> Int {
   }
 
   held
+}
+
+spec fn highest_distance(samples: [Sample]) -> Int {
+  last = samples.last() else return 0
+  max(highest_distance(samples[..samples.size - 1]), last.distance else 0)
 }
 
 fn add_timer_pauses(edit run: Track, messages: [Message]) {

@@ -32,6 +32,13 @@ test "a distance that dips is held until it recovers" {
   expect recording.repairs == Repairs { distance_held: 2 }
 }
 
+test "a sample whose distance is held keeps all else that it had" {
+  var dipped = sample_message(1, 99, 150)
+  dipped.set(4, :uint8, 88)
+  held = from_messages([sample_message(0, 100, 140), dipped]).track.samples[1]
+  expect held.time == dipped.time and held.heart_rate == 150 and held.extras.get(4) == 88
+}
+
 test "samples with no date or a stray time are left out and counted" {
   recording = from_messages([
     Message.new(20, 45),

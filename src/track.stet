@@ -39,6 +39,13 @@ pub spec fn distance_never_falls(samples: [Sample]) -> Bool {
   }
 }
 
+pub spec fn differs_only_in_distance(a: Sample, b: Sample) -> Bool {
+  a.time == b.time
+    and a.heart_rate == b.heart_rate
+    and a.extras == b.extras
+    and (a.distance is none) == (b.distance is none)
+}
+
 pub fn Track.new(take samples: List<Sample>) -> Track {
   require samples.size > 0, samples.is_sorted_by(sample => sample.time)
   proved require distance_never_falls(samples)
