@@ -3,9 +3,29 @@
 // Returns the positions of the most times that can be kept, in their order, without going back.
 // Keeping each time that isn't before the last would lose a whole run to one far in the future.
 pub fn longest_in_order(times: [Int]) -> List<Int> {
+  claim every at in result { 0 <= at < times.size }
+  claim every i in 1..result.size {
+    result[i - 1] < result[i] and times[result[i - 1]] <= times[result[i]]
+  }
+
+  claim result.is_empty() == times.is_empty()
+
+  // If the clock never went back, nothing is left out.
+  claim if times.is_sorted() { result == range_list(0, times.size) }
+
   // Of the sequences with n + 1 times, `ends[n]` is the end of the one that ends earliest.
   var ends = List<Int>(), previous = List<Int?>()
   for at, time in times {
+    invariant previous.size == at and (ends.size == 0) == (at == 0)
+    invariant every end in ends { 0 <= end < at }
+    invariant every i, link in previous {
+      if link is some(before) { 0 <= before < i and times[before] <= times[i] }
+    }
+
+    invariant if times.is_sorted() {
+      ends.size == at and every i in 0..at { ends[i] == i and (previous[i] else -1) == i - 1 }
+    }
+
     length = ends.partition_point(end => times[end] <= time)
     previous.push(ends.get(length - 1))
     if length == ends.size { ends.push(at) } else { ends[length] = at }
@@ -13,6 +33,20 @@ pub fn longest_in_order(times: [Int]) -> List<Int> {
 
   var kept = List<Int>(), next: Int? = ends.last()
   while next is some(at) {
+    invariant if next is some(n) { 0 <= n < times.size }
+    invariant every k in kept { 0 <= k < times.size }
+    invariant if kept.size > 0 {
+      next == previous[kept[kept.size - 1]]
+    } else {
+      next == ends.last()
+    }
+
+    invariant every i in 1..kept.size { previous[kept[i - 1]] == kept[i] }
+    invariant if times.is_sorted() {
+      (next else -1) == times.size - 1 - kept.size
+        and every i, k in kept { k == times.size - 1 - i }
+    }
+
     kept.push(at)
     next = previous[at]
   }
