@@ -43,6 +43,27 @@ pub fn from_file(file: [u8]) -> Recording {
 }
 
 pub fn from_messages(messages: [Message]) -> Recording {
+  // Each sample is as the watch recorded it, unless there's a warning that distances were held.
+  claim if succeeds {
+    every sample in result.track.samples {
+      any message in messages {
+        is_read_from(sample, message, result.repairs.distance_held > 0)
+      }
+    }
+  }
+
+  // None is left out without being counted, and so warned of.
+  claim if succeeds {
+    result.track.samples.size + result.repairs.untimed + result.repairs.out_of_order
+      == messages.count(each => each.kind() == profile.sample)
+  }
+
+  // Unless the clock went back, each one that has a date is kept.
+  spec sound = messages.filter(each => is_dated_sample(each))
+  claim if succeeds and sound.map(each => each.time else 0).is_sorted() {
+    are_read_from(result.track.samples, sound, result.repairs.distance_held > 0)
+  }
+
   found = details.find(messages)
   if found.file_id is some(id) and id.get(profile.file_id_type) != profile.activity_file {
     fail Unusable.not_activity
@@ -52,7 +73,7 @@ pub fn from_messages(messages: [Message]) -> Recording {
   if count == 0 { fail Unusable.no_samples }
 
   declared = apps.find(messages)
-  dated = messages.filter_map(each => to_sample(each, declared))
+  dated = dated_samples(messages, declared)
   var samples = ordering.longest_in_order(dated.map(each => Int(each.time))).map(at => dated[at])
   if samples.is_empty() { fail Unusable.clock_not_set }
 
@@ -72,8 +93,26 @@ fn calendar_time(message: Message) -> Time? {
   if time >= timestamps.first_calendar_time { time } else { none }
 }
 
+fn dated_samples(messages: [Message], declared: Apps) -> List<Sample> {
+  claim if succeeds {
+    are_read_from(result, messages.filter(each => is_dated_sample(each)), false)
+  }
+
+  var samples = List<Sample>()
+  for at, message in messages {
+    invariant are_read_from(samples, messages[..at].filter(each => is_dated_sample(each)), false)
+
+    if take to_sample(message, declared) is some(sample) { samples.push(sample) }
+  }
+
+  samples
+}
+
 // Returns none for another kind of message, or a sample that can't be placed in time.
 fn to_sample(message: Message, declared: Apps) -> Sample? {
+  claim if succeeds { (result is not none) == is_dated_sample(message) }
+  claim if succeeds and result is some(sample) { is_read_from(sample, message, false) }
+
   if message.kind() != profile.sample { return none }
   time = try calendar_time(message)
 
@@ -97,6 +136,29 @@ fn to_sample(message: Message, declared: Apps) -> Sample? {
   Sample { time, distance, heart_rate, extras }
 }
 
+spec fn is_dated_sample(message: Message) -> Bool {
+  message.kind() == profile.sample and (message.time else 0) >= timestamps.first_calendar_time
+}
+
+spec fn are_read_from(samples: [Sample], messages: [Message], may_be_held: Bool) -> Bool {
+  samples.size == messages.size
+    and every i, sample in samples { is_read_from(sample, messages[i], may_be_held) }
+}
+
+spec fn is_read_from(sample: Sample, message: Message, may_be_held: Bool) -> Bool {
+  message.kind() == profile.sample
+    and message.time == sample.time
+    and message.get(profile.sample_heart_rate) returns rate
+    and (if 0 < (rate else 0) < 255 {
+      sample.heart_rate == rate
+    } else {
+      sample.heart_rate is none
+    })
+    and message.get(profile.sample_distance) returns distance
+    and (sample.distance is none) == (distance is none)
+    and (may_be_held or sample.distance == distance)
+}
+
 // Holds the distance at its highest value wherever it dips. Returns how many samples that changed.
 fn hold_distance(edit samples: List<Sample>) -> Int {
   claim distance_never_falls(samples)
@@ -107,6 +169,7 @@ fn hold_distance(edit samples: List<Sample>) -> Int {
     if sample.distance is some(distance) { distance == highest_distance((old samples)[..i + 1]) }
   }
 
+  claim if result == 0 { samples == old samples }
   claim result == range_list(0, samples.size).count(i => samples[i] != (old samples)[i])
 
   var highest: Centimeters = 0, held = 0

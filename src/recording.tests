@@ -14,10 +14,14 @@ test "a heart rate that's absent, marked as missing or zero is missing" {
 
 test "other fields are kept, apart from running totals" {
   var message = sample_message(0, 5, 140)
-  message.set(4, :uint8, 88)
-  message.set(29, :uint32, 12_000)
+  others = List.filled_by(253, i => u8(i)).filter(number => number is not 3 | 5)
+  for number in others { message.set(number, :uint32, 1000 + Int(number)) }
+
+  // In FIT's profile, these count cycles (18, 19), power (28, 29) and calories (33).
+  kept = others.filter(number => number is not 18 | 19 | 28 | 29 | 33)
   extras = from_messages([message]).track.samples[0].extras
-  expect extras.layout.fields.size == 1 and extras.get(4) == 88
+  expect extras.layout.fields.map(field => field.number) == kept
+  expect kept.all(number => extras.get(number) == 1000 + u32(number))
 }
 
 test "a distance that dips is held until it recovers" {
@@ -68,6 +72,37 @@ test "a pause lasts from the timer's first stop to its next start" {
     sample_message(50, 100),
   ]).track
   expect pause_seconds(run) == [(10, 20), (40, 50)]
+}
+
+type Wait = Int where 0 <= it <= 5
+data Press { wait: Wait, starts: Bool }
+
+test "the pauses are the seconds of the run in which the timer stood still" (presses: List<Press>) {
+  var messages: List<Message> = [sample_message(4, 0), sample_message(30, 0)]
+  var now = 0, is_running = true, stopped = List<Int>()
+  for press in presses {
+    if not is_running { stopped.extend(List.filled_by(press.wait, i => now + i)) }
+    now += press.wait
+    is_running = press.starts
+    messages.push(timer_message(now, if press.starts { 0 } else { 4 }))
+  }
+
+  pauses = pause_seconds(from_messages(messages).track)
+  for second in 0..40 {
+    stood_still = if second < now { stopped.has(second) } else { not is_running }
+    expect pauses.any(((start, end)) => start <= second < end) == (4 <= second < 30 and stood_still)
+  }
+}
+
+test "a pause is kept however short or long it is" {
+  length = each(1, 301, 86_400)
+  run = from_messages([
+    sample_message(0, 0),
+    timer_message(10, 4),
+    timer_message(10 + length, 0),
+    sample_message(20 + length, 60),
+  ]).track
+  expect pause_seconds(run) == [(10, 10 + length)] and run.pauses[0].cause is :timer_stopped
 }
 
 test "a file with no run in it is refused" {
