@@ -1,6 +1,8 @@
 // Joins two tracks into one.
 import ./fit/timestamps { Time }
-import ./track { Centimeters, Reading, Sample, Track, differs_only_in_distance }
+import ./track {
+  Cause, Centimeters, Pause, Reading, Sample, Track, differs_only_in_distance, is_paused,
+}
 
 pub data TooFar {}
 
@@ -71,11 +73,10 @@ pub fn join(earlier: Track, later: Track) -> Track fails TooFar {
   }
 
   // A gap is a pause, from the last sample before it to the first one after it.
-  claim if succeeds and earlier.end() < later.start() {
-    any pause in result.pauses {
-      pause.start == earlier.end() and pause.end == later.start() and pause.cause is :not_recorded
-    }
-  }
+  claim if succeeds { marks_any_gap(result.pauses, earlier, later) }
+
+  // No pause is lost, and no other is made up.
+  claim if succeeds { has_the_pauses_of(result.pauses, earlier, later) }
 
   reached = earlier.last_reading_by(earlier.end()) else Reading { time: earlier.end(), distance: 0 }
 
@@ -87,13 +88,42 @@ pub fn join(earlier: Track, later: Track) -> Track fails TooFar {
   for sample in later.samples[overlap(earlier, later)..] { samples.push(shifted(sample, shift)) }
 
   var joined = Track.new(samples)
-  for pause in earlier.pauses { joined.add_pause(pause.start, pause.end, pause.cause) }
-  joined.add_pause(earlier.end(), later.start(), :not_recorded)
-  for pause in later.pauses {
-    joined.add_pause(max(pause.start, earlier.end()), pause.end, pause.cause)
+  add_pauses(edit joined, earlier, later)
+  joined
+}
+
+fn add_pauses(edit joined: Track, earlier: Track, later: Track) {
+  proved require joined.pauses.is_empty(), joined.start() == earlier.start()
+  proved require joined.end() == max(earlier.end(), later.end())
+  claim joined.samples == old joined.samples
+  claim marks_any_gap(joined.pauses, earlier, later)
+  claim has_the_pauses_of(joined.pauses, earlier, later)
+
+  for at, pause in earlier.pauses {
+    invariant joined.pauses == earlier.pauses[..at]
+
+    joined.add_pause(pause.start, pause.end, pause.cause)
   }
 
-  joined
+  joined.add_pause(earlier.end(), later.start(), :not_recorded)
+  spec so_far = joined.pauses
+  for at, pause in later.pauses {
+    invariant marks_any_gap(joined.pauses, earlier, later)
+    invariant every added in joined.pauses {
+      added.end
+        <= max(earlier.end(), if at == 0 { later.start() } else { later.pauses[at - 1].end })
+    }
+
+    invariant every time: Time {
+      every cause: Cause {
+        is_paused(joined.pauses, time, cause)
+          == (is_paused(so_far, time, cause)
+            or (time >= earlier.end() and is_paused(later.pauses[..at], time, cause)))
+      }
+    }
+
+    joined.add_pause(max(pause.start, earlier.end()), pause.end, pause.cause)
+  }
 }
 
 fn shifted(sample: Sample, shift: Int) -> Sample fails TooFar {
@@ -120,6 +150,30 @@ fn odometer_at(run: Track, time: Time) -> Int? {
     :down,
   ) else panic("a share is no more than the whole")
   before.distance + share
+}
+
+spec fn marks_any_gap(pauses: [Pause], earlier: Track, later: Track) -> Bool {
+  if earlier.end() < later.start() {
+    any pause in pauses {
+      pause.start == earlier.end() and pause.end == later.start() and pause.cause is :not_recorded
+    }
+  }
+}
+
+// Each second is paused or moving as it was in the track that supplies it, and for the same cause.
+spec fn has_the_pauses_of(pauses: [Pause], earlier: Track, later: Track) -> Bool {
+  every time: Time {
+    every cause: Cause {
+      is_paused(pauses, time, cause)
+        == if time < earlier.end() {
+          is_paused(earlier.pauses, time, cause)
+        } else if time < later.start() {
+          cause is :not_recorded
+        } else {
+          is_paused(later.pauses, time, cause)
+        }
+    }
+  }
 }
 
 spec fn gain(from: Sample, to: Sample) -> Int? { (try to.distance) - (try from.distance) }

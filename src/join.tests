@@ -54,6 +54,17 @@ test "timer pauses are kept, and in an overlap only the earlier track's" {
   expect pause_seconds(join(earlier, overlapping)) == [(10, 20), (100, 120)]
 }
 
+test "a timer pause is kept however short or long it is" {
+  length = each(1, 301, 86_400)
+  joined = join(
+    track_of([sample(0, 0), sample(100_000, 300)], [(10, 10 + length)]),
+    track_of([sample(200_000, 0), sample(300_000, 300)], [(200_000, 200_000 + length)]),
+  )
+  expect pause_seconds(joined)
+    == [(10, 10 + length), (100_000, 200_000), (200_000, 200_000 + length)]
+  expect joined.pauses.map(pause => pause.cause) == [:timer_stopped, :not_recorded, :timer_stopped]
+}
+
 test "a track with no distances leaves the other's alone" {
   expect centimeters(join(track_of([sample(0, none)]), track_of([sample(5, 2), sample(6, 5)])))
     == [none, some(0), 300]

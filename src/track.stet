@@ -21,7 +21,9 @@ pub type Track { pub readonly samples: List<Sample>, pub readonly pauses: List<P
   claim every pause in @pauses {
     @samples[0].time <= pause.start and pause.end <= @samples[@samples.size - 1].time
   }
-  claim every i in 1..@pauses.size { @pauses[i - 1].end <= @pauses[i].start }
+  claim every j in 0..@pauses.size {
+    every i in 0..j { @pauses[i].end <= @pauses[j].start }
+  }
 
 pub spec fn is_in_time_order(samples: [Sample]) -> Bool {
   every j in 0..samples.size {
@@ -44,6 +46,11 @@ pub spec fn differs_only_in_distance(a: Sample, b: Sample) -> Bool {
     and a.heart_rate == b.heart_rate
     and a.extras == b.extras
     and (a.distance is none) == (b.distance is none)
+}
+
+// Whether a pause with this cause covers the second that begins at `time`.
+pub spec fn is_paused(pauses: [Pause], time: Int, cause: Cause) -> Bool {
+  any pause in pauses { pause.start <= time < pause.end and pause.cause == cause }
 }
 
 pub fn Track.new(take samples: List<Sample>) -> Track {
