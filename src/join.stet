@@ -14,7 +14,7 @@ TooFar is Shown {
 
 // Whether `a` should be the earlier track of a join. Of two that start together, it's the longer.
 pub fn goes_first(a: Track, b: Track) -> Bool {
-  claim if result { a.start() <= b.start() } else { b.start() <= a.start() }
+  claim result == if a.start() == b.start() { a.end() >= b.end() } else { a.start() < b.start() }
 
   (a.start(), -a.end()) <= (b.start(), -b.end())
 }
@@ -68,6 +68,21 @@ pub fn join(earlier: Track, later: Track) -> Track fails TooFar {
         if are_consecutive_readings(result.samples, i, j) {
           gain(result.samples[i], result.samples[j]) == 0
         }
+      }
+    }
+  }
+
+  // Gap or overlap, each distance that's added is the earlier track's last, plus what the later
+  // odometer has counted since then. So no stretch is lost, and none is counted twice.
+  spec last = earlier.samples.last_where(sample => sample.distance is not none)
+  claim if succeeds {
+    every i, sample in kept {
+      if sample.distance is some(recorded) and result.samples[seam + i].distance is some(total) {
+        showed(
+          later.samples,
+          last?.time else earlier.end(),
+          recorded - (total - (last?.distance else 0)),
+        )
       }
     }
   }
@@ -136,6 +151,7 @@ fn shifted(sample: Sample, shift: Int) -> Sample fails TooFar {
 // Returns what a track's odometer showed at `time`, or none if it has no reading after that. Before
 // its first reading nothing was measured, so that counts as standing still.
 fn odometer_at(run: Track, time: Time) -> Int? {
+  claim if result is some(shown) { showed(run.samples, time, shown) }
   claim every sample in run.samples {
     if sample.time > time and sample.distance is some(distance) {
       result is some(shown) and shown <= distance
@@ -174,6 +190,16 @@ spec fn has_the_pauses_of(pauses: [Pause], earlier: Track, later: Track) -> Bool
         }
     }
   }
+}
+
+// Whether an odometer showed `shown` at `time`, at an even pace between its readings.
+spec fn showed(samples: [Sample], time: Int, shown: Int) -> Bool {
+  after =
+    samples.first_where(each => each.time > time and each.distance is not none) else return false
+  before = samples.last_where(each => each.time <= time and each.distance is not none)
+    else return after.distance == shown
+  (from, to) = (before.distance else 0, after.distance else 0)
+  shown == from + (to - from) * (time - before.time) / (after.time - before.time)
 }
 
 spec fn gain(from: Sample, to: Sample) -> Int? { (try to.distance) - (try from.distance) }
