@@ -5,29 +5,65 @@ import ./details { Details }
 import ./fit/writer
 import ./join
 import ./recording { Recording }
-import ./track { Track }
+import ./track { Sample, Track }
 
 // `overlap` is how many of the later recording's samples were left out.
 pub data Joined { track: Track, details: Details, apps: Apps, overlap: Int }
 
 // The recordings may be in either order.
-pub fn of(take a: Recording, take b: Recording) -> Joined {
+pub fn of(a: Recording, b: Recording) -> Joined {
+  spec earlier = if join.goes_first(a.track, b.track) { a } else { b }
+  spec later = if join.goes_first(a.track, b.track) { b } else { a }
+  claim if succeeds { is_made_from(result, earlier, later) }
+  claim if fails {
+    fails apps.TooManyApps or join.join(earlier.track, later.track) fails
+  }
+
   if join.goes_first(a.track, b.track) { in_order(a, b) } else { in_order(b, a) }
 }
 
-fn in_order(earlier: Recording, take later: Recording) -> Joined {
+fn in_order(earlier: Recording, later: Recording) -> Joined {
   var all_apps = earlier.apps
   numbers = all_apps.merge(later.apps)
-  later.track.edit_extras((edit extras) => extras.renumber_apps(field => {
+
+  var run = join.join(earlier.track, later.track)
+  spec plain = run
+  run.edit_extras(earlier.track.samples.size, (edit extras) => extras.renumber_apps(field => {
     numbers.get(field.app) else panic("a recording only keeps the fields of its declared apps")
   }))
 
   Joined {
-    track: join.join(earlier.track, later.track),
+    track: run,
     details: earlier.details.filled_from(later.details),
     apps: all_apps,
     overlap: join.overlap(earlier.track, later.track),
   }
+}
+
+// The track is `join.join`'s, so all that's claimed of that holds here too, app fields aside.
+spec fn is_made_from(whole: Joined, earlier: Recording, later: Recording) -> Bool {
+  seam = earlier.track.samples.size
+  earlier.track.start() <= later.track.start()
+    and join.join(earlier.track, later.track) returns plain
+    and whole.track.pauses == plain.pauses
+    and whole.track.samples.size == plain.samples.size
+    and whole.track.samples[..seam] == earlier.track.samples
+    and (every i, sample in whole.track.samples {
+      differs_only_in_app_fields(sample, plain.samples[i])
+    })
+    and whole.overlap == seam + later.track.samples.size - whole.track.samples.size
+    and whole.details.file_id == (earlier.details.file_id else later.details.file_id)
+    and whole.details.sport == (earlier.details.sport else later.details.sport)
+    and whole.details.utc_offset == (earlier.details.utc_offset else later.details.utc_offset)
+}
+
+spec fn differs_only_in_app_fields(a: Sample, b: Sample) -> Bool {
+  a.time == b.time
+    and a.distance == b.distance
+    and a.heart_rate == b.heart_rate
+    and a.extras.values == b.extras.values
+    and a.extras.layout.fields == b.extras.layout.fields
+    and a.extras.layout.order == b.extras.layout.order
 }
 
 pub fn Joined.to_file(self) -> List<u8> {

@@ -1,6 +1,6 @@
 import ./fit/message { AppField, Message }
 import ./fit/reader
-import ./sketch { sample_message }
+import ./sketch { sample_message, zero }
 
 // Declares an app with one field. Its maker's code is what tells it from other apps.
 fn app_messages(number: Int, maker: Int) -> List<Message> {
@@ -43,6 +43,39 @@ test "each app's values stay with that app, though its number changed in the res
   // App 9 was never declared, so its value is left out.
   expect found == [(100, 11), (200, 22), (100, 12)]
   expect makers.size == 2
+}
+
+test "only the later recording's app fields are renumbered, after an overlap too" {
+  before = app_messages(0, 100) + sample_with(0, [(0, 11)]) + sample_with(10, [(0, 12)])
+  after = app_messages(0, 200) + sample_with(10, [(0, 21)]) + sample_with(20, [(0, 22)])
+  whole = of(recording.from_messages(before), recording.from_messages(after))
+  expect whole.track.samples.map(each => {
+    (each.extras.layout.app_fields[0].app, each.extras.app_values[0])
+  }) == [(0, 11), (0, 12), (1, 22)]
+}
+
+// Each of the details is `mark`, so that it shows which recording it came from.
+fn recording_with_details(second: Int, mark: Int) -> Recording {
+  var watch = Message.new(0), sport = Message.new(12), summary = Message.new(34, zero)
+  watch.set(0, :choice, 4)
+  watch.set(1, :uint16, mark)
+  sport.set(0, :choice, mark)
+  summary.set(5, :uint32, zero + mark)
+  recording.from_messages([watch, sport, sample_message(second, 0), summary])
+}
+
+test "the file has the earlier recording's watch, sport and time zone, or else the later one's" {
+  (earlier, mark) =
+    each((recording_with_details(0, 11), 11), (recording.from_messages([sample_message(0, 0)]), 22))
+  later = recording_with_details(60, 22)
+  found = recording.from_file(each(of(earlier, later), of(later, earlier)).to_file()).details
+  watch = found.file_id else panic("every joined file names a watch")
+  expect watch.get(1) == u32(mark) and found.sport?.code == mark and found.utc_offset == mark
+}
+
+test "of two recordings of just the same time, the first named is kept" {
+  (a, b) = (recording_with_details(0, 11), recording_with_details(0, 22))
+  expect of(a, b).details == a.details and of(b, a).details == b.details
 }
 
 test "more apps than FIT can number are refused" {

@@ -72,8 +72,9 @@ pub fn Track.add_pause(edit self, start: Time, end: Time, cause: Cause) {
   if from < to { @pauses.push(Pause { start: from, end: to, cause }) }
 }
 
-pub fn Track.edit_extras(edit self, change: fn(edit Message)) {
-  for edit each in @samples { change(edit each.extras) }
+// Changes the extras of each sample from position `first` on.
+pub fn Track.edit_extras(edit self, first: Size, change: fn(edit Message)) {
+  for at in first..@samples.size { change(edit @samples[at].extras) }
 }
 
 pub fn Sample.reading(self) -> Reading? { Reading { time: @time, distance: try @distance } }
