@@ -67,6 +67,9 @@ spec fn differs_only_in_app_fields(a: Sample, b: Sample) -> Bool {
 }
 
 pub fn Joined.to_file(self) -> List<u8> {
+  // This holds because of the check below, which runs every time.
+  claim if succeeds { reads_back_as(result, @track) }
+
   file = writer.write(activity.to_messages(@track, @details, @apps))
 
   // The runner may well delete the originals, so a bug here mustn't go unnoticed.
@@ -75,10 +78,23 @@ pub fn Joined.to_file(self) -> List<u8> {
 }
 
 fn holds(file: [u8], run: Track) -> Bool {
+  claim if result { reads_back_as(file, run) }
+
   found = recording.from_file(file) catch _ { return false }
   found.repairs == recording.Repairs {}
     and found.track.samples == run.samples
     and pause_times(found.track) == pause_times(run)
+}
+
+// A file doesn't say why it's paused, so the causes aren't compared.
+spec fn reads_back_as(file: [u8], run: Track) -> Bool {
+  recording.from_file(file) returns found
+    and found.repairs == recording.Repairs {}
+    and found.track.samples == run.samples
+    and found.track.pauses.size == run.pauses.size
+    and every i, pause in found.track.pauses {
+      pause.start == run.pauses[i].start and pause.end == run.pauses[i].end
+    }
 }
 
 fn pause_times(run: Track) -> List<(Int, Int)> { run.pauses.map(pause => (pause.start, pause.end)) }

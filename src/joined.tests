@@ -1,6 +1,6 @@
 import ./fit/message { AppField, Message }
 import ./fit/reader
-import ./sketch { sample_message, zero }
+import ./sketch { sample, sample_message, track_of, zero }
 
 // Declares an app with one field. Its maker's code is what tells it from other apps.
 fn app_messages(number: Int, maker: Int) -> List<Message> {
@@ -95,4 +95,37 @@ test "a sample with as many fields as FIT allows still has room for its own" {
 
   found = recording.from_file(writer.write([crowded]))
   expect recording.from_file(of(found, found).to_file()).track == found.track
+}
+
+fn file_of(run: Track) -> List<u8> { writer.write(activity.to_messages(run, Details {})) }
+
+fn ending_with(last: Sample, pauses: [(Int, Int)] = [(10, 20)]) -> Track {
+  track_of([sample(0, 0, 140), last], pauses)
+}
+
+test "the check before saving notices any difference in a sample or a pause" {
+  last = sample(60, 200, 150)
+  var with_cadence = copy last
+  with_cadence.extras.set(4, :uint8, 88)
+  wrong = each(
+    ending_with(sample(61, 200, 150)),
+    ending_with(sample(60, 201, 150)),
+    ending_with(sample(60, 200, none)),
+    ending_with(with_cadence),
+    ending_with(last, []),
+    ending_with(last, [(11, 20)]),
+    ending_with(last, [(10, 21)]),
+    track_of([sample(0, 0, 140), last, last], [(10, 20)]),
+  )
+  expect holds(file_of(wrong), wrong) and not holds(file_of(wrong), ending_with(last))
+}
+
+test "the check before saving notices a file that's damaged, cut off or too long" {
+  run = ending_with(sample(60, 200, 150))
+  file = file_of(run)
+  var damaged = copy file
+  damaged[file.size - 1] ^= 1
+  expect not holds(damaged, run)
+  expect not holds(file[..file.size - 2], run)
+  expect not holds(file + [0], run)
 }

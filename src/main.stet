@@ -49,6 +49,26 @@ fn run(options: Options) {
   claim io.save.calls.size <= 1
   claim before io.save(_, _, _) { is_an_input returned false }
 
+  // What's saved and printed is the join of the two recordings that were named.
+  claim before joined.of(a, b) {
+    (any load(file) returned found { identical(file, options.first) and identical(found, a) })
+      and any load(file) returned found { identical(file, options.second) and identical(found, b) }
+  }
+
+  claim before joined.Joined.to_file(whole) {
+    last joined.of returned made and identical(made, whole)
+  }
+
+  claim before report.tables(whole) { last joined.of returned made and identical(made, whole) }
+  claim before io.save(path, bytes, is_durable) {
+    identical(path, options.out.path())
+      and is_durable
+      and last joined.Joined.to_file returned file
+      and file == bytes
+  }
+
+  claim if succeeds { io.save returned _ }
+
   (first, second) = (load(options.first), load(options.second))
   overwrites = is_an_input(options) catch e {
     fail Failure { trouble: :bad_argument, message: "{e}" }
