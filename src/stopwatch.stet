@@ -6,10 +6,41 @@ import ./track { Pause, Track }
 data Stop { pause: Pause, moving: Int }
 
 pub type Stopwatch { start: Time, stops: List<Stop> }
+  claim every stop in @stops { @start <= stop.pause.start }
+  claim every j in 0..@stops.size {
+    every i in 0..j {
+      @stops[i].pause.end <= @stops[j].pause.start and @stops[i].moving <= @stops[j].moving
+    }
+  }
+  claim every at, stop in @stops {
+    stop.moving
+      == if at == 0 {
+        stop.pause.start - @start
+      } else {
+        @stops[at - 1].moving + stop.pause.start - @stops[at - 1].pause.end
+      }
+  }
+
+// The seconds before `time` that are in a pause.
+pub spec fn paused_before(pauses: [Pause], time: Int) -> Int {
+  pauses.sum(pause => min(pause.end, time) - min(pause.start, time))
+}
+
+pub spec fn Stopwatch.pauses(self) -> [Pause] { @stops.map(stop => stop.pause) }
+
+pub spec fn Stopwatch.follows(self, run: Track) -> Bool {
+  @start == run.start() and @pauses() == run.pauses
+}
 
 pub fn Stopwatch.new(run: Track) -> Stopwatch {
+  claim result.follows(run)
+
   var stops = List<Stop>(), paused = 0
-  for pause in run.pauses {
+  for at, pause in run.pauses {
+    invariant stops.size == at and every i, stop in stops { stop.pause == run.pauses[i] }
+    invariant paused
+      == if at == 0 { 0 } else { stops[at - 1].pause.end - run.start() - stops[at - 1].moving }
+
     stops.push(Stop { pause, moving: pause.start - run.start() - paused })
     paused += pause.end - pause.start
   }
@@ -19,12 +50,20 @@ pub fn Stopwatch.new(run: Track) -> Stopwatch {
 
 // Returns the seconds of moving time from the start of the run to `time`.
 pub fn Stopwatch.moving_at(self, time: Time) -> Int {
+  claim result == time - @start - paused_before(@pauses(), time)
+
+  spec count = @stops.partition_point(each => each.pause.start < time)
+  proof @paused_in_first(count, time)
   stop = @last_stop_before(time) else return time - @start
   stop.moving + max(time - stop.pause.end, 0)
 }
 
 // Returns the first time at which the stopwatch showed `moving`.
 pub fn Stopwatch.time_at(self, moving: Int) -> Time {
+  require moving >= 0
+  claim result >= @start and @moving_at(result) == moving
+  claim if result > @start { @moving_at(result - 1) < moving }
+
   stop = @stops[..@stops.partition_point(each => each.moving < moving)].last()
     else return @start + moving
   stop.pause.end + moving - stop.moving
@@ -32,9 +71,32 @@ pub fn Stopwatch.time_at(self, moving: Int) -> Time {
 
 // The seconds at which a pause starts and ends count as moving.
 pub fn Stopwatch.is_paused_at(self, time: Time) -> Bool {
+  claim result == any pause in @pauses() { pause.start < time < pause.end }
+
   @last_stop_before(time) is some(stop) and time < stop.pause.end
 }
 
 fn Stopwatch.last_stop_before(self, time: Time) -> Stop? {
   try @stops[..@stops.partition_point(each => each.pause.start < time)].last()
+}
+
+// If just the first `count` stops begin before `time`, the last of those says how long was paused.
+proof fn Stopwatch.paused_in_first(self, count: Int, time: Int) {
+  require 0 <= count <= @stops.size
+  require every at, stop in @stops { (at < count) == (stop.pause.start < time) }
+  claim paused_before(@pauses(), time)
+    == if count == 0 {
+      0
+    } else {
+      min(time, @stops[count - 1].pause.end) - @start - @stops[count - 1].moving
+    }
+
+  prove every n in 0..=@stops.size {
+    paused_before(@pauses()[..n], time)
+      == if min(n, count) == 0 {
+        0
+      } else {
+        min(time, @stops[min(n, count) - 1].pause.end) - @start - @stops[min(n, count) - 1].moving
+      }
+  }
 }
