@@ -1,8 +1,10 @@
 // Divides a run at each whole kilometer of its odometer.
+part proofs/splits
+
 import ./fit/timestamps { Time }
 import ./pulse { Pulse }
-import ./stopwatch { Stopwatch }
-import ./track { Reading, Sample, Track }
+import ./stopwatch { Stopwatch, all_pauses_are_in_the_run, moving_between, moving_time_is_bounded }
+import ./track { Pause, Reading, Sample, Track, never_overlap }
 
 pub const kilometer = 100_000
 
@@ -16,7 +18,11 @@ pub fn Split.paused(self) -> Int { @elapsed() - @moving }
 
 pub fn whole_run(run: Track) -> Split {
   claim result.from == start_line(run) and result.to == finish_line(run)
+  claim result.elapsed() - result.moving == run.pauses.sum(pause => pause.end - pause.start)
+  claim result.moving >= 0 and result.distance() >= 0
 
+  proof all_pauses_are_in_the_run(run)
+  proof moving_time_is_bounded(run.pauses, run.start(), run.end())
   measure(start_line(run), finish_line(run), run.samples, Stopwatch.new(run))
 }
 
@@ -25,6 +31,25 @@ pub fn by_kilometer(run: Track) -> List<Split> {
   claim result.size > 0
   claim result[0].from == start_line(run) and result[result.size - 1].to == finish_line(run)
   claim every i in 1..result.size { result[i].from == result[i - 1].to }
+
+  // Each split ends at the next whole kilometer, unless the run ends first.
+  claim every split in result {
+    split.to.distance == min(next_mark(split.from.distance), finish_line(run).distance)
+  }
+
+  // Each kilometer ends when the readings on either side of it say that it does.
+  claim every i in 0..result.size - 1 { is_on_pace(result[i].to, run.readings(), run.pauses) }
+
+  // None is empty, unless the whole run is.
+  claim result.size == 1 or every split in result { split.distance() > 0 }
+
+  // A split's paused time is the part of the pauses that falls within it, and the rest is moving.
+  claim every split in result { is_timed(split, run.pauses) }
+
+  // No time or distance is negative.
+  claim every split in result {
+    0 <= split.moving <= split.elapsed() and split.distance() >= 0
+  }
 
   stopwatch = Stopwatch.new(run)
   var ends = kilometer_marks(run, stopwatch)
@@ -39,6 +64,11 @@ pub fn by_kilometer(run: Track) -> List<Split> {
         and splits[i].from == if i == 0 { start_line(run) } else { ends[i - 1] }
     }
 
+    invariant every split in splits {
+      is_timed(split, run.pauses) and 0 <= split.moving <= split.elapsed()
+    }
+
+    proof moving_time_is_bounded(run.pauses, from.time, to.time)
     count = rest.partition_point(sample => sample.time <= to.time)
     splits.push(measure(from, to, rest[..count], stopwatch))
     from = to
@@ -50,6 +80,7 @@ pub fn by_kilometer(run: Track) -> List<Split> {
 
 fn start_line(run: Track) -> Reading {
   claim result.time == run.samples[0].time
+  claim result.distance == (run.readings().first()?.distance else 0)
 
   first = run.samples.first_where(sample => sample.distance is not none)
   Reading { time: run.start(), distance: first?.distance else 0 }
@@ -57,19 +88,57 @@ fn start_line(run: Track) -> Reading {
 
 fn finish_line(run: Track) -> Reading {
   claim result.time == run.samples[run.samples.size - 1].time
+  claim result.distance == (run.readings().last()?.distance else 0)
 
   Reading { time: run.end(), distance: run.last_reading_by(run.end())?.distance else 0 }
 }
 
 // Returns when each whole kilometer between the start and the finish was reached.
 fn kilometer_marks(run: Track, stopwatch: Stopwatch) -> List<Reading> {
+  proved require stopwatch.follows(run)
+  spec first = next_mark(start_line(run).distance)
+  claim every k, mark in result {
+    mark.distance == first + k * kilometer and mark.distance < finish_line(run).distance
+  }
+
+  claim finish_line(run).distance <= first + result.size * kilometer
+  claim every mark in result { run.start() <= mark.time <= run.end() }
+  claim every k in 1..result.size { result[k - 1].time <= result[k].time }
+  claim every mark in result { is_on_pace(mark, run.readings(), run.pauses) }
+
   readings = run.readings()
   finish = finish_line(run).distance
 
   var marks = List<Reading>(), next = (start_line(run).distance / kilometer + 1) * kilometer
   for i in 1..readings.size {
+    invariant next == first + marks.size * kilometer
+    invariant if readings.size > 0 { readings[i - 1].distance < next or finish <= next }
+    invariant every mark in marks { run.start() <= mark.time <= readings[i - 1].time }
+
     while next <= readings[i].distance and next < finish {
+      invariant next == first + marks.size * kilometer
+      invariant readings[i - 1].distance < next or finish <= next
+      invariant every mark in marks { run.start() <= mark.time <= readings[i].time }
+      invariant if marks.last() is some(mark) {
+        mark.time <= readings[i - 1].time
+          or is_crossing(mark, readings[i - 1], readings[i], run.pauses)
+      }
+
       time = crossing_time(readings[i - 1], readings[i], next, stopwatch)
+      spec mark = Reading { time, distance: next }
+      prove is_crossing(mark, readings[i - 1], readings[i], run.pauses)
+      prove if marks.last() is some(previous) and previous.time > readings[i - 1].time {
+        previous.time <= time
+      } by {
+        crossings_are_in_order(
+          marks[marks.size - 1],
+          mark,
+          readings[i - 1],
+          readings[i],
+          run.pauses,
+        )
+      }
+
       marks.push(Reading { time, distance: next })
       next += kilometer
     }
@@ -81,13 +150,29 @@ fn kilometer_marks(run: Track, stopwatch: Stopwatch) -> List<Reading> {
 // Assumes an even pace over the moving time between two readings, and rounds to a second.
 fn crossing_time(before: Reading, after: Reading, distance: Int, stopwatch: Stopwatch) -> Time {
   require before.distance < distance <= after.distance
+  proved require stopwatch.start <= before.time <= after.time
+  claim before.time <= result <= after.time
+  claim is_crossing(Reading { time: result, distance }, before, after, stopwatch.pauses())
 
+  spec pauses = stopwatch.pauses()
+  proof moving_time_is_bounded(pauses, before.time, after.time)
   (start, end) = (stopwatch.moving_at(before.time), stopwatch.moving_at(after.time))
   share = (end - start).mul_div(
     distance - before.distance,
     after.distance - before.distance,
     :half_even,
   ) else panic("a share is no more than the whole")
+
+  prove is_rounded_share(
+    share,
+    end - start,
+    distance - before.distance,
+    after.distance - before.distance,
+  )
+  prove 0 <= share <= end - start
+  spec first = stopwatch.time_at(start + share)
+  proof if first < before.time { moving_time_is_bounded(pauses, first, before.time) }
+  proof if first > after.time { moving_time_is_bounded(pauses, after.time, first - 1) }
 
   // If `before` is in or at the end of a pause, the stopwatch showed its time earlier too.
   max(stopwatch.time_at(start + share), before.time)
@@ -100,4 +185,34 @@ fn measure(from: Reading, to: Reading, samples: [Sample], stopwatch: Stopwatch) 
     samples.map(each => if stopwatch.is_paused_at(each.time) { none } else { each.heart_rate })
   moving = stopwatch.moving_at(to.time) - stopwatch.moving_at(from.time)
   Split { from, to, moving, pulse: pulse.summarize(rates) }
+}
+
+spec fn next_mark(distance: Int) -> Int { (distance / 100_000 + 1) * 100_000 }
+
+spec fn is_timed(split: Split, pauses: [Pause]) -> Bool {
+  split.moving == moving_between(pauses, split.from.time, split.to.time)
+}
+
+spec fn is_on_pace(mark: Reading, readings: [Reading], pauses: [Pause]) -> Bool {
+  any i in 1..readings.size { is_crossing(mark, readings[i - 1], readings[i], pauses) }
+}
+
+// Whether `mark` is within half a second of an even pace between two readings, leaving out pauses.
+// Of the times in a pause, only the first will do.
+spec fn is_crossing(mark: Reading, before: Reading, after: Reading, pauses: [Pause]) -> Bool {
+  opaque
+  before.distance < mark.distance <= after.distance
+    and before.time <= mark.time <= after.time
+    and is_rounded_share(
+      moving_between(pauses, before.time, mark.time),
+      moving_between(pauses, before.time, after.time),
+      mark.distance - before.distance,
+      after.distance - before.distance,
+    )
+    and (mark.time == before.time or moving_between(pauses, mark.time - 1, mark.time) > 0)
+}
+
+// Whether `share` is the nearest number to `amount * part / whole`.
+spec fn is_rounded_share(share: Int, amount: Int, part: Int, whole: Int) -> Bool {
+  -whole <= 2 * (share * whole - amount * part) <= whole
 }

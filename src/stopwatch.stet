@@ -1,11 +1,11 @@
 // Converts between the time of day and moving time, which stands still in each pause.
 import ./fit/timestamps { Time }
-import ./track { Pause, Track }
+import ./track { Pause, Track, never_overlap }
 
 // `moving` is the seconds on the stopwatch throughout the pause.
 data Stop { pause: Pause, moving: Int }
 
-pub type Stopwatch { start: Time, stops: List<Stop> }
+pub type Stopwatch { pub readonly start: Time, stops: List<Stop> }
   claim every stop in @stops { @start <= stop.pause.start }
   claim every j in 0..@stops.size {
     every i in 0..j {
@@ -26,7 +26,31 @@ pub spec fn paused_before(pauses: [Pause], time: Int) -> Int {
   pauses.sum(pause => min(pause.end, time) - min(pause.start, time))
 }
 
-pub spec fn Stopwatch.pauses(self) -> [Pause] { @stops.map(stop => stop.pause) }
+pub spec fn moving_between(pauses: [Pause], from: Int, to: Int) -> Int {
+  to - from - (paused_before(pauses, to) - paused_before(pauses, from))
+}
+
+pub proof fn moving_time_is_bounded(pauses: [Pause], from: Int, to: Int) {
+  require never_overlap(pauses), from <= to
+  claim 0 <= moving_between(pauses, from, to) <= to - from
+
+  prove every n in 1..=pauses.size {
+    0
+      <= paused_before(pauses[..n], to) - paused_before(pauses[..n], from)
+      <= max(min(pauses[n - 1].end, to) - from, 0)
+  }
+}
+
+pub proof fn all_pauses_are_in_the_run(run: Track) {
+  claim paused_before(run.pauses, run.start()) == 0
+  claim paused_before(run.pauses, run.end()) == run.pauses.sum(pause => pause.end - pause.start)
+}
+
+pub spec fn Stopwatch.pauses(self) -> [Pause] {
+  claim never_overlap(result)
+
+  @stops.map(stop => stop.pause)
+}
 
 pub spec fn Stopwatch.follows(self, run: Track) -> Bool {
   @start == run.start() and @pauses() == run.pauses

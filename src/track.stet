@@ -21,9 +21,7 @@ pub type Track { pub readonly samples: List<Sample>, pub readonly pauses: List<P
   claim every pause in @pauses {
     @samples[0].time <= pause.start and pause.end <= @samples[@samples.size - 1].time
   }
-  claim every j in 0..@pauses.size {
-    every i in 0..j { @pauses[i].end <= @pauses[j].start }
-  }
+  claim never_overlap(@pauses)
 
 pub spec fn is_in_time_order(samples: [Sample]) -> Bool {
   every j in 0..samples.size {
@@ -38,6 +36,12 @@ pub spec fn distance_never_falls(samples: [Sample]) -> Bool {
         before <= after
       }
     }
+  }
+}
+
+pub spec fn never_overlap(pauses: [Pause]) -> Bool {
+  every j in 0..pauses.size {
+    every i in 0..j { pauses[i].end <= pauses[j].start }
   }
 }
 
@@ -79,7 +83,22 @@ pub fn Track.edit_extras(edit self, first: Size, change: fn(edit Message)) {
 
 pub fn Sample.reading(self) -> Reading? { Reading { time: @time, distance: try @distance } }
 
-pub fn Track.readings(self) -> List<Reading> { @samples.filter_map(each => each.reading()) }
+pub fn Track.readings(self) -> List<Reading> {
+  claim every reading: Reading {
+    result.has(reading) == any sample in @samples {
+      sample.time == reading.time and sample.distance == reading.distance
+    }
+  }
+
+  claim every reading in result { @start() <= reading.time <= @end() }
+  claim every j in 0..result.size {
+    every i in 0..j {
+      result[i].time <= result[j].time and result[i].distance <= result[j].distance
+    }
+  }
+
+  @samples.filter_map(each => each.reading())
+}
 
 pub fn Track.last_reading_by(self, time: Time) -> Reading? {
   at = try @samples.find_last_where(each => each.time <= time and each.distance is not none)
