@@ -4,7 +4,7 @@ part proofs/splits
 import ./fit/timestamps { Time }
 import ./pulse { Pulse }
 import ./stopwatch { Stopwatch, all_pauses_are_in_the_run, moving_between, moving_time_is_bounded }
-import ./track { Pause, Reading, Sample, Track, never_overlap }
+import ./track { HeartRate, Pause, Reading, Sample, Track, never_overlap }
 
 pub const kilometer = 100_000
 
@@ -19,7 +19,8 @@ pub fn Split.paused(self) -> Int { @elapsed() - @moving }
 pub fn whole_run(run: Track) -> Split {
   claim result.from == start_line(run) and result.to == finish_line(run)
   claim result.elapsed() - result.moving == run.pauses.sum(pause => pause.end - pause.start)
-  claim result.moving >= 0 and result.distance() >= 0
+  claim is_timed(result, run.pauses) and result.moving >= 0 and result.distance() >= 0
+  claim has_pulse_of(result, run.samples, run.pauses)
 
   proof all_pauses_are_in_the_run(run)
   proof moving_time_is_bounded(run.pauses, run.start(), run.end())
@@ -51,6 +52,17 @@ pub fn by_kilometer(run: Track) -> List<Split> {
     0 <= split.moving <= split.elapsed() and split.distance() >= 0
   }
 
+  // They add up to the run.
+  spec whole = whole_run(run)
+  claim result.sum(split => split.moving) == whole.moving
+  claim result.sum(split => split.to.time - split.from.time - split.moving) == whole.paused()
+  claim result.sum(split => split.to.distance - split.from.distance) == whole.distance()
+
+  // Each sample's heart rate counts toward just one split.
+  claim every i, split in result {
+    has_pulse_of(split, samples_in(run, split, i == 0), run.pauses)
+  }
+
   stopwatch = Stopwatch.new(run)
   var ends = kilometer_marks(run, stopwatch)
   ends.push(finish_line(run))
@@ -68,8 +80,20 @@ pub fn by_kilometer(run: Track) -> List<Split> {
       is_timed(split, run.pauses) and 0 <= split.moving <= split.elapsed()
     }
 
+    invariant splits.sum(split => split.moving)
+      == moving_between(run.pauses, run.start(), from.time)
+    invariant splits.sum(split => split.to.time - split.from.time - split.moving)
+      == from.time - run.start() - splits.sum(split => split.moving)
+    invariant splits.sum(split => split.to.distance - split.from.distance)
+      == from.distance - start_line(run).distance
+    invariant rest == run.samples[if at == 0 { 0 } else { count_by(run, from.time) }..]
+    invariant every i, split in splits {
+      has_pulse_of(split, samples_in(run, split, i == 0), run.pauses)
+    }
+
     proof moving_time_is_bounded(run.pauses, from.time, to.time)
     count = rest.partition_point(sample => sample.time <= to.time)
+    prove count == count_by(run, to.time) - (run.samples.size - rest.size)
     splits.push(measure(from, to, rest[..count], stopwatch))
     from = to
     rest = rest[count..]
@@ -180,6 +204,8 @@ fn crossing_time(before: Reading, after: Reading, distance: Int, stopwatch: Stop
 
 fn measure(from: Reading, to: Reading, samples: [Sample], stopwatch: Stopwatch) -> Split {
   claim result.from == from and result.to == to
+  claim is_timed(result, stopwatch.pauses())
+  claim has_pulse_of(result, samples, stopwatch.pauses())
 
   rates =
     samples.map(each => if stopwatch.is_paused_at(each.time) { none } else { each.heart_rate })
@@ -191,6 +217,35 @@ spec fn next_mark(distance: Int) -> Int { (distance / 100_000 + 1) * 100_000 }
 
 spec fn is_timed(split: Split, pauses: [Pause]) -> Bool {
   split.moving == moving_between(pauses, split.from.time, split.to.time)
+}
+
+// A sample on a mark belongs to the split that ends there, and the first split has those at its
+// start too.
+spec fn samples_in(run: Track, split: Split, is_first: Bool) -> [Sample] {
+  first = if is_first { 0 } else { count_by(run, split.from.time) }
+  run.samples[first..max(first, count_by(run, split.to.time))]
+}
+
+// How many samples were taken at or before `time`.
+spec fn count_by(run: Track, time: Int) -> Int {
+  claim 0 <= result <= run.samples.size
+  claim every i, sample in run.samples { (i < result) == (sample.time <= time) }
+
+  run.samples.find_where(sample => sample.time > time) else run.samples.size
+}
+
+// Whether a split's heart rate is that of these samples, without those taken inside a pause.
+spec fn has_pulse_of(split: Split, samples: [Sample], pauses: [Pause]) -> Bool {
+  opaque
+  pulse.summarizes(split.pulse, samples.map(sample => counted_rate(sample, pauses)))
+}
+
+spec fn counted_rate(sample: Sample, pauses: [Pause]) -> HeartRate? {
+  if any pause in pauses { pause.start < sample.time < pause.end } {
+    none
+  } else {
+    sample.heart_rate
+  }
 }
 
 spec fn is_on_pace(mark: Reading, readings: [Reading], pauses: [Pause]) -> Bool {
