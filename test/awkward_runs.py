@@ -1,0 +1,174 @@
+#!/usr/bin/env python3
+"""Joins awkward pairs of recordings with $PROGRAM, and compares the file and the printed tables
+with a slow model of NOTES.md. They have pauses, dips, missing readings, ties and every overlap."""
+import os
+import random
+import subprocess
+from collections import namedtuple
+from datetime import datetime, timedelta
+from fractions import Fraction
+from pathlib import Path
+
+import plain_fit as fit
+
+Sample = namedtuple("Sample", "time distance heart_rate")
+Pause = namedtuple("Pause", "start end cause")
+Run = namedtuple("Run", "samples pauses watch")
+Split = namedtuple("Split", "start end origin distance moving rates")
+START, KILOMETER = 1_168_070_400, 100_000
+
+
+def record(rng, name, watch_number):
+    """Saves a made-up recording, and returns the run that should be read from it."""
+    watch = fit.Watch(rng.choice("<>"))
+    watch.add(fit.FILE_ID, None, [(0, fit.ENUM, 4), (1, fit.UINT16, watch_number)])
+    time = START + rng.choice([0, 0, 1, 40, 400, 4000])
+    odometer, highest = rng.choice([0, 0, 7, 250_000]), 0
+    has_distance, stopped_at, samples, stops = rng.choice([0, 0.7, 1, 1]), None, [], []
+    for _ in range(rng.choice([1, 2, 8, 30])):
+        shown = max(odometer - rng.choice([0] * 9 + [900]), 0) if rng.random() < has_distance else None
+        rate = rng.choice([None, 0, 1, 254, rng.randrange(90, 190), rng.randrange(90, 190)])
+        watch.add(fit.SAMPLE, time, [(fit.DISTANCE, fit.UINT32, shown), (fit.HEART_RATE, fit.UINT8, rate)])
+        highest = max(highest, shown or 0)
+        samples.append(Sample(time, None if shown is None else highest, rate or None))
+
+        time += rng.choice([0, 0, 1, 7])
+        if rng.random() < (0.15 if stopped_at is None else 0.6):
+            watch.timer(time, stopped_at is not None)
+            if stopped_at is not None:
+                stops.append((stopped_at, time))
+            stopped_at = time if stopped_at is None else None
+        time += rng.choice([0, 1, 1, 31, 32, 40, 400])
+        odometer += rng.choice([0, 301, 25_000, 50_000, 230_000])
+
+    Path(name).write_bytes(watch.saved() if rng.random() < 0.5 else watch.interrupted())
+    last = samples[-1].time
+    if stopped_at is not None:
+        stops.append((stopped_at, last))
+    pauses = [Pause(start, min(end, last), "timer stopped") for start, end in stops]
+    return Run(samples, [pause for pause in pauses if pause.start < pause.end], watch_number)
+
+
+def readings(samples):
+    return [sample for sample in samples if sample.distance is not None]
+
+
+def odometer_at(samples, time):
+    before = [each for each in readings(samples) if each.time <= time]
+    after = next(each for each in readings(samples) if each.time > time)
+    if not before:
+        return after.distance
+    a = before[-1]
+    return a.distance + (after.distance - a.distance) * (time - a.time) // (after.time - a.time)
+
+
+def join(earlier, later):
+    seam = earlier.samples[-1].time
+    reached = (readings(earlier.samples) or [Sample(seam, 0, None)])[-1]
+    added = [
+        each if each.distance is None else each._replace(
+            distance=reached.distance + each.distance - odometer_at(later.samples, reached.time))
+        for each in later.samples if each.time > seam]
+    after = [Pause(seam, later.samples[0].time, "not recorded")]
+    after += [pause._replace(start=max(pause.start, seam)) for pause in later.pauses]
+    pauses = earlier.pauses + [pause for pause in after if pause.start < pause.end]
+    return Run(earlier.samples + added, pauses, earlier.watch)
+
+
+def splits_and_total(run):
+    start, end, known = run.samples[0].time, run.samples[-1].time, readings(run.samples)
+    paused = {time for pause in run.pauses for time in range(pause.start, pause.end)}
+    clock = {start: 0}
+    for time in range(start, end):
+        clock[time + 1] = clock[time] + (time not in paused)
+
+    first, last = (known[0].distance, known[-1].distance) if known else (0, 0)
+    marks = [(start, first)]
+    for mark in range(first - first % KILOMETER + KILOMETER, last, KILOMETER):
+        a, b = next((a, b) for a, b in zip(known, known[1:]) if a.distance < mark <= b.distance)
+        share = Fraction(mark - a.distance, b.distance - a.distance)
+        due = clock[a.time] + round(share * (clock[b.time] - clock[a.time]))
+        marks.append((next(time for time in range(a.time, b.time + 1) if clock[time] == due), mark))
+    marks.append((end, last))
+
+    def split(a, b, is_first):
+        rates = [
+            each.heart_rate for each in run.samples
+            if each.heart_rate and (is_first or each.time > a[0]) and each.time <= b[0]
+            and not any(pause.start < each.time < pause.end for pause in run.pauses)]
+        return Split(a[0], b[0], a[1], b[1] - a[1], clock[b[0]] - clock[a[0]], rates)
+
+    splits = [split(a, b, i == 0) for i, (a, b) in enumerate(zip(marks, marks[1:]))]
+    return splits, split(marks[0], marks[-1], True)
+
+
+def average(rates):
+    return int(Fraction(sum(rates), len(rates)) + Fraction(1, 2)) if rates else None
+
+
+def check_file(file, run, splits, total):
+    messages = fit.read(file)
+    [watch], samples, events, laps, [session] = (
+        [values for each, values in messages if each == kind]
+        for kind in (fit.FILE_ID, fit.SAMPLE, fit.EVENT, fit.LAP, fit.SESSION))
+    assert watch[1] == run.watch
+    assert run.samples == [(each[fit.TIME], each[fit.DISTANCE], each[fit.HEART_RATE]) for each in samples]
+
+    starts = [total.start] + [pause.end for pause in run.pauses]
+    stops = [pause.start for pause in run.pauses] + [total.end]
+    assert [(each[fit.TIME], each[1]) for each in events] == [
+        event for start, stop in zip(starts, stops) for event in [(start, 0), (stop, 4)]]
+
+    def summary(split):
+        distance = split.distance if readings(run.samples) else None
+        return [split.start, split.end, (split.end - split.start) * 1000, split.moving * 1000,
+                distance, average(split.rates), max(split.rates, default=None)]
+
+    assert [[lap[n] for n in (2, fit.TIME, 7, 8, 9, 15, 16)] for lap in laps] == list(map(summary, splits))
+    assert [session[n] for n in (2, fit.TIME, 7, 8, 9, 16, 17)] == summary(total)
+
+
+def duration(seconds):
+    hours, minutes = divmod(seconds // 60, 60)
+    return f"{hours}:{minutes:02}:{seconds % 60:02}" if hours else f"{minutes}:{seconds % 60:02}"
+
+
+def kilometers(centimeters):
+    return f"{centimeters // KILOMETER}.{centimeters % KILOMETER // 100:03}"
+
+
+def printed_lines(run, splits, total, unused):
+    lines = ["Split Km Moving Pace/km Paused Heart rate"]
+    for name, split in [(each.origin // KILOMETER + 1, each) for each in splits] + [("Total", total)]:
+        km = kilometers(split.distance) if readings(run.samples) else "-"
+        pace = duration(round(Fraction(split.moving * KILOMETER, split.distance))) if split.distance else "-"
+        paused = duration(split.end - split.start - split.moving)
+        lines.append(f"{name} {km} {duration(split.moving)} {pace} {paused} {average(split.rates) or '-'}")
+
+    lines += ["", "Paused at (UTC) Km Length Cause" if run.pauses else "No pauses."]
+    for pause in run.pauses:
+        so_far = [each for each in readings(run.samples) if each.time <= pause.start]
+        km = kilometers(so_far[-1].distance) if so_far else "-"
+        when = datetime(1989, 12, 31) + timedelta(seconds=pause.start)
+        lines.append(f"{when} {km} {duration(pause.end - pause.start)} {pause.cause}")
+
+    if unused:
+        count = "1 sample" if unused == 1 else f"{unused} samples"
+        lines += ["", f"The recordings overlap, so {count} of the later one went unused."]
+    return lines
+
+
+for seed in range(int(os.environ.get("PAIRS", 600))):
+    print("seed", seed)
+    rng = random.Random(seed)
+    pair = [record(rng, "a.fit", 1), record(rng, "b.fit", 2)]
+    result = subprocess.run(
+        [os.environ["PROGRAM"], "a.fit", "b.fit", "-o", "out.fit"], capture_output=True, text=True)
+    assert result.returncode == 0, result.stderr
+
+    run = join(*sorted(pair, key=lambda each: (each.samples[0].time, -each.samples[-1].time)))
+    splits, total = splits_and_total(run)
+    check_file(Path("out.fit").read_bytes(), run, splits, total)
+    unused = sum(len(each.samples) for each in pair) - len(run.samples)
+    printed = [" ".join(line.split()) for line in result.stdout.splitlines()]
+    assert printed == printed_lines(run, splits, total, unused), result.stdout
