@@ -40,3 +40,30 @@ test "an app field is renumbered, or removed with its bytes" {
   expect message.layout.app_fields == [AppField { number: 2, size: 1, app: 5 }]
   expect message.app_values == [9]
 }
+
+type FewNumbers = u8 where it < 4
+type Change = set(FewNumbers, Unsigned, u32?) | remove(FewNumbers)
+
+test "a message agrees with a plain map of its fields" (is_big: Bool, changes: List<Change>) {
+  order: ByteOrder = if is_big { :big } else { :little }
+  var message = Message { layout: Layout { kind: 20, order } }, model = Map<u8, u32>()
+  for change in changes {
+    match change {
+      :set(number, unsigned, some(value)) => {
+        model[number] = value % unsigned.missing
+        message.set(number, unsigned, Int(value % unsigned.missing))
+      }
+      :set(number, unsigned, none) => {
+        _ = model.swap_remove(number)
+        message.set(number, unsigned, none)
+      }
+      :remove(number) => {
+        _ = model.swap_remove(number)
+        message.remove(number)
+      }
+    }
+
+    for number in u8(0)..4 { expect message.get(number) == model.get(number) }
+    expect message.values.size == message.layout.fields.sum(field => Int(field.size))
+  }
+}

@@ -153,6 +153,24 @@ fn Definition.add(edit self, field: Field) {
 fn Decoder.read_data(edit self, slot: u8, short: ShortTime?, edit input: Cursor) -> Message {
   require slot < framing.slot_count
 
+  // A message has the layout that's in its slot now, and leaves every slot as it was.
+  claim @slots == old @slots
+  claim if succeeds {
+    @slots[slot] is some(definition) and result.layout == definition.layout
+  }
+
+  // A short time is the first with those bits from the latest time on, and is then the latest.
+  claim if succeeds { @anchor == (result.time else old @anchor) }
+  claim if succeeds
+      and short is some(bits)
+      and @slots[slot] is some(definition)
+      and not definition.steps.has(:read_time) {
+    result.time is some(time)
+      and old @anchor is some(anchor)
+      and anchor <= time < anchor + 32
+      and time % 32 == bits
+  }
+
   definition = @slots[slot] else fail Fault.undefined_slot
   var message = Message { layout: definition.layout }
   for step in definition.steps {

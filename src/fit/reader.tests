@@ -76,6 +76,31 @@ test "an app's fields follow the watch's own" {
     == [AppField { number: 7, size: 2, app: 0 }, AppField { number: 8, size: 1, app: 1 }]
 }
 
+test "an app's empty field is skipped" {
+  [found] = messages_in(file_of([[0x60, 0, 0, 20, 0, 0, 2, 7, 0, 0, 8, 1, 1], [0x00, 3]]))
+    else panic("there's one message")
+  expect found.layout.app_fields == [AppField { number: 8, size: 1, app: 1 }]
+  expect found.app_values == [3]
+}
+
+test "each slot keeps a layout of its own, under either kind of header" {
+  definitions = List.filled_by(16, slot => concat([[0x40 | u8(slot), 0, 0, u8(slot), 1, 0]]))
+  full = List.filled_by(16, slot => concat([[u8(slot)]]))
+  short = List.filled_by(4, slot => concat([[0x80 | (u8(slot) << 5)]]))
+  messages = messages_in(file_of([define_full, sample_at_0x13d] + definitions + full + short))
+  expect messages[1..].map(each => each.kind() - 256) == List.filled_by(20, at => u16(at % 16))
+}
+
+test "a full time in a message wins over a short one in its header" {
+  messages = messages_in(file_of([
+    [0x40] + define_full[1..],
+    [0x00, 0x3d, 1, 0, 0, 150],
+    [0x80 | 0x1e, 0x00, 2, 0, 0, 151],
+    [0x80 | 0x01, 0xff, 0xff, 0xff, 0xff, 152],
+  ]))
+  expect messages.map(each => each.time else 0) == [0x13d, 0x200, 0x201]
+}
+
 test "a message that can't be understood is refused, with its place" {
   expect read(file_of([define_full, [0x06]])) fails Damaged { fault: :undefined_slot, offset: 24 }
   expect read(file_of([define_short, [0xa0, 1]])) fails Damaged { fault: :no_anchor, offset: 21 }
