@@ -45,6 +45,28 @@ test "laps and the session have their totals, and a lap with no heart rate has n
   expect fields(activity, [0, 1, 5]) == [some(330_000), 1, zero + 430 + 3600]
 }
 
+// The check before saving can't see this, since the reader takes a zero for missing too.
+test "a missing heart rate or distance is written as missing, and not as zero" {
+  messages = to_messages(track_of([sample(0, none)]), Details {})
+  [written] = messages.filter(each => each.kind() == 20) else panic("there's one sample")
+  expect written.bytes(3) == [0xff] and written.bytes(5) == [0xff, 0xff, 0xff, 0xff]
+}
+
+test "with no details, the file is still a running activity that other programs can place" {
+  messages = to_messages(paused_run(), Details {})
+  [file_id, .., last_lap, whole, summary] = messages else panic("there are summaries")
+  expect fields(file_id, [0, 1, 4]) == [some(4), 255, zero]
+  expect fields(last_lap, [0, 1]) == [some(9), 1]
+  expect fields(whole, [0, 1, 5, 6, 25, 254]) == [some(8), 1, 1, none, 0, 0]
+  expect fields(summary, [3, 4, 5]) == [some(26), 1, none]
+}
+
+test "laps are numbered only as far as FIT's index goes" {
+  messages = to_messages(track_of([sample(0, 0), sample(4097, 4_097_000)]), Details {})
+  indexes = messages.filter(each => each.kind() == 19).map(each => each.get(254))
+  expect indexes[4094..] == [some(4094), 4095, none]
+}
+
 test "a run with no distances has no total distance" {
   messages = to_messages(track_of([sample(0, none), sample(9, none)]), Details {})
   expect messages.filter(each => each.kind() is 18 | 19).map(each => each.get(9)) == [none, none]

@@ -141,12 +141,15 @@ test "each failure has its exit code, and saves nothing" with scenarios {
     write_file("run.gpx", "<gpx/>")
     write_file("empty.fit", writer.write([]))
     write_file("next-year.fit", writer.write([sample_message(365 * 86_400, 0)]))
+    write_file("far.fit", writer.write([sample_message(600, 0), sample_message(601, 42_949_672)]))
 
     expect run_command("a.fit run.gpx -o out.fit")
       == refusal(1, "run.gpx: it isn't a FIT file (at byte 0)")
     expect run_command("empty.fit b.fit -o out.fit") == refusal(1, "empty.fit: it has no samples")
     expect run_command("a.fit next-year.fit -o out.fit")
       == refusal(1, "the run would last longer than the 49 days that FIT can hold")
+    expect run_command("a.fit far.fit -o out.fit")
+      == refusal(1, "the total distance is more than the 42,949 km that FIT can hold")
     expect run_command("a.fit x -o out.fit") == refusal(2, `"x": no such file or folder`)
     expect run_command("a.fit b.fit").exit_code == 2
     expect run_command("a.fit b.fit -o x/out.fit")

@@ -1,4 +1,6 @@
-import ./sketch { centimeters, pause_seconds, sample_message, seconds, timer_message }
+import ./fit/message { Field, Layout }
+import ./fit/writer
+import ./sketch { centimeters, pause_seconds, sample_message, seconds, timer_message, zero }
 
 test "a heart rate that's absent, marked as missing or zero is missing" {
   var absent = sample_message(3, 0)
@@ -54,6 +56,31 @@ test "samples with no date or a stray time are left out and counted" {
   ])
   expect seconds(recording.track) == [0, 2, 2]
   expect recording.repairs == Repairs { untimed: 2, out_of_order: 1 }
+}
+
+test "FIT's first calendar time is a date, and the second before it isn't" {
+  recording = from_messages([Message.new(20, 0x0fff_ffff), Message.new(20, 0x1000_0000)])
+  expect recording.track.start() == 0x1000_0000 and recording.repairs == Repairs { untimed: 1 }
+}
+
+test "a timer that was stopped before the clock was set makes no pause" {
+  run = from_messages([
+    timer_message(45 - zero, 4),
+    sample_message(0, 0),
+    timer_message(10, 0),
+    sample_message(20, 60),
+  ]).track
+  expect run.pauses.is_empty()
+}
+
+test "a file's packed distances are read as plain ones" {
+  layout = Layout { kind: 20, fields: [Field { number: 8, size: 3, type_code: 0x0d }] }
+  run = from_file(writer.write([
+    Message { layout, time: zero, values: [0x2c, 0x01, 0xfa] },
+    Message { layout, time: zero + 3, values: [0x2d, 0x81, 0x04] },
+  ])).track
+  expect centimeters(run) == [some(25_000), 26_050]
+  expect run.samples.all(each => each.extras.bytes(8) is none)
 }
 
 test "a pause lasts from the timer's first stop to its next start" {

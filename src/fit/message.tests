@@ -33,6 +33,11 @@ test "a float or an array isn't taken for a number" {
   expect message.get(5) fails NotANumber { kind: 20, field: 5 }
 }
 
+test "only the low five bits of a type's code name it" {
+  field = Field { number: 6, size: 2, type_code: 0x04 }
+  expect Message { layout: Layout { kind: 20, fields: [field] }, values: [1, 2] }.get(6) == 0x201
+}
+
 test "an app field is renumbered, or removed with its bytes" {
   app_fields = [AppField { number: 1, size: 2, app: 0 }, AppField { number: 2, size: 1, app: 1 }]
   var message = Message { layout: Layout { kind: 20, app_fields }, app_values: [7, 8, 9] }

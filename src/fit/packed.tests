@@ -30,3 +30,20 @@ test "a packed distance that's too large is refused" {
   var messages: List<Message> = [plain, packed_sample([0, 0, 0])]
   expect unpack(edit messages) fails Overflow {}
 }
+
+test "a plain speed and distance win over packed ones" {
+  var both = packed_sample([0x2c, 0x01, 0xfa])
+  both.set(5, :uint32, 25_003)
+  both.set(6, :uint16, 3004)
+  var messages: List<Message> = [both]
+  unpack(edit messages)
+  expect messages[0].get(5) == 25_003 and messages[0].get(6) == 3004
+}
+
+test "field 8 of another kind of message is left alone" {
+  var lap = packed_sample([0x2c, 0x01, 0xfa])
+  lap.layout.kind = 19
+  var messages: List<Message> = [lap]
+  unpack(edit messages)
+  expect messages == [lap]
+}
