@@ -1,5 +1,5 @@
 // What a recording says about the run as a whole, and that can't be worked out from its samples.
-import ./fit/message { Message }
+import ./fit/message { AppField, Message }
 import ./fit/profile
 
 type Code = Int where 0 <= it < 0xff
@@ -56,4 +56,11 @@ test "the sport and the time zone come from whichever recording has them" {
   expect find([session]).sport == Sport { code: 11, sub_code: none }
   expect find([sport]).filled_from(find([session, activity]))
     == Details { sport: Sport { code: 1, sub_code: 3 }, utc_offset: -3600 }
+}
+
+test "the watch's id loses any app fields, since no app is declared before it" {
+  var file_id = Message.new(0)
+  file_id.layout.app_fields.push(AppField { number: 0, size: 1, app: 0 })
+  file_id.app_values.push(9)
+  expect find([file_id]).file_id == Message.new(0)
 }
