@@ -1,4 +1,5 @@
-import ./fit/message { AppField, Message }
+import cursor { ByteOrder }
+import ./fit/message { AppField, Layout, Message }
 import ./fit/reader
 import ./sketch { sample, sample_message, track_of, zero }
 
@@ -128,4 +129,49 @@ test "the check before saving notices a file that's damaged, cut off or too long
   expect not holds(damaged, run)
   expect not holds(file[..file.size - 2], run)
   expect not holds(file + [0], run)
+}
+
+type Second = Int where 0 <= it <= 70
+
+table Kind    | code: u16 {
+  sample      | 20
+  event       | 21
+  app_id      | 207
+  description | 206
+}
+
+table Slot   | number: u8 {
+  first      | 0
+  second     | 1
+  heart_rate | 3
+  distance   | 5
+  packed     | 8
+  total      | 29
+}
+
+type FewApps = u8 where it < 2
+data Scribble { kind: Kind, second: Second?, fields: List<(Slot, u8)>, apps: List<FewApps> }
+
+// The file has these messages after one sound sample. They can be in any order and make no sense.
+fn scribbled(scribbles: [Scribble], order: ByteOrder) -> Recording {
+  var messages: List<Message> = [sample_message(35, 0)]
+  for scribble in scribbles {
+    var built = Message { layout: Layout { kind: scribble.kind.code, order } }
+    if scribble.second is some(second) { built.time = zero + second }
+    for (slot, value) in scribble.fields { built.set(slot.number, :uint16, Int(value)) }
+
+    for app in scribble.apps.first_items(255) {
+      built.layout.app_fields.push(AppField { number: 0, size: 1, app })
+      built.app_values.push(app)
+    }
+
+    messages.push(built)
+  }
+
+  recording.from_file(writer.write(messages))
+}
+
+test "any two files that can be read make a file that reads back" (a: [Scribble], b: [Scribble]) {
+  whole = of(scribbled(a, :little), scribbled(b, :big))
+  expect recording.from_file(whole.to_file()).track.samples == whole.track.samples
 }

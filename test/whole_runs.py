@@ -97,5 +97,13 @@ for seed in range(100):
     starts = [0] + sorted(rng.sample(range(1, 300), rng.choice([1, 2])))
     try_pieces(rng, run, [range(start, rng.randrange(start, 300) + 1) for start in starts])
 
+print("a table that can't be printed")
+reading_end, writing_end = os.pipe()
+os.close(reading_end)
+command = [os.environ["PROGRAM"], "piece0.fit", "piece1.fit", "-o", "unprinted.fit"]
+result = subprocess.run(command, stdout=writing_end, stderr=subprocess.PIPE)
+assert result.returncode == 3 and b"saved, but not its table" in result.stderr, result
+assert Path("unprinted.fit").read_bytes() == Path("up-to-piece1.fit").read_bytes()
+
 print("48 hours, at a sample each second")
 try_pieces(rng, make_run(rng, 172_800, [1]), [range(0, 86_000), range(86_400, 172_800)])
