@@ -121,20 +121,10 @@ fn add_pauses(edit joined: Track, earlier: Track, later: Track) {
   }
 
   joined.add_pause(earlier.end(), later.start(), :not_recorded)
-  spec so_far = joined.pauses
   for at, pause in later.pauses {
-    invariant marks_any_gap(joined.pauses, earlier, later)
     invariant every added in joined.pauses {
       added.end
         <= max(earlier.end(), if at == 0 { later.start() } else { later.pauses[at - 1].end })
-    }
-
-    invariant every time: Time {
-      every cause: Cause {
-        is_paused(joined.pauses, time, cause)
-          == (is_paused(so_far, time, cause)
-            or (time >= earlier.end() and is_paused(later.pauses[..at], time, cause)))
-      }
     }
 
     joined.add_pause(max(pause.start, earlier.end()), pause.end, pause.cause)

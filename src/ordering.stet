@@ -33,15 +33,12 @@ pub fn longest_in_order(times: [Int]) -> List<Int> {
 
   var kept = List<Int>(), next: Int? = ends.last()
   while next is some(at) {
-    invariant if next is some(n) { 0 <= n < times.size }
-    invariant every k in kept { 0 <= k < times.size }
     invariant if kept.size > 0 {
       next == previous[kept[kept.size - 1]]
     } else {
       next == ends.last()
     }
 
-    invariant every i in 1..kept.size { previous[kept[i - 1]] == kept[i] }
     invariant if times.is_sorted() {
       (next else -1) == times.size - 1 - kept.size
         and every i, k in kept { k == times.size - 1 - i }

@@ -99,9 +99,7 @@ fn dated_samples(messages: [Message], declared: Apps) -> List<Sample> {
   }
 
   var samples = List<Sample>()
-  for at, message in messages {
-    invariant are_read_from(samples, messages[..at].filter(each => is_dated_sample(each)), false)
-
+  for message in messages {
     if take to_sample(message, declared) is some(sample) { samples.push(sample) }
   }
 

@@ -3,7 +3,7 @@ part proofs/splits
 
 import ./fit/timestamps { Time }
 import ./pulse { Pulse }
-import ./stopwatch { Stopwatch, all_pauses_are_in_the_run, moving_between, moving_time_is_bounded }
+import ./stopwatch { Stopwatch, moving_between, moving_time_is_bounded }
 import ./track { HeartRate, Pause, Reading, Sample, Track, never_overlap }
 
 pub const kilometer = 100_000
@@ -22,7 +22,6 @@ pub fn whole_run(run: Track) -> Split {
   claim is_timed(result, run.pauses) and result.moving >= 0 and result.distance() >= 0
   claim has_pulse_of(result, run.samples, run.pauses)
 
-  proof all_pauses_are_in_the_run(run)
   proof moving_time_is_bounded(run.pauses, run.start(), run.end())
   measure(start_line(run), finish_line(run), run.samples, Stopwatch.new(run))
 }
@@ -136,13 +135,10 @@ fn kilometer_marks(run: Track, stopwatch: Stopwatch) -> List<Reading> {
   var marks = List<Reading>(), next = (start_line(run).distance / kilometer + 1) * kilometer
   for i in 1..readings.size {
     invariant next == first + marks.size * kilometer
-    invariant if readings.size > 0 { readings[i - 1].distance < next or finish <= next }
     invariant every mark in marks { run.start() <= mark.time <= readings[i - 1].time }
 
     while next <= readings[i].distance and next < finish {
-      invariant next == first + marks.size * kilometer
-      invariant readings[i - 1].distance < next or finish <= next
-      invariant every mark in marks { run.start() <= mark.time <= readings[i].time }
+      // The last mark is before these two readings, or else was timed between them as this will be.
       invariant if marks.last() is some(mark) {
         mark.time <= readings[i - 1].time
           or is_crossing(mark, readings[i - 1], readings[i], run.pauses)
@@ -150,7 +146,6 @@ fn kilometer_marks(run: Track, stopwatch: Stopwatch) -> List<Reading> {
 
       time = crossing_time(readings[i - 1], readings[i], next, stopwatch)
       spec mark = Reading { time, distance: next }
-      prove is_crossing(mark, readings[i - 1], readings[i], run.pauses)
       prove if marks.last() is some(previous) and previous.time > readings[i - 1].time {
         previous.time <= time
       } by {
@@ -187,12 +182,6 @@ fn crossing_time(before: Reading, after: Reading, distance: Int, stopwatch: Stop
     :half_even,
   ) else panic("a share is no more than the whole")
 
-  prove is_rounded_share(
-    share,
-    end - start,
-    distance - before.distance,
-    after.distance - before.distance,
-  )
   prove 0 <= share <= end - start
   spec first = stopwatch.time_at(start + share)
   proof if first < before.time { moving_time_is_bounded(pauses, first, before.time) }

@@ -41,11 +41,6 @@ pub proof fn moving_time_is_bounded(pauses: [Pause], from: Int, to: Int) {
   }
 }
 
-pub proof fn all_pauses_are_in_the_run(run: Track) {
-  claim paused_before(run.pauses, run.start()) == 0
-  claim paused_before(run.pauses, run.end()) == run.pauses.sum(pause => pause.end - pause.start)
-}
-
 pub spec fn Stopwatch.pauses(self) -> [Pause] {
   claim never_overlap(result)
 
@@ -60,11 +55,7 @@ pub fn Stopwatch.new(run: Track) -> Stopwatch {
   claim result.follows(run)
 
   var stops = List<Stop>(), paused = 0
-  for at, pause in run.pauses {
-    invariant stops.size == at and every i, stop in stops { stop.pause == run.pauses[i] }
-    invariant paused
-      == if at == 0 { 0 } else { stops[at - 1].pause.end - run.start() - stops[at - 1].moving }
-
+  for pause in run.pauses {
     stops.push(Stop { pause, moving: pause.start - run.start() - paused })
     paused += pause.end - pause.start
   }

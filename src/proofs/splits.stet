@@ -5,8 +5,6 @@ proof fn shares_are_in_order(a: Int, b: Int, amount: Int, part_a: Int, part_b: I
   require is_rounded_share(a, amount, part_a, whole), is_rounded_share(b, amount, part_b, whole)
   require amount >= 0, whole > 0, part_a < part_b
   claim a <= b
-
-  prove amount == 0 or amount * part_a < amount * part_b
 }
 
 proof fn crossings_are_in_order(
@@ -20,7 +18,6 @@ proof fn crossings_are_in_order(
   require never_overlap(pauses), a.distance < b.distance
   claim a.time <= b.time
 
-  moving_time_is_bounded(pauses, before.time, after.time)
   shares_are_in_order(
     moving_between(pauses, before.time, a.time),
     moving_between(pauses, before.time, b.time),
