@@ -5,6 +5,12 @@
   those of FIT, which running watches write, so the program reads and writes FIT activity files.
 - **Who wins an overlap?** The recording that started first. The other one only adds what it
   recorded after the first one's last sample.
+- **Should the later recording supply an overlap's distance if the earlier one has none at all?**
+  Today it doesn't, though rule 3 could be read to ask for it. The total then counts only from the
+  later recording's first reading after the overlap.
+- **What if the timer is pressed while the clock is wrong?** Samples with a stray time are left out,
+  but a timer event's date is believed. So a stop dated far back, or a start dated far ahead, makes
+  a pause that reaches to that end of the recording or the pause before it, with no warning.
 
 ## Rules that must always hold
 1. Every sample that's kept has exactly the time at which my watch took it.
@@ -26,7 +32,7 @@ Reading
 - If the clock jumps, the fewest samples are left out that leave the rest in order, with a warning.
   Samples of one recording may share a second.
 - A distance that falls is held at its highest value until it recovers, with a warning.
-- A heart rate of zero counts as missing.
+- A heart rate of zero, or of over 254, counts as missing.
 
 Joining
 - Of two recordings that start together, the longer counts as the earlier, or else the first named.
@@ -44,7 +50,8 @@ Splits
 
 The joined file
 - It replaces any file of that name, other than the two originals.
-- It names the earlier recording's watch. The sport is running unless a recording says otherwise.
+- It has the earlier recording's watch, sport and time zone, or the later one's where it has none.
+  The sport is running unless a recording says otherwise.
 - Samples lose their running totals of calories, cycles and power, which would restart at the join,
   and any app field that their file didn't describe.
 - A packed speed and distance, as older watches write, becomes a plain speed and distance.

@@ -34,30 +34,65 @@ It exits with 1 if the recordings can't be joined, 2 for a wrong argument or a f
 read, and 3 if the output can't be written.
 
 ## What's proved
+The proofs cover every input, but they don't rule out a panic.
+
+**Reading**
 - The rule that shortens a time does so exactly when a reader at the previous time would get the
-  same time back.
+  same time back. In a message with no time field, the reader takes a short time for the first with
+  those bits from the latest time on.
+- Each sample has the time and heart rate of a message in its file, where a heart rate of zero or
+  over 254 is missing. It has that message's distance too, unless some distance is counted as held.
+- The step that holds a dipping distance keeps it at its highest so far, and changes nothing else.
+- Every sample that's left out is counted. Unless the clock went back, every sample with a date is
+  kept, in its order.
+- These start from decoded messages. Decoding the bytes and fields is only tested, as is turning
+  the counts into warnings.
+
+**Joining**
 - Joining keeps all of the earlier recording's samples, and all of the later one's that come after
-  them. It changes none of their times or heart rates, and a missing heart rate stays missing.
-- The joined samples' distance never falls, and is the same on both sides of a gap. Between any two
-  of the later samples, it grows by as much as it did before the join.
-- A gap is a pause, from the last sample before it to the first one after it.
-- An average heart rate is the rounded mean of the readings that exist, and there's none if there
-  are no readings.
-- The splits cover the time from the first sample to the last, each beginning where the one before
-  it ends.
-- The command changes files only by a single save, and only after its check against overwriting an
-  original has passed. That the check recognizes an original is only tested.
+  them. It changes none of their times, heart rates or other fields of the watch's own, and a
+  missing heart rate stays missing. That apps' fields are kept is only tested.
+- The joined distance never falls, and is the same on both sides of a gap. After a gap or an
+  overlap, it's the earlier recording's last distance plus what the later odometer has counted since.
+- A gap is a pause, from the last sample before it to the first one after it. Every other second is
+  paused just if it was in the recording that supplies it, so no pause is lost or made up. Finding
+  the timer pauses in a recording is only tested.
+- The watch, sport and time zone are the earlier recording's, or the later one's where it has none.
+  Finding and writing them is only tested.
+
+**Splits**
+- The splits run from the first sample to the last, each beginning where the one before it ends and
+  ending at the odometer's next whole kilometer, or at the finish. So all are a kilometer long but
+  the last, and the first if the odometer didn't start on a whole kilometer.
+- A kilometer ends within half a second of an even pace between the readings on either side of it.
+- A split's paused time is the part of the pauses that falls within it, and the rest is moving. No
+  time or distance is negative, and the distances, moving times and paused times add up to the run's.
+- A split's heart rate, and the run's, is the rounded mean of the readings that exist among its
+  samples, without those inside a pause. There's none if there are no such readings.
+- These stop at the numbers. Putting them in the laps and the tables is only tested.
+
+**Saving**
+- The command changes files only by a single save, to the file that `--out` names, and only after
+  its check against overwriting an original has passed. That the check recognizes an original is
+  only tested, through links too.
+- The file and the tables are made from the join of the two recordings that were loaded, and the
+  command doesn't succeed without saving the file.
 
 ## What's checked on every run
-Before it's saved, the joined file is decoded again, and must give the same samples and pauses.
+Before it's saved, the joined file is decoded again, and must give the same samples and the same
+pause times, with nothing to mend. It's proved that the check can't be skipped, and that it compares
+all of that. It uses the program's own reader, so it can't see a mistake that the reader shares with
+the writer, or tell a heart rate written as zero from a missing one. Tests cover those.
 
 ## What's only tested
-- Decoding and encoding the files, and finding the samples and timer pauses in them.
-- That timer pauses survive the join, and the distance at the end of an overlap.
-- Each split's times and distance, which heart rates belong to it, the totals and the tables.
+Besides what's named above:
+- Encoding the file, so that the check passes, and its checksums, laps and totals.
+- Reading a file that was cut off, unpacking packed distances, and dropping running totals.
+- That the fewest samples are left out when the clock jumps.
 - That a crash or a failing disk never leaves part of a file.
 
-One script checks whole joins, of up to 48 hours, against a separate FIT reader in Python.
+Two scripts check whole joins with a separate FIT reader in Python. One has runs of up to 48 hours.
+The other compares the file and the tables with a slow model of NOTES.md, on 600 awkward pairs.
 
 Every test file is made up. No file from a real watch has been tried, and the output hasn't been
 given to Garmin's own tools.
