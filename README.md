@@ -53,7 +53,7 @@ The proofs cover every input, but they don't rule out a panic.
   them. It changes none of their times, heart rates or other fields of the watch's own, and a
   missing heart rate stays missing. That apps' fields are kept is only tested.
 - The joined distance never falls, and is the same on both sides of a gap. After a gap or an
-  overlap, it's the earlier recording's last distance plus what the later odometer has counted since.
+  overlap, it's the earlier recording's last distance plus what the later odometer counted since.
 - A gap is a pause, from the last sample before it to the first one after it. Every other second is
   paused just if it was in the recording that supplies it, so no pause is lost or made up. Finding
   the timer pauses in a recording is only tested.
@@ -66,7 +66,7 @@ The proofs cover every input, but they don't rule out a panic.
   the last, and the first if the odometer didn't start on a whole kilometer.
 - A kilometer ends within half a second of an even pace between the readings on either side of it.
 - A split's paused time is the part of the pauses that falls within it, and the rest is moving. No
-  time or distance is negative, and the distances, moving times and paused times add up to the run's.
+  time or distance is negative, and the distances and both kinds of time add up to the run's.
 - A split's heart rate, and the run's, is the rounded mean of the readings that exist among its
   samples, without those inside a pause. There's none if there are no such readings.
 - These stop at the numbers. Putting them in the laps and the tables is only tested.
