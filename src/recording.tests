@@ -132,6 +132,29 @@ test "a pause is kept however short or long it is" {
   expect pause_seconds(run) == [(10, 10 + length)] and run.pauses[0].cause is :timer_stopped
 }
 
+// The timer is stopped from 110 to 190, and then for good at 300, if these are the dates given.
+fn run_with_timer(stop: Int, restart: Int, last_stop: Int) -> List<Message> {
+  [
+    timer_message(0, 0),
+    sample_message(0, 0),
+    sample_message(100, 300),
+    timer_message(stop, 4),
+    timer_message(restart, 0),
+    sample_message(200, 330),
+    sample_message(250, 480),
+    sample_message(300, 630),
+    timer_message(last_stop, 4),
+  ]
+}
+
+test "a timer event with a wrong date is timed by the samples around it" {
+  wrong = each(-86_400, 86_400, 45 - zero)
+  expect pause_seconds(from_messages(run_with_timer(110, wrong, 300)).track) == [(110, 200)]
+  expect pause_seconds(from_messages(run_with_timer(wrong, 190, 300)).track) == [(100, 190)]
+  expect pause_seconds(from_messages(run_with_timer(wrong, wrong, 300)).track) == [(100, 200)]
+  expect pause_seconds(from_messages(run_with_timer(110, 190, wrong)).track) == [(110, 190)]
+}
+
 test "a file with no run in it is refused" {
   var course = Message.new(0)
   course.set(0, :choice, 6)
