@@ -155,6 +155,38 @@ test "a timer event with a wrong date is timed by the samples around it" {
   expect pause_seconds(from_messages(run_with_timer(110, 190, wrong)).track) == [(110, 190)]
 }
 
+type AnyDate = Int where -300 <= it <= 300
+data Slip { press: u8, second: AnyDate? }
+
+// There's a sample every ten seconds. After each for which `rests` is true, the timer is stopped
+// from the third second to the seventh. One of these presses then loses its date, or gets any
+// other.
+test "whatever a press is dated, running isn't a pause" (rests: List<Bool>, slip: Slip) {
+  var messages: List<Message> = [timer_message(0, 0), sample_message(0, 0)], presses = List<Int>()
+  for i, is_rest in rests {
+    if is_rest {
+      presses.extend([messages.size, messages.size + 1])
+      messages.extend([timer_message(10 * i + 3, 4), timer_message(10 * i + 7, 0)])
+    }
+
+    messages.push(sample_message(10 * i + 10, 30 * i + 30))
+  }
+
+  if presses.is_empty() { return }
+  messages[presses[Int(slip.press) % presses.size]].time = slip.second.map(second => zero + second)
+  pauses = pause_seconds(from_messages(messages).track)
+
+  // A date within a rest's ten seconds could be true, and may shorten that rest.
+  for i, is_rest in rests {
+    (from, to) = (10 * i, 10 * i + 10)
+    if not is_rest {
+      expect not pauses.any(((start, end)) => start < to and from < end)
+    } else if not from <= (slip.second else -1) <= to {
+      expect pauses.any(((start, end)) => start <= from + 3 and from + 7 <= end)
+    }
+  }
+}
+
 test "a file with no run in it is refused" {
   var course = Message.new(0)
   course.set(0, :choice, 6)
