@@ -8,9 +8,6 @@
 - **Should the later recording supply an overlap's distance if the earlier one has none at all?**
   Today it doesn't, though rule 3 could be read to ask for it. The total then counts only from the
   later recording's first reading after the overlap.
-- **What if the timer is pressed while the clock is wrong?** Samples with a stray time are left out,
-  but a timer event's date is believed. So a stop dated far back, or a start dated far ahead, makes
-  a pause that reaches to that end of the recording or the pause before it, with no warning.
 
 ## Rules that must always hold
 1. Every sample that's kept has exactly the time at which my watch took it.
@@ -31,6 +28,10 @@ Reading
 - A sample with no time, or one from before the watch's clock was set, is left out with a warning.
 - If the clock jumps, the fewest samples are left out that leave the rest in order, with a warning.
   Samples of one recording may share a second.
+- If a timer event has no date, or one that's out of order with the samples around it in the file, a
+  stop counts from the sample before it and a start from the one after it, with a warning. But a
+  pause with no sample inside it is believed, and so is a timer that's listed wholly before or after
+  the samples. A stop with no date, before the first sample, is ignored.
 - A distance that falls is held at its highest value until it recovers, with a warning.
 - A heart rate of zero, or of over 254, counts as missing.
 

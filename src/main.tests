@@ -100,6 +100,8 @@ test "whatever was left out or changed gets a warning" with scenarios {
       sample_message(9000, 0),
       sample_message(600, 10),
       sample_message(601, 9),
+      timer_message(0, 4),
+      timer_message(602, 0),
       sample_message(602, 8),
     ]))
     result = run_command("a.fit c.fit -o out.fit")
@@ -108,6 +110,7 @@ test "whatever was left out or changed gets a warning" with scenarios {
       runjoin: warning: c.fit: left out 1 sample with no date
       runjoin: warning: c.fit: left out 1 sample where the clock jumped
       runjoin: warning: c.fit: the distance fell, and was held level for 2 samples
+      runjoin: warning: c.fit: timed 1 timer event by the nearest samples, since the clock was wrong
 
       """
   })

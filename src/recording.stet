@@ -7,6 +7,7 @@ import ./fit/profile { EventType }
 import ./fit/reader
 import ./fit/timestamps { Time }
 import ./ordering
+import ./timer
 import ./track {
   Centimeters, HeartRate, Sample, Track, differs_only_in_distance, distance_never_falls,
 }
@@ -21,6 +22,9 @@ pub data Repairs {
   untimed: Int = 0,
   out_of_order: Int = 0,
   distance_held: Int = 0,
+
+  // How many presses of the timer had a wrong date, or none.
+  presses_retimed: Int = 0,
 }
 
 pub table Unusable | message: LogLine {
@@ -74,17 +78,18 @@ pub fn from_messages(messages: [Message]) -> Recording {
 
   declared = apps.find(messages)
   dated = dated_samples(messages, declared)
-  var samples = ordering.longest_in_order(dated.map(each => Int(each.time))).map(at => dated[at])
+  kept = ordering.longest_in_order(dated.map(each => Int(each.time)))
+  var samples = kept.map(at => dated[at])
   if samples.is_empty() { fail Unusable.clock_not_set }
 
-  repairs = Repairs {
+  var repairs = Repairs {
     untimed: count - dated.size,
     out_of_order: dated.size - samples.size,
     distance_held: hold_distance(edit samples),
   }
 
   var run = Track.new(samples)
-  add_timer_pauses(edit run, messages)
+  repairs.presses_retimed = timer.add_pauses(edit run, timer_presses(messages, kept))
   Recording { track: run, details: found, apps: declared, repairs }
 }
 
@@ -196,19 +201,19 @@ spec fn highest_distance(samples: [Sample]) -> Int {
   max(highest_distance(samples[..samples.size - 1]), last.distance else 0)
 }
 
-fn add_timer_pauses(edit run: Track, messages: [Message]) {
-  var stopped_at: Time? = none
+// `kept` has the positions, among the samples with a date, of those that are in the run.
+fn timer_presses(messages: [Message], kept: [Int]) -> List<timer.Press> {
+  var presses = List<timer.Press>(), dated = 0
   for each in messages {
+    date = calendar_time(each)
+    if each.kind() == profile.sample and date is not none { dated += 1 }
+
     change = timer_change(each) else continue
-    time = calendar_time(each) else continue
-    if change is not :start {
-      stopped_at = stopped_at else time
-    } else if stopped_at.take() is some(start) {
-      run.add_pause(start, time, :timer_stopped)
-    }
+    samples_before = kept.partition_point(at => at < dated)
+    presses.push(timer.Press { starts: change is :start, date, samples_before })
   }
 
-  if stopped_at is some(start) { run.add_pause(start, run.end(), :timer_stopped) }
+  presses
 }
 
 fn timer_change(message: Message) -> EventType? {

@@ -155,6 +155,48 @@ test "a timer event with a wrong date is timed by the samples around it" {
   expect pause_seconds(from_messages(run_with_timer(110, 190, wrong)).track) == [(110, 190)]
 }
 
+test "only the timer events that were given another time are counted" {
+  (stop, restart, last_stop, count) = each(
+    (110, 190, 300, 0),
+    (110, 190, 86_400, 0),
+    (110, 86_400, 300, 1),
+    (110, 190, 120, 1),
+    (86_400, 86_480, 300, 2),
+  )
+  expect from_messages(run_with_timer(stop, restart, last_stop)).repairs
+    == Repairs { presses_retimed: count }
+}
+
+test "a timer event is placed among the samples that are kept" {
+  run = from_messages([
+    Message.new(20),
+    sample_message(0, 0),
+    sample_message(9000, 0),
+    sample_message(10, 30),
+    sample_message(20, 60),
+    timer_message(9000, 4),
+    timer_message(25, 0),
+    sample_message(30, 60),
+    sample_message(40, 90),
+  ]).track
+  expect pause_seconds(run) == [(20, 25)]
+}
+
+test "a pause with no sample in it is believed, wherever it is in the file" {
+  var messages = run_with_timer(110, 190, 300)
+  pause = [messages.remove(3), messages.remove(3)]
+  at = each(1..6)
+  found = from_messages(messages[..at] + pause + messages[at..])
+  expect pause_seconds(found.track) == [(110, 190)] and found.repairs == Repairs {}
+}
+
+test "a timer that's listed apart from the samples is taken by its dates" {
+  presses = [timer_message(0, 0), timer_message(5, 4), timer_message(25, 0), timer_message(35, 4)]
+  samples = List.filled_by(5, i => sample_message(10 * i, 0))
+  found = from_messages(each(presses + samples, samples + presses))
+  expect pause_seconds(found.track) == [(5, 25), (35, 40)] and found.repairs == Repairs {}
+}
+
 type AnyDate = Int where -300 <= it <= 300
 data Slip { press: u8, second: AnyDate? }
 

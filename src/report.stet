@@ -44,6 +44,11 @@ pub fn warnings(found: Recording) -> List<Text> {
     lines.push("the distance fell, and was held level for {samples(repairs.distance_held)}")
   }
 
+  if repairs.presses_retimed > 0 {
+    events = repairs.presses_retimed.with_noun("timer event", "timer events")
+    lines.push("timed {events} by the nearest samples, since the clock was wrong")
+  }
+
   if not found.track.has_distance() { lines.push("it has no distances, so it adds only time") }
   lines
 }

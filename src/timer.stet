@@ -1,0 +1,67 @@
+// Finds a recording's pauses from the presses of its timer, whose dates may be wrong.
+import ./fit/timestamps { Time }
+import ./track { Track }
+
+// `samples_before` is how many of the run's samples come before this press in the file.
+pub data Press { starts: Bool, date: Time?, samples_before: Size }
+
+// Returns how many presses were timed by the samples around them, in place of their own dates.
+pub fn add_pauses(edit run: Track, presses: [Press]) -> Int {
+  claim run.samples == old run.samples
+
+  // Some programs list the timer apart from the samples, and then its place says nothing.
+  is_listed_apart = presses.all(press => press.samples_before == 0)
+    or presses.all(press => press.samples_before == run.samples.size)
+
+  var retimed = 0
+  for (stop, start) in rests(run, presses, is_listed_apart) {
+    if stop.date is some(from)
+        and start.date is some(to)
+        and (is_listed_apart or is_between_samples(run, from, to)) {
+      run.add_pause(from, to, :timer_stopped)
+    } else {
+      (from, to) = (time_in_place(run, stop), time_in_place(run, start))
+      run.add_pause(from, to, :timer_stopped)
+      retimed += [stop.date != from, start.date != to].count(is_moved => is_moved)
+    }
+  }
+
+  retimed
+}
+
+// Pairs each first stop with the next start, or else with the end of the run. A stop from before
+// the clock was set, and so before the run, is ignored.
+fn rests(run: Track, presses: [Press], is_listed_apart: Bool) -> List<(Press, Press)> {
+  var pairs = List<(Press, Press)>(), stopped: Press? = none
+  for press in presses {
+    if press.date is none and is_listed_apart { continue }
+
+    if press.starts {
+      if stopped.take() is some(stop) { pairs.push((stop, press)) }
+    } else if stopped is none and (press.date is not none or press.samples_before > 0) {
+      stopped = press
+    }
+  }
+
+  if stopped is some(stop) and (stop.date else 0) < run.end() {
+    pairs.push((stop, Press { starts: true, date: run.end(), samples_before: run.samples.size }))
+  }
+
+  pairs
+}
+
+// The samples bear out a pause that has none of them inside it, wherever it is in the file.
+fn is_between_samples(run: Track, from: Time, to: Time) -> Bool {
+  next = run.samples.partition_point(sample => sample.time <= from)
+  run.start() <= from <= to <= (run.samples.get(next)?.time else run.end())
+}
+
+// Returns a press's date if that's in order with the samples around it in the file. If it isn't, a
+// stop counts from the sample before it, and a start from the sample after it.
+fn time_in_place(run: Track, press: Press) -> Time {
+  before = run.samples.get(press.samples_before - 1)?.time
+  after = run.samples.get(press.samples_before)?.time
+  if press.date is some(date) and (before else date) <= date <= (after else date) { return date }
+
+  if press.starts { after else run.end() } else { before else run.start() }
+}
