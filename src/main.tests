@@ -161,6 +161,31 @@ test "each failure has its exit code, and saves nothing" with scenarios {
   })
 }
 
+fn refusal_to_lose_a_recording() -> CommandResult {
+  refusal(
+    1,
+    "one recording falls between two samples of the other, and would be lost: "
+      + "a clock was wrong, or pieces were joined out of order",
+  )
+}
+
+test "a stale clock after the restart doesn't lose the run before it" with scenarios {
+  with_recordings(() => {
+    write_file("stale.fit", writer.write([sample_message(-3600, 0), sample_message(600, 2)]))
+    expect run_command("a.fit stale.fit -o out.fit") == refusal_to_lose_a_recording()
+    expect read_file_bytes("out.fit") is none
+  })
+}
+
+test "a middle piece that's joined last isn't lost" with scenarios {
+  with_recordings(() => {
+    write_file("middle.fit", writer.write([sample_message(500, 0), sample_message(580, 240)]))
+    expect run_command("a.fit b.fit -o ab.fit").exit_code == 0
+    expect run_command("ab.fit middle.fit -o out.fit") == refusal_to_lose_a_recording()
+    expect read_file_bytes("out.fit") is none
+  })
+}
+
 test "whatever fails, the joined file is whole or as it was" with scenarios {
   with_recordings(() => {
     write_file("out.fit", "an older file")
