@@ -15,6 +15,12 @@ pub fn of(a: Recording, b: Recording) -> Joined {
   spec earlier = if join.goes_first(a.track, b.track) { a } else { b }
   spec later = if join.goes_first(a.track, b.track) { b } else { a }
   claim if succeeds { is_made_from(result, earlier, later) }
+
+  // Neither recording is lost whole: the joined run has a sample from the time of each.
+  claim if succeeds {
+    has_sample_during(result.track, a.track) and has_sample_during(result.track, b.track)
+  }
+
   claim if fails {
     fails apps.TooManyApps or join.join(earlier.track, later.track) fails
   }
@@ -55,6 +61,10 @@ spec fn is_made_from(whole: Joined, earlier: Recording, later: Recording) -> Boo
     and whole.details.file_id == (earlier.details.file_id else later.details.file_id)
     and whole.details.sport == (earlier.details.sport else later.details.sport)
     and whole.details.utc_offset == (earlier.details.utc_offset else later.details.utc_offset)
+}
+
+spec fn has_sample_during(run: Track, piece: Track) -> Bool {
+  any sample in run.samples { piece.start() <= sample.time <= piece.end() }
 }
 
 spec fn differs_only_in_app_fields(a: Sample, b: Sample) -> Bool {
