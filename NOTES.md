@@ -37,7 +37,8 @@ Reading
 
 Joining
 - Of two recordings that start together, the longer counts as the earlier, or else the first named.
-- A recording that ends within the other adds nothing, even during the other's pauses.
+- A recording that ends within the other adds nothing, even during the other's pauses. But if it
+  falls between two of the other's samples, the two don't really overlap, and the join is refused.
 - After an overlap, the distance carries on by the later odometer from the time of the earlier one's
   last reading, interpolated if that falls between two readings.
 - The run lasts from its first sample to its last. Any gap between the recordings is a pause, even

@@ -92,7 +92,7 @@ Besides what's named above:
 - That a crash or a failing disk never leaves part of a file.
 
 Two scripts check whole joins with a separate FIT reader in Python. One has runs of up to 48 hours.
-The other compares the file and the tables with a slow model of NOTES.md, on 600 awkward pairs.
+The other compares the file and the tables with a slow model of NOTES.md, on 700 awkward pairs.
 
 Every test file is made up. No file from a real watch has been tried, and the output hasn't been
 given to Garmin's own tools.

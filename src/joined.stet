@@ -10,6 +10,14 @@ import ./track { Sample, Track }
 // `overlap` is how many of the later recording's samples were left out.
 pub data Joined { track: Track, details: Details, apps: Apps, overlap: Int }
 
+pub data WouldBeLost {}
+
+WouldBeLost is Shown {
+  fn text(self) -> LogLine {
+    "one recording falls between two samples of the other, and would be lost: a clock was wrong, or pieces were joined out of order"
+  }
+}
+
 // The recordings may be in either order.
 pub fn of(a: Recording, b: Recording) -> Joined {
   spec earlier = if join.goes_first(a.track, b.track) { a } else { b }
@@ -22,13 +30,18 @@ pub fn of(a: Recording, b: Recording) -> Joined {
   }
 
   claim if fails {
-    fails apps.TooManyApps or join.join(earlier.track, later.track) fails
+    fails apps.TooManyApps
+      or join.join(earlier.track, later.track) fails
+      or (later.track.end() < earlier.track.end()
+        and not has_sample_during(earlier.track, later.track))
   }
 
   if join.goes_first(a.track, b.track) { in_order(a, b) } else { in_order(b, a) }
 }
 
 fn in_order(earlier: Recording, later: Recording) -> Joined {
+  if later.track.falls_between_samples_of(earlier.track) { fail WouldBeLost {} }
+
   var all_apps = earlier.apps
   numbers = all_apps.merge(later.apps)
 

@@ -79,6 +79,17 @@ test "of two recordings of just the same time, the first named is kept" {
   expect of(a, b).details == a.details and of(b, a).details == b.details
 }
 
+test "a recording within the other is refused just if the other has no sample from its time" {
+  (from, length) = (each(0..=6), each(0..=6))
+  outer = recording.from_messages([sample_message(0, 0), sample_message(4, 9)])
+  inner = recording.from_messages([sample_message(from, 0), sample_message(from + length, 3)])
+  if 0 < from and from + length < 4 {
+    expect of(outer, inner) fails WouldBeLost {}
+  } else {
+    expect of(outer, inner) succeeds
+  }
+}
+
 test "more apps than FIT can number are refused" {
   before = List.filled_by(255, i => app_messages(i, i)).flatten() + sample_with(0, [])
   after = app_messages(0, 1000) + sample_with(60, [])
@@ -172,6 +183,7 @@ fn scribbled(scribbles: [Scribble], order: ByteOrder) -> Recording {
 }
 
 test "any two files that can be read make a file that reads back" (a: [Scribble], b: [Scribble]) {
-  whole = of(scribbled(a, :little), scribbled(b, :big))
+  (first, second) = (scribbled(a, :little), scribbled(b, :big))
+  whole = of(first, second) catch WouldBeLost(_) { return }  // `of` claims just when that happens.
   expect recording.from_file(whole.to_file()).track.samples == whole.track.samples
 }

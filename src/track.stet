@@ -110,4 +110,10 @@ pub fn Track.first_reading_after(self, time: Time) -> Reading? {
   @samples[at].reading()
 }
 
+// Whether all of this track is after one of `other`'s samples, and before the next.
+pub fn Track.falls_between_samples_of(self, other: Track) -> Bool {
+  next = other.samples.find_where(each => each.time >= @start()) else return false
+  next > 0 and @end() < other.samples[next].time
+}
+
 pub fn Track.has_distance(self) -> Bool { @samples.any(each => each.distance is not none) }

@@ -75,6 +75,10 @@ def join(earlier, later):
     return Run(earlier.samples + added, pauses, earlier.watch)
 
 
+def has_sample_during(run, piece):
+    return any(piece.samples[0].time <= each.time <= piece.samples[-1].time for each in run.samples)
+
+
 def splits_and_total(run):
     start, end, known = run.samples[0].time, run.samples[-1].time, readings(run.samples)
     paused = {time for pause in run.pauses for time in range(pause.start, pause.end)}
@@ -158,15 +162,19 @@ def printed_lines(run, splits, total, unused):
     return lines
 
 
-for seed in range(int(os.environ.get("PAIRS", 600))):
+for seed in range(int(os.environ.get("PAIRS", 700))):
     print("seed", seed)
     rng = random.Random(seed)
     pair = [record(rng, "a.fit", 1), record(rng, "b.fit", 2)]
     result = subprocess.run(
         [os.environ["PROGRAM"], "a.fit", "b.fit", "-o", "out.fit"], capture_output=True, text=True)
-    assert result.returncode == 0, result.stderr
 
     run = join(*sorted(pair, key=lambda each: (each.samples[0].time, -each.samples[-1].time)))
+    if not all(has_sample_during(run, each) for each in pair):
+        assert result.returncode == 1 and "would be lost" in result.stderr, result
+        continue
+
+    assert result.returncode == 0, result.stderr
     splits, total = splits_and_total(run)
     check_file(Path("out.fit").read_bytes(), run, splits, total)
     unused = sum(len(each.samples) for each in pair) - len(run.samples)
