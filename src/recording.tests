@@ -58,6 +58,12 @@ test "samples with no date or a stray time are left out and counted" {
   expect recording.repairs == Repairs { untimed: 2, out_of_order: 1 }
 }
 
+test "a stray time just after the first sample is left out, and not the first sample" {
+  recording = from_messages([0, -86_400, 2, 3].map(second => sample_message(second, 0)))
+  expect seconds(recording.track) == [0, 2, 3]
+  expect recording.repairs == Repairs { out_of_order: 1 }
+}
+
 test "FIT's first calendar time is a date, and the second before it isn't" {
   recording = from_messages([Message.new(20, 0x0fff_ffff), Message.new(20, 0x1000_0000)])
   expect recording.track.start() == 0x1000_0000 and recording.repairs == Repairs { untimed: 1 }
