@@ -59,7 +59,7 @@ expect longest_in_order([5, 6, 1, 7]) == [0, 1, 3]
 
 type FewTimes = List<u8> where it.size <= 8
 
-test "no other choice keeps more" (few: FewTimes) {
+test "no other choice keeps more, or as many within a part of the same time" (few: FewTimes) {
   times = few.map(time => Int(time))
   kept = longest_in_order(times)
   expect every i in 1..kept.size {
@@ -72,6 +72,12 @@ test "no other choice keeps more" (few: FewTimes) {
       if (choice >> at) & 1 == 1 { chosen.push(time) }
     }
 
-    if chosen.is_sorted() { expect chosen.size <= kept.size }
+    if chosen.is_empty() or not chosen.is_sorted() { continue }
+    expect chosen.size <= kept.size
+
+    (start, end) = (times[kept[0]], times[kept[kept.size - 1]])
+    if chosen.size == kept.size and chosen.all(time => start <= time <= end) {
+      expect chosen.first() == start and chosen.last() == end
+    }
   }
 }
