@@ -27,7 +27,8 @@ Reading
   an unsigned number in a field that the program has to interpret.
 - A sample with no time, or one from before the watch's clock was set, is left out with a warning.
 - If the clock jumps, the fewest samples are left out that leave the rest in order, with a warning.
-  Samples of one recording may share a second.
+  Of equal choices, it's the one that ends earliest and then starts latest. Samples of one recording
+  may share a second.
 - If a timer event has no date, or one that's out of order with the samples around it in the file, a
   stop counts from the sample before it and a start from the one after it, with a warning. But a
   pause with no sample inside it is believed, and so is a timer that's listed wholly before or after

@@ -1,7 +1,9 @@
 // Chooses which samples to keep when a watch's clock has jumped.
 
 // Returns the positions of the most times that can be kept, in their order, without going back.
-// Keeping each time that isn't before the last would lose a whole run to one far in the future.
+// Keeping each time that isn't before the last would lose a whole run to one far in the future. Of
+// choices that keep as many, it's one that ends earliest, and then starts latest, so that a stray
+// time isn't kept in place of a true one at either end.
 pub fn longest_in_order(times: [Int]) -> List<Int> {
   claim every at in result { 0 <= at < times.size }
   claim every i in 1..result.size {
@@ -13,13 +15,18 @@ pub fn longest_in_order(times: [Int]) -> List<Int> {
   // If the clock never went back, nothing is left out.
   claim if times.is_sorted() { result == range_list(0, times.size) }
 
-  // Of the sequences with n + 1 times, `ends[n]` is the end of the one that ends earliest.
-  var ends = List<Int>(), previous = List<Int?>()
+  // Of the sequences with n + 1 times, `ends[n]` is the end of the one that ends earliest. Each
+  // position has links to the one before it in such a sequence, and to the end that it replaced.
+  var ends = List<Int>(), previous = List<Int?>(), replaced = List<Int?>()
   for at, time in times {
-    invariant previous.size == at and (ends.size == 0) == (at == 0)
+    invariant previous.size == at and replaced.size == at and (ends.size == 0) == (at == 0)
     invariant every end in ends { 0 <= end < at }
     invariant every i, link in previous {
       if link is some(before) { 0 <= before < i and times[before] <= times[i] }
+    }
+
+    invariant every i, link in replaced {
+      if link is some(before) { 0 <= before < i and not times.is_sorted() }
     }
 
     invariant if times.is_sorted() {
@@ -28,17 +35,17 @@ pub fn longest_in_order(times: [Int]) -> List<Int> {
 
     length = ends.partition_point(end => times[end] <= time)
     previous.push(ends.get(length - 1))
+    replaced.push(ends.get(length))
     if length == ends.size { ends.push(at) } else { ends[length] = at }
   }
 
   var kept = List<Int>(), next: Int? = ends.last()
   while next is some(at) {
-    invariant if kept.size > 0 {
-      next == previous[kept[kept.size - 1]]
-    } else {
-      next == ends.last()
+    invariant if next is some(coming) and kept.last() is some(last) {
+      coming < last and times[coming] <= times[last]
     }
 
+    invariant if kept.is_empty() { next == ends.last() }
     invariant if times.is_sorted() {
       (next else -1) == times.size - 1 - kept.size
         and every i, k in kept { k == times.size - 1 - i }
@@ -46,6 +53,13 @@ pub fn longest_in_order(times: [Int]) -> List<Int> {
 
     kept.push(at)
     next = previous[at]
+
+    // An end that was replaced has a later time and as long a sequence, so it's better if it fits.
+    while next is some(end) and replaced[end] is some(later) and times[later] <= times[at] {
+      invariant if times.is_sorted() { next == previous[at] }
+
+      next = later
+    }
   }
 
   kept.reverse()
