@@ -159,6 +159,19 @@ test "blank storage at the end of an unfinished file isn't read as samples" {
   expect torn.messages == whole.messages and torn.unread == 42
 }
 
+test "a torn sample isn't read when one kind of blank storage follows the other" {
+  (first, second): (u8, u8) = each((0xff, 0x00), (0x00, 0xff))
+  torn: List<u8> = [0x05, 0x3e]
+  contents = read(unsaved([
+    define_full,
+    sample_at_0x13d,
+    torn,
+    List.filled(40, first),
+    List.filled(40, second),
+  ]))
+  expect contents.messages.size == 1 and contents.unread == 82
+}
+
 test "an unfinished file keeps a last message that ends with a missing value" {
   expect read(unsaved([define_full, [0x05, 0x3d, 1, 0, 0, 0xff]])).messages.size == 1
 }
