@@ -172,6 +172,28 @@ test "a torn sample isn't read when one kind of blank storage follows the other"
   expect contents.messages.size == 1 and contents.unread == 82
 }
 
+// Storage is blank a page at a time, and a page is longer than a message.
+data Page { is_erased: Bool, extra_size: u8 }
+
+test "wherever a file stops, blank storage after it adds no message" (cut: u8, pages: List<Page>) {
+  // Slots 0 and 3 are the ones that 0x00 and 0xff would name.
+  written = concat([
+    [0x40] + define_full[1..],
+    [0x43] + define_short[1..],
+    define_full,
+    sample_at_0x13d,
+    [0xfe, 151],
+    [0x00, 0x40, 1, 0, 0, 152],
+  ])
+  stopped = written[..Int(cut) % (written.size + 1)]
+  blank = pages.flat_map(page => {
+    List.filled(16 + Int(page.extra_size), if page.is_erased { u8(0xff) } else { 0x00 })
+  })
+
+  expect read(unsaved([concat([stopped, blank])])).messages
+    == read(unsaved([stopped.list()])).messages
+}
+
 test "an unfinished file keeps a last message that ends with a missing value" {
   expect read(unsaved([define_full, [0x05, 0x3d, 1, 0, 0, 0xff]])).messages.size == 1
 }
