@@ -64,22 +64,22 @@ fn read_unfinished(body: [u8]) -> Contents {
   while good < blank {
     next = decoder.next(edit input) catch _ { break }
 
-    // With more blank bytes after it, this message's own may never have been written.
-    if input.position() > blank and not input.is_at_end() { break }
+    // If its last byte is blank and so is the next, in the same way, it may never have been
+    // written.
+    end = input.position()
+    if end > blank and body.get(end) == body[end - 1] { break }
 
-    good = input.position()
+    good = end
     if take next is some(message) { messages.push(message) }
   }
 
   Contents { messages, is_finished: false, unread: body.size - good }
 }
 
-// Returns where a last run of 0x00 or 0xff begins. Storage that was never written looks like that,
-// and would otherwise be read as samples.
-fn blank_start(body: [u8]) -> Int {
-  last = body.last() else return 0
-  if last is not 0x00 | 0xff { return body.size }
-  if body.find_last_where(byte => byte != last) is some(at) { at + 1 } else { 0 }
+// Returns where the 0x00 and 0xff bytes at the end begin. Storage that was never written looks like
+// that, and would otherwise be read as samples.
+fn blank_start(body: [u8]) -> Size {
+  if body.find_last_where(byte => byte is not 0x00 | 0xff) is some(at) { at + 1 } else { 0 }
 }
 
 // Returns where the header says that the messages start and end.

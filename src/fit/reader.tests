@@ -195,7 +195,8 @@ test "wherever a file stops, blank storage after it adds no message" (cut: u8, p
 }
 
 test "an unfinished file keeps a last message that ends with a missing value" {
-  expect read(unsaved([define_full, [0x05, 0x3d, 1, 0, 0, 0xff]])).messages.size == 1
+  zeros = List.filled(each(0, 40), u8(0))
+  expect read(unsaved([define_full, [0x05, 0x3d, 1, 0, 0, 0xff], zeros])).messages.size == 1
 }
 
 test "an unfinished file is read up to the first thing that makes no sense" {
