@@ -40,6 +40,14 @@ test "a plain speed and distance win over packed ones" {
   expect messages[0].get(5) == 25_003 and messages[0].get(6) == 3004
 }
 
+test "a packed distance counts on from a sample that has a plain one too" {
+  var both = packed_sample([0x2c, 0x01, 0x2c])  // 44 m, which is 300 less 256
+  both.set(5, :uint32, 30_000)
+  var messages: List<Message> = [both, packed_sample([0x2c, 0x01, 0x2f])]
+  unpack(edit messages)
+  expect messages[1].get(5) == 30_300
+}
+
 test "field 8 of another kind of message is left alone" {
   var lap = packed_sample([0x2c, 0x01, 0xfa])
   lap.layout.kind = 19
