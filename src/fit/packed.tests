@@ -48,6 +48,42 @@ test "a packed distance counts on from a sample that has a plain one too" {
   expect messages[1].get(5) == 30_300
 }
 
+test "standing still after a plain distance that was rounded up adds nothing" {
+  var plain = Message.new(20)
+  plain.set(5, :uint32, 10_019)
+  var messages: List<Message> = [plain, packed_sample([0x00, 0x20, 0x64])]  // Both are 100.186 m.
+  unpack(edit messages)
+  expect messages[1].get(5) == 10_012
+}
+
+type Form = packed | plain | both
+data Stride { millimeters: u16, is_after_break: Bool, form: Form }
+
+// The watch rounds a plain distance to the nearest centimeter, and a packed one down. After a break
+// of a kilometer, it has to give a plain one.
+test "every distance is the true one, in any mix of forms" (strides: List<Stride>) {
+  var messages = List<Message>(), truth = List<Int>(), millimeters = 0
+  for stride in strides {
+    millimeters += Int(stride.millimeters)
+    if stride.is_after_break and stride.form is not :packed { millimeters += 1_000_000 }
+
+    sixteenths = millimeters * 16 / 1000
+    var built = packed_sample([0, u8.wrap(sixteenths << 4), u8.wrap(sixteenths >> 4)])
+    if stride.form is :plain { built.remove(8) }
+    if stride.form is not :packed { built.set(5, :uint32, (millimeters + 5) / 10) }
+    messages.push(built)
+    truth.push(millimeters)
+  }
+
+  unpack(edit messages)
+
+  // A sixteenth of a meter is 63 mm, and a centimeter is lost to rounding.
+  for i, each in messages {
+    centimeters = each.get(5) else panic("every sample has a distance")
+    expect (Int(centimeters) * 10 - truth[i]).abs() <= 73
+  }
+}
+
 test "field 8 of another kind of message is left alone" {
   var lap = packed_sample([0x2c, 0x01, 0xfa])
   lap.layout.kind = 19
