@@ -19,17 +19,19 @@ pub fn unpack(edit messages: List<Message>) {
   for edit each in messages {
     if each.kind() != profile.sample { continue }
 
-    plain = each.get(profile.sample_distance)
-    if packed_bits(each) is some(bits) {
-      sixteenths += (bits / part_range - sixteenths).floor_mod(part_range)
+    bits = packed_bits(each)
+    if each.get(profile.sample_distance) is some(centimeters) {
+      // It may have been rounded up, and a count that's ahead of the next would add a whole 256 m.
+      sixteenths = max(Int(centimeters) - 1, 0) * 16 / 100
+    } else if bits is some(known) {
+      sixteenths += (known / part_range - sixteenths).floor_mod(part_range)
       centimeters = sixteenths * 100 / 16
       if centimeters >= 0xffff_ffff { fail Overflow {} }
-      if plain is none { each.set(profile.sample_distance, :uint32, centimeters) }
-      if each.get(profile.sample_speed) is none {
-        each.set(profile.sample_speed, :uint16, bits % part_range * 10)
-      }
-    } else if plain is some(centimeters) {
-      sixteenths = Int(centimeters) * 16 / 100
+      each.set(profile.sample_distance, :uint32, centimeters)
+    }
+
+    if bits is some(known) and each.get(profile.sample_speed) is none {
+      each.set(profile.sample_speed, :uint16, known % part_range * 10)
     }
 
     each.remove(profile.sample_packed)
