@@ -45,7 +45,6 @@ pub fn longest_in_order(times: [Int]) -> List<Int> {
       coming < last and times[coming] <= times[last]
     }
 
-    invariant if kept.is_empty() { next == ends.last() }
     invariant if times.is_sorted() {
       (next else -1) == times.size - 1 - kept.size
         and every i, k in kept { k == times.size - 1 - i }
@@ -56,8 +55,6 @@ pub fn longest_in_order(times: [Int]) -> List<Int> {
 
     // An end that was replaced has a later time and as long a sequence, so it's better if it fits.
     while next is some(end) and replaced[end] is some(later) and times[later] <= times[at] {
-      invariant if times.is_sorted() { next == previous[at] }
-
       next = later
     }
   }

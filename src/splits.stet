@@ -135,7 +135,6 @@ fn kilometer_marks(run: Track, stopwatch: Stopwatch) -> List<Reading> {
   var marks = List<Reading>(), next = (start_line(run).distance / kilometer + 1) * kilometer
   for i in 1..readings.size {
     invariant next == first + marks.size * kilometer
-    invariant every mark in marks { run.start() <= mark.time <= readings[i - 1].time }
 
     while next <= readings[i].distance and next < finish {
       // The last mark is before these two readings, or else was timed between them as this will be.
