@@ -5,9 +5,22 @@
   those of FIT, which running watches write, so the program reads and writes FIT activity files.
 - **Who wins an overlap?** The recording that started first. The other one only adds what it
   recorded after the first one's last sample.
-- **Should the later recording supply an overlap's distance if the earlier one has none at all?**
-  Today it doesn't, though rule 3 could be read to ask for it. The total then counts only from the
-  later recording's first reading after the overlap.
+- **Should the later recording fill in what the earlier one lacks during an overlap?** Today it
+  doesn't, though rule 3 could be read to ask for it. If the earlier one has no distances, the total
+  counts only from the later one's first reading after the overlap. A recording that falls between
+  two of the other's samples is refused, though it could be spliced in.
+- **What if the clock is wrong, but the samples are still in order?** They're believed, and the
+  jump counts as moving time. So a last sample that's dated ten minutes late hides the gap, and
+  drops the start of the other recording as an overlap. Catching that needs a limit on the time
+  between samples, past which it's a pause or the join is refused.
+- **Should an impossible speed be rejected?** Today there's no limit. One distance that's 20 km too
+  high stays in the total, with only the warning that the distance then fell. A packed distance that
+  falls a little is read as 256 m more, with no warning.
+- **Does a restarted odometer count from zero?** It isn't assumed to, since a watch may restore it.
+  So if the later recording's first reading is 360 m, after samples with none, those are left out.
+- **Should the distance at the end of an overlap allow for a pause?** It's interpolated by the
+  clock. If the later recording paused between those two readings, up to the distance between them
+  is lost or counted twice. Splits are interpolated by moving time.
 
 ## Rules that must always hold
 1. Every sample that's kept has exactly the time at which my watch took it.
@@ -57,5 +70,7 @@ The joined file
   The sport is running unless a recording says otherwise.
 - Samples lose their running totals of calories, cycles and power, which would restart at the join,
   and any app field that their file didn't describe.
-- A packed speed and distance, as older watches write, becomes a plain speed and distance.
+- If a file declares one app number or app field twice, the last declaration is used throughout.
+- A packed speed and distance, as older watches write, becomes a plain speed and distance. It counts
+  on from the latest plain distance, if there is one.
 - The gap is written as a stopped timer, so that's how it's listed if the file is joined again.

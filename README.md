@@ -23,7 +23,8 @@ Build it with `stet build -o tmp/runjoin`, and name the two recordings in either
     2027-01-03 08:14:45  2.709    2:14  not recorded
 
 A `-` means that nothing was measured. If the watch restarted twice, join the first two recordings,
-and then join the result to the third.
+and then join the result to the third. A join that would lose a whole recording, because it falls
+between two samples of the other, is refused.
 
 The joined file has the samples, with their positions, cadence and other fields, including those of
 add-on apps. Its timer events, laps (one for each kilometer) and totals are new. The watch's own
@@ -45,18 +46,21 @@ The proofs cover every input, but they don't rule out a panic.
 - The step that holds a dipping distance keeps it at its highest so far, and changes nothing else.
 - Every sample that's left out is counted. Unless the clock went back, every sample with a date is
   kept, in its order.
-- These start from decoded messages. Decoding the bytes and fields is only tested, as is turning
-  the counts into warnings.
+- These start from decoded messages, in a file that's accepted. Decoding, accepting a sound file,
+  keeping a sample's other fields and turning the counts into warnings are only tested.
 
 **Joining**
 - Joining keeps all of the earlier recording's samples, and all of the later one's that come after
   them. It changes none of their times, heart rates or other fields of the watch's own, and a
   missing heart rate stays missing. That apps' fields are kept is only tested.
+- The joined run has at least one sample from the time of each recording. The rest of an overlap is
+  left out even where the earlier recording has no samples or distances for it.
 - The joined distance never falls, and is the same on both sides of a gap. After a gap or an
   overlap, it's the earlier recording's last distance plus what the later odometer counted since.
+  Whatever that odometer showed at its first reading isn't counted.
 - A gap is a pause, from the last sample before it to the first one after it. Every other second is
   paused just if it was in the recording that supplies it, so no pause is lost or made up. Finding
-  the timer pauses in a recording is only tested.
+  the timer pauses in a recording, and mending their dates, is only tested.
 - The watch, sport and time zone are the earlier recording's, or the later one's where it has none.
   Finding and writing them is only tested.
 
@@ -88,7 +92,7 @@ the writer, or tell a heart rate written as zero from a missing one. Tests cover
 Besides what's named above:
 - Encoding the file, so that the check passes, and its checksums, laps and totals.
 - Reading a file that was cut off, unpacking packed distances, and dropping running totals.
-- That the fewest samples are left out when the clock jumps.
+- That the fewest samples are left out when the clock jumps, and which ones if there's a choice.
 - That a crash or a failing disk never leaves part of a file.
 
 Two scripts check whole joins with a separate FIT reader in Python. One has runs of up to 48 hours.
