@@ -27,6 +27,14 @@ test "an overlap that ends between two samples keeps the share after it" {
   expect centimeters(joined) == [some(0), 30_000, 31_800]
 }
 
+test "an overlap that ends beside a pause counts no stretch twice" {
+  joined = join(
+    track_of(List.filled_by(101, second => sample(second, 3 * second))),
+    track_of([sample(90, 0), sample(160, 30), sample(170, 60)], [(100, 160)]),
+  )
+  expect centimeters(joined)[100..] == [some(30_000), 30_000, 33_000]
+}
+
 test "the later odometer covers a stretch in which the earlier one had gone quiet" {
   joined = join(
     track_of([sample(0, 0), sample(90, 270), sample(100, none)]),
