@@ -1,5 +1,6 @@
 // Joins two tracks into one.
 import ./fit/timestamps { Time }
+import ./stopwatch { moving_between }
 import ./track {
   Cause, Centimeters, Pause, Reading, Sample, Track, differs_only_in_distance, is_paused,
 }
@@ -78,11 +79,7 @@ pub fn join(earlier: Track, later: Track) -> Track fails TooFar {
   claim if succeeds {
     every i, sample in kept {
       if sample.distance is some(recorded) and result.samples[seam + i].distance is some(total) {
-        showed(
-          later.samples,
-          last?.time else earlier.end(),
-          recorded - (total - (last?.distance else 0)),
-        )
+        showed(later, last?.time else earlier.end(), recorded - (total - (last?.distance else 0)))
       }
     }
   }
@@ -141,7 +138,7 @@ fn shifted(sample: Sample, shift: Int) -> Sample fails TooFar {
 // Returns what a track's odometer showed at `time`, or none if it has no reading after that. Before
 // its first reading nothing was measured, so that counts as standing still.
 fn odometer_at(run: Track, time: Time) -> Int? {
-  claim if result is some(shown) { showed(run.samples, time, shown) }
+  claim if result is some(shown) { showed(run, time, shown) }
   claim every sample in run.samples {
     if sample.time > time and sample.distance is some(distance) {
       result is some(shown) and shown <= distance
@@ -182,14 +179,20 @@ spec fn has_the_pauses_of(pauses: [Pause], earlier: Track, later: Track) -> Bool
   }
 }
 
-// Whether an odometer showed `shown` at `time`, at an even pace between its readings.
-spec fn showed(samples: [Sample], time: Int, shown: Int) -> Bool {
-  after =
-    samples.first_where(each => each.time > time and each.distance is not none) else return false
-  before = samples.last_where(each => each.time <= time and each.distance is not none)
+// Whether a track's odometer showed `shown` at `time`, at an even pace over the moving time between
+// its readings. If there's none between them, it goes by the clock.
+spec fn showed(run: Track, time: Int, shown: Int) -> Bool {
+  after = run.samples.first_where(each => each.time > time and each.distance is not none)
+    else return false
+  before = run.samples.last_where(each => each.time <= time and each.distance is not none)
     else return after.distance == shown
   (from, to) = (before.distance else 0, after.distance else 0)
-  shown == from + (to - from) * (time - before.time) / (after.time - before.time)
+  moving = moving_between(run.pauses, before.time, after.time)
+  if moving == 0 {
+    shown == from + (to - from) * (time - before.time) / (after.time - before.time)
+  } else {
+    shown == from + (to - from) * moving_between(run.pauses, before.time, time) / moving
+  }
 }
 
 spec fn gain(from: Sample, to: Sample) -> Int? { (try to.distance) - (try from.distance) }

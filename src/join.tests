@@ -122,3 +122,31 @@ test "two pieces give back the run, less only what neither saw" (
 
   expect joined.samples == expected
 }
+
+data Second { rests: Bool, is_sampled: Bool }
+
+// The runner does 3 m in each second that isn't a rest. The second recording starts before the
+// first one stops, and has a sample only now and then.
+test "an even pace gives the true distance, wherever the rests and the samples fall" (
+  run: List<Second>,
+  stop: u8,
+  restart: u8,
+) {
+  var truth: List<Int> = [0], rests = List<(Int, Int)>()
+  for at, second in run {
+    truth.push(truth[at] + if second.rests { 0 } else { 3 })
+    if second.rests { rests.push((at, at + 1)) }
+  }
+
+  last = Int(stop) % truth.size
+  first = Int(restart) % (last + 1)
+  sampled = List
+    .filled_by(truth.size, at => at)
+    .filter(at => at == first or at == run.size or (at > first and run[at].is_sampled))
+
+  joined = join(
+    track_of(List.filled_by(last + 1, at => sample(at, truth[at])), rests),
+    track_of(sampled.map(at => sample(at, truth[at] - truth[first])), rests),
+  )
+  expect joined.samples == seconds(joined).map(at => sample(at, truth[at]))
+}

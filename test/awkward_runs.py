@@ -53,13 +53,19 @@ def readings(samples):
     return [sample for sample in samples if sample.distance is not None]
 
 
-def odometer_at(samples, time):
-    before = [each for each in readings(samples) if each.time <= time]
-    after = next(each for each in readings(samples) if each.time > time)
+def moving_time(pauses, start, end):
+    return sum(not any(pause.start <= time < pause.end for pause in pauses) for time in range(start, end))
+
+
+def odometer_at(run, time):
+    before = [each for each in readings(run.samples) if each.time <= time]
+    after = next(each for each in readings(run.samples) if each.time > time)
     if not before:
         return after.distance
     a = before[-1]
-    return a.distance + (after.distance - a.distance) * (time - a.time) // (after.time - a.time)
+    pauses = run.pauses if moving_time(run.pauses, a.time, after.time) else []
+    share = Fraction(moving_time(pauses, a.time, time), moving_time(pauses, a.time, after.time))
+    return a.distance + int((after.distance - a.distance) * share)
 
 
 def join(earlier, later):
@@ -67,7 +73,7 @@ def join(earlier, later):
     reached = (readings(earlier.samples) or [Sample(seam, 0, None)])[-1]
     added = [
         each if each.distance is None else each._replace(
-            distance=reached.distance + each.distance - odometer_at(later.samples, reached.time))
+            distance=reached.distance + each.distance - odometer_at(later, reached.time))
         for each in later.samples if each.time > seam]
     after = [Pause(seam, later.samples[0].time, "not recorded")]
     after += [pause._replace(start=max(pause.start, seam)) for pause in later.pauses]
