@@ -18,9 +18,6 @@
   falls a little is read as 256 m more, with no warning.
 - **Does a restarted odometer count from zero?** It isn't assumed to, since a watch may restore it.
   So if the later recording's first reading is 360 m, after samples with none, those are left out.
-- **Should the distance at the end of an overlap allow for a pause?** It's interpolated by the
-  clock. If the later recording paused between those two readings, up to the distance between them
-  is lost or counted twice. Splits are interpolated by moving time.
 
 ## Rules that must always hold
 1. Every sample that's kept has exactly the time at which my watch took it.
@@ -54,7 +51,9 @@ Joining
 - A recording that ends within the other adds nothing, even during the other's pauses. But if it
   falls between two of the other's samples, the two don't really overlap, and the join is refused.
 - After an overlap, the distance carries on by the later odometer from the time of the earlier one's
-  last reading, interpolated if that falls between two readings.
+  last reading.
+- Between two readings, the later odometer is interpolated by its own moving time, rounding down to
+  a centimeter. If there's no moving time between them, it goes by the clock.
 - The run lasts from its first sample to its last. Any gap between the recordings is a pause, even
   one of a second. Within a recording only a stopped timer is, and the watch's distance stands.
 - A run of over 49 days or 42,949 km is refused, since FIT can't hold its totals.

@@ -1,6 +1,6 @@
 // Joins two tracks into one.
 import ./fit/timestamps { Time }
-import ./stopwatch { moving_between }
+import ./stopwatch { Stopwatch, moving_between, moving_time_is_bounded }
 import ./track {
   Cause, Centimeters, Pause, Reading, Sample, Track, differs_only_in_distance, is_paused,
 }
@@ -147,11 +147,20 @@ fn odometer_at(run: Track, time: Time) -> Int? {
 
   after = try run.first_reading_after(time)
   before = run.last_reading_by(time) else return after.distance
-  share = (after.distance - before.distance).mul_div(
-    time - before.time,
-    after.time - before.time,
-    :down,
-  ) else panic("a share is no more than the whole")
+  proof moving_time_is_bounded(run.pauses, before.time, time)
+  proof moving_time_is_bounded(run.pauses, time, after.time)
+
+  stopwatch = Stopwatch.new(run)
+  start = stopwatch.moving_at(before.time)
+  moving = stopwatch.moving_at(after.time) - start
+  (part, whole) = if moving > 0 {
+    (stopwatch.moving_at(time) - start, moving)
+  } else {
+    (time - before.time, after.time - before.time)
+  }
+
+  share = (after.distance - before.distance).mul_div(part, whole, :down)
+    else panic("a share is no more than the whole")
   before.distance + share
 }
 

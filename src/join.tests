@@ -35,6 +35,14 @@ test "an overlap that ends beside a pause counts no stretch twice" {
   expect centimeters(joined)[100..] == [some(30_000), 30_000, 33_000]
 }
 
+test "readings with no moving time between them are interpolated by the clock, rounding down" {
+  joined = join(
+    track_of([sample(0, 0), sample(100, 300)]),
+    track_of([sample(98, 0), sample(101, 1)], [(98, 101)]),
+  )
+  expect centimeters(joined) == [some(0), 30_000, 30_034]
+}
+
 test "the later odometer covers a stretch in which the earlier one had gone quiet" {
   joined = join(
     track_of([sample(0, 0), sample(90, 270), sample(100, none)]),
