@@ -2,6 +2,7 @@
 import server/scenarios {
   CommandResult, check_all_or_nothing, check_concurrent, read_file_bytes, run_command, write_file,
 }
+import ./fit/message { Message }
 import ./fit/writer
 import ./sketch { sample, sample_message, timer_message }
 
@@ -195,4 +196,48 @@ test "whatever fails, the joined file is whole or as it was" with scenarios {
 
 test "two joins into one file act as if one ran after the other" with scenarios {
   with_recordings(() => check_concurrent("a.fit b.fit -o out.fit", "a.fit a.fit -o out.fit"))
+}
+
+// Tests of long runs count their seconds from 08:00:00 on 2027-01-05.
+const eight = 1_168_070_400 - sketch.zero
+
+// A sample each second, from `from` to `to`, and an odometer that gains 3 m a second from zero.
+fn running(from: Int, to: Int) -> List<Message> {
+  List.filled_by(to - from + 1, i => sample_message(eight + from + i, 3 * i))
+}
+
+// These two make 21.600 km in 2:00:00, with 2:00 not recorded between them.
+fn first_hour() -> List<Message> { running(0, 3600) }
+fn second_hour() -> List<Message> { running(3720, 7320) }
+
+// Joins two files into out.fit. Returns the warnings, and then all that's printed from the total
+// on, with single spaces and without the blank lines or the headings.
+fn summary(a: [Message], b: [Message]) -> List<Text> {
+  write_file("a.fit", writer.write(a))
+  write_file("b.fit", writer.write(b))
+  result = run_command("a.fit b.fit -o out.fit")
+  expect result.exit_code == 0
+
+  printed = result.stdout.lines()
+  total = printed.find_where(line => line.starts_with("Total")) else panic("there's a total")
+  (result.stderr.lines() + printed[total..])
+    .filter(line => not line.is_empty() and not line.starts_with("Paused at"))
+    .map(line => line.trim_prefix("runjoin: warning: ").words().list().join(" "))
+}
+
+test "one distance that's far too high doesn't spoil the run" with scenarios {
+  with_recordings(() => {
+    var first = first_hour()
+    first[600] = sample_message(eight + 600, 21_800)
+    expect summary(first, second_hour()) == [
+      "a.fit: left out 1 distance that was too high",
+      "Total 21.600 2:00:00 5:33 2:00 -",
+      "2027-01-05 09:00:00 10.800 2:00 not recorded",
+    ]
+
+    file = saved("out.fit")
+    first[600] = sample_message(eight + 600, none)
+    _ = summary(first, second_hour())
+    expect saved("out.fit") == file
+  })
 }
