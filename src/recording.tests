@@ -45,6 +45,26 @@ test "a sample whose distance is held keeps all else that it had" {
   expect held.time == dipped.time and held.heart_rate == 150 and held.extras.get(4) == 88
 }
 
+fn with_meters(readings: [Int?]) -> Recording {
+  from_messages(List.filled_by(readings.size, at => sample_message(at, readings[at], 140)))
+}
+
+type Level = Int where 0 <= it <= 6
+
+// The readings are in steps of 50 m, and in any order. So there are dips, and false ones in a row.
+test "a false reading gives the same run as a missing one" (levels: List<Level?>) {
+  readings = levels.map(level => level.map(known => 50 * known))
+  for at, reading in readings {
+    previous = readings[..at].filter_map(each => each).last() else continue
+    next = readings[at + 1..].filter_map(each => each).first() else continue
+    if reading is some(meters) and meters > next + 100 and previous <= next {
+      var without = copy readings
+      without[at] = none
+      expect with_meters(readings).track == with_meters(without).track
+    }
+  }
+}
+
 test "samples with no date or a stray time are left out and counted" {
   recording = from_messages([
     Message.new(20, 45),

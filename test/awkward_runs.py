@@ -1,6 +1,7 @@
 #!/usr/bin/env python3
 """Joins awkward pairs of recordings with $PROGRAM, and compares the file and the printed tables
-with a slow model of NOTES.md. They have pauses, dips, missing readings, ties and every overlap."""
+with a slow model of NOTES.md. They have pauses, dips, false and missing readings, ties and every
+overlap."""
 import os
 import random
 import subprocess
@@ -23,14 +24,14 @@ def record(rng, name, watch_number):
     watch = fit.Watch(rng.choice("<>"))
     watch.add(fit.FILE_ID, None, [(0, fit.ENUM, 4), (1, fit.UINT16, watch_number)])
     time = START + rng.choice([0, 0, 1, 40, 400, 4000])
-    odometer, highest = rng.choice([0, 0, 7, 250_000]), 0
+    odometer = rng.choice([0, 0, 7, 250_000])
     has_distance, stopped_at, samples, stops = rng.choice([0, 0.7, 1, 1]), None, [], []
     for _ in range(rng.choice([1, 2, 8, 30])):
-        shown = max(odometer - rng.choice([0] * 9 + [900]), 0) if rng.random() < has_distance else None
+        error = rng.choice([0] * 24 + [-900, -900, -900, 10_000, 10_001, 300_000])
+        shown = max(odometer + error, 0) if rng.random() < has_distance else None
         rate = rng.choice([None, 0, 1, 254, rng.randrange(90, 190), rng.randrange(90, 190)])
         watch.add(fit.SAMPLE, time, [(fit.DISTANCE, fit.UINT32, shown), (fit.HEART_RATE, fit.UINT8, rate)])
-        highest = max(highest, shown or 0)
-        samples.append(Sample(time, None if shown is None else highest, rate or None))
+        samples.append(Sample(time, shown, rate or None))
 
         time += rng.choice([0, 0, 1, 7])
         if rng.random() < (0.15 if stopped_at is None else 0.6):
@@ -46,11 +47,25 @@ def record(rng, name, watch_number):
     if stopped_at is not None:
         stops.append((stopped_at, last))
     pauses = [Pause(start, min(end, last), "timer stopped") for start, end in stops]
-    return Run(samples, [pause for pause in pauses if pause.start < pause.end], watch_number)
+    return Run(mended(samples), [pause for pause in pauses if pause.start < pause.end], watch_number)
 
 
 def readings(samples):
     return [sample for sample in samples if sample.distance is not None]
+
+
+def mended(samples):
+    """Leaves out the false readings, and then holds the rest at their highest so far."""
+    believed = []
+    for at, sample in enumerate(samples):
+        before, after = readings(believed), readings(samples[at + 1:])
+        is_false = (before and after and sample.distance is not None
+                    and before[-1].distance <= after[0].distance < sample.distance - 10_000)
+        believed.append(sample._replace(distance=None) if is_false else sample)
+    return [
+        sample if sample.distance is None
+        else sample._replace(distance=max(each.distance for each in readings(believed[:at + 1])))
+        for at, sample in enumerate(believed)]
 
 
 def moving_time(pauses, start, end):
