@@ -13,9 +13,9 @@
   jump counts as moving time. So a last sample that's dated ten minutes late hides the gap, and
   drops the start of the other recording as an overlap. Catching that needs a limit on the time
   between samples, past which it's a pause or the join is refused.
-- **Should an impossible speed be rejected?** Today there's no limit. One distance that's 20 km too
-  high stays in the total, with only the warning that the distance then fell. A packed distance that
-  falls a little is read as 256 m more, with no warning.
+- **Is a false reading the "previous one" of the reading after it?** It isn't taken to be, since it
+  has to give the same run as a missing one. So of 0, 20,000, 10,000 and 9 m, both in the middle are
+  false. By the readings strictly as recorded, the 10,000 would stay.
 - **Does a restarted odometer count from zero?** It isn't assumed to, since a watch may restore it.
   So if the later recording's first reading is 360 m, after samples with none, those are left out.
 
@@ -26,6 +26,7 @@
 4. A missing heart rate stays missing. It's never written as zero, and never lowers an average.
 5. Time that wasn't recorded is shown as a pause, and my splits add up to my run.
 6. The joined file is a valid recording, written whole or not at all, and never over an original.
+7. A false reading gives the same run as a missing one.
 
 ## Other rules
 Reading
@@ -43,7 +44,10 @@ Reading
   stop counts from the sample before it and a start from the one after it, with a warning. But a
   pause with no sample inside it is believed, and so is a timer that's listed wholly before or after
   the samples. A stop with no date, before the first sample, is ignored.
-- A distance that falls is held at its highest value until it recovers, with a warning.
+- A reading is false if it's more than 100 m above its recording's next, and the previous one is no
+  higher than that next one. Its sample stays, without a distance, with a warning. This is judged
+  before any is held, and a recording's first and last readings are never false.
+- A distance that still falls is held at its highest value until it recovers, with a warning.
 - A heart rate of zero, or of over 254, counts as missing.
 
 Joining

@@ -42,7 +42,10 @@ The proofs cover every input, but they don't rule out a panic.
   same time back. In a message with no time field, the reader takes a short time for the first with
   those bits from the latest time on.
 - Each sample has the time and heart rate of a message in its file, where a heart rate of zero or
-  over 254 is missing. It has that message's distance too, unless some distance is counted as held.
+  over 254 is missing. It has that message's distance too, unless some distance is counted as held
+  or as too high.
+- The step that leaves out false readings takes the distance from just those samples, and changes
+  nothing else. It takes none from an odometer that never fell.
 - The step that holds a dipping distance keeps it at its highest so far, and changes nothing else.
 - Every sample that's left out is counted. Unless the clock went back, every sample with a date is
   kept, in its order.

@@ -12,6 +12,9 @@ import ./track {
   Centimeters, HeartRate, Sample, Track, differs_only_in_distance, distance_never_falls,
 }
 
+// A reading that's further than this above the next one may be false. It's 100 m.
+const max_believed_fall = 10_000
+
 pub data Recording { track: Track, details: Details, apps: Apps, repairs: Repairs }
 
 pub data Repairs {
@@ -21,6 +24,7 @@ pub data Repairs {
   // Each of these is a number of samples. The first two kinds are left out.
   untimed: Int = 0,
   out_of_order: Int = 0,
+  distance_too_high: Int = 0,
   distance_held: Int = 0,
 
   // How many presses of the timer had a wrong date, or none.
@@ -47,12 +51,10 @@ pub fn from_file(file: [u8]) -> Recording {
 }
 
 pub fn from_messages(messages: [Message]) -> Recording {
-  // Each sample is as the watch recorded it, unless there's a warning that distances were held.
+  // Each sample is as the watch recorded it, unless there's a warning about its distances.
   claim if succeeds {
     every sample in result.track.samples {
-      any message in messages {
-        is_read_from(sample, message, result.repairs.distance_held > 0)
-      }
+      any message in messages { is_read_from(sample, message, result.repairs) }
     }
   }
 
@@ -65,7 +67,7 @@ pub fn from_messages(messages: [Message]) -> Recording {
   // Unless the clock went back, each one that has a date is kept.
   spec sound = messages.filter(each => is_dated_sample(each))
   claim if succeeds and sound.map(each => each.time else 0).is_sorted() {
-    are_read_from(result.track.samples, sound, result.repairs.distance_held > 0)
+    are_read_from(result.track.samples, sound, result.repairs)
   }
 
   found = details.find(messages)
@@ -85,6 +87,7 @@ pub fn from_messages(messages: [Message]) -> Recording {
   var repairs = Repairs {
     untimed: count - dated.size,
     out_of_order: dated.size - samples.size,
+    distance_too_high: drop_false_readings(edit samples),
     distance_held: hold_distance(edit samples),
   }
 
@@ -100,11 +103,17 @@ fn calendar_time(message: Message) -> Time? {
 
 fn dated_samples(messages: [Message], declared: Apps) -> List<Sample> {
   claim if succeeds {
-    are_read_from(result, messages.filter(each => is_dated_sample(each)), false)
+    are_read_from(result, messages.filter(each => is_dated_sample(each)), Repairs {})
   }
 
   var samples = List<Sample>()
-  for message in messages {
+  for at, message in messages {
+    invariant are_read_from(
+      samples,
+      messages[..at].filter(each => is_dated_sample(each)),
+      Repairs {},
+    )
+
     if take to_sample(message, declared) is some(sample) { samples.push(sample) }
   }
 
@@ -114,7 +123,7 @@ fn dated_samples(messages: [Message], declared: Apps) -> List<Sample> {
 // Returns none for another kind of message, or a sample that can't be placed in time.
 fn to_sample(message: Message, declared: Apps) -> Sample? {
   claim if succeeds { (result is not none) == is_dated_sample(message) }
-  claim if succeeds and result is some(sample) { is_read_from(sample, message, false) }
+  claim if succeeds and result is some(sample) { is_read_from(sample, message, Repairs {}) }
 
   if message.kind() != profile.sample { return none }
   time = try calendar_time(message)
@@ -143,12 +152,12 @@ spec fn is_dated_sample(message: Message) -> Bool {
   message.kind() == profile.sample and (message.time else 0) >= timestamps.first_calendar_time
 }
 
-spec fn are_read_from(samples: [Sample], messages: [Message], may_be_held: Bool) -> Bool {
+spec fn are_read_from(samples: [Sample], messages: [Message], repairs: Repairs) -> Bool {
   samples.size == messages.size
-    and every i, sample in samples { is_read_from(sample, messages[i], may_be_held) }
+    and every i, sample in samples { is_read_from(sample, messages[i], repairs) }
 }
 
-spec fn is_read_from(sample: Sample, message: Message, may_be_held: Bool) -> Bool {
+spec fn is_read_from(sample: Sample, message: Message, repairs: Repairs) -> Bool {
   message.kind() == profile.sample
     and message.time == sample.time
     and message.get(profile.sample_heart_rate) returns rate
@@ -158,8 +167,57 @@ spec fn is_read_from(sample: Sample, message: Message, may_be_held: Bool) -> Boo
       sample.heart_rate is none
     })
     and message.get(profile.sample_distance) returns distance
-    and (sample.distance is none) == (distance is none)
-    and (may_be_held or sample.distance == distance)
+    and (sample.distance == distance
+      or (distance is not none
+        and if sample.distance is none {
+          repairs.distance_too_high > 0
+        } else {
+          repairs.distance_held > 0
+        }))
+}
+
+// Takes the distance from each sample whose reading is false, and returns how many there were. A
+// false reading is as good as missing, so it isn't the previous one of the reading after it.
+fn drop_false_readings(edit samples: List<Sample>) -> Int {
+  claim samples.size == old samples.size
+  claim every i, sample in old samples {
+    samples[i]
+      == if is_false(samples[..i], sample, (old samples)[i + 1..]) {
+        Sample { ..sample, distance: none }
+      } else {
+        sample
+      }
+  }
+
+  // An odometer that never fell is believed, however fast it rose.
+  claim if distance_never_falls(old samples) { samples == old samples }
+  claim result == range_list(0, samples.size).count(i => samples[i] != (old samples)[i])
+  claim result >= 0 and if result == 0 { samples == old samples }
+
+  var previous: Centimeters? = none, dropped = 0
+  for at in 0..samples.size {
+    invariant previous == samples[..at].last_where(each => each.distance is not none)?.distance
+
+    reading = samples[at].distance else continue
+    if previous is some(before)
+        and samples[at + 1..].first_where(each => each.distance is not none)?.distance is some(next)
+        and before <= next
+        and reading > next + max_believed_fall {
+      samples[at].distance = none
+      dropped += 1
+    } else {
+      previous = reading
+    }
+  }
+
+  dropped
+}
+
+spec fn is_false(before: [Sample], sample: Sample, after: [Sample]) -> Bool {
+  reading = sample.distance else return false
+  previous = before.last_where(each => each.distance is not none)?.distance else return false
+  next = after.first_where(each => each.distance is not none)?.distance else return false
+  reading - next > 100 * 100 and previous <= next
 }
 
 // Holds the distance at its highest value wherever it dips. Returns how many samples that changed.

@@ -49,6 +49,24 @@ fn with_meters(readings: [Int?]) -> Recording {
   from_messages(List.filled_by(readings.size, at => sample_message(at, readings[at], 140)))
 }
 
+test "a reading is false just if it's over 100 m above the next, and the one before isn't" {
+  expect with_meters([5, none, 106, none, 5]).repairs == Repairs { distance_too_high: 1 }
+  expect with_meters([5, 105, 5]).repairs == Repairs { distance_held: 1 }
+  expect with_meters([6, 900, 5]).repairs == Repairs { distance_held: 1 }
+  expect with_meters([none, 900, 5, 6]).repairs == Repairs { distance_held: 2 }
+  expect with_meters([5, 6, 900, none]).repairs == Repairs {}
+}
+
+test "a reading is judged before any is held" {
+  expect centimeters(with_meters([50, 40, 900, 45]).track) == [some(5000), 5000, none, 5000]
+}
+
+test "a false reading doesn't shield the one after it" {
+  found = with_meters([0, 20_000, 10_000, 9])
+  expect centimeters(found.track) == [some(0), none, none, 900]
+  expect found.repairs == Repairs { distance_too_high: 2 }
+}
+
 type Level = Int where 0 <= it <= 6
 
 // The readings are in steps of 50 m, and in any order. So there are dips, and false ones in a row.

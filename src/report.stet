@@ -40,6 +40,11 @@ pub fn warnings(found: Recording) -> List<Text> {
     lines.push("left out {samples(repairs.out_of_order)} where the clock jumped")
   }
 
+  if repairs.distance_too_high > 0 {
+    distances = repairs.distance_too_high.with_noun("distance that was", "distances that were")
+    lines.push("left out {distances} too high")
+  }
+
   if repairs.distance_held > 0 {
     lines.push("the distance fell, and was held level for {samples(repairs.distance_held)}")
   }
