@@ -28,9 +28,11 @@ pub fn overlap(earlier: Track, later: Track) -> Size {
   later.samples.find_where(sample => sample.time > earlier.end()) else later.samples.size
 }
 
-pub fn join(earlier: Track, later: Track) -> Track fails TooFar {
-  require earlier.start() <= later.start()
+// This adds to the earlier track, `run`, without copying it, so many pieces are joined quickly.
+pub fn join(take run: Track, later: Track) -> Track fails TooFar {
+  require run.start() <= later.start()
 
+  spec earlier = old run
   spec kept = later.samples[overlap(earlier, later)..]
   spec seam = earlier.samples.size
 
@@ -85,46 +87,40 @@ pub fn join(earlier: Track, later: Track) -> Track fails TooFar {
   }
 
   // A gap is a pause, from the last sample before it to the first one after it.
-  claim if succeeds { marks_any_gap(result.pauses, earlier, later) }
+  claim if succeeds { marks_any_gap(result.pauses, earlier.end(), later) }
 
   // No pause is lost, and no other is made up.
-  claim if succeeds { has_the_pauses_of(result.pauses, earlier, later) }
+  claim if succeeds {
+    has_the_pauses_of(result.pauses, earlier.pauses, earlier.end(), later)
+  }
 
-  reached = earlier.last_reading_by(earlier.end()) else Reading { time: earlier.end(), distance: 0 }
+  (end, unused) = (run.end(), overlap(run, later))
+  reached = run.last_reading else Reading { time: end, distance: 0 }
 
   // With no baseline, none of the samples that are added has a distance to shift.
   baseline = odometer_at(later, reached.time)
   shift = reached.distance - (baseline else 0)
 
-  var samples = copy earlier.samples
-  for sample in later.samples[overlap(earlier, later)..] { samples.push(shifted(sample, shift)) }
-
-  var joined = Track.new(samples)
-  add_pauses(edit joined, earlier, later)
-  joined
+  for sample in later.samples[unused..] { run.push(shifted(sample, shift)) }
+  add_pauses(edit run, end, later)
+  run
 }
 
-fn add_pauses(edit joined: Track, earlier: Track, later: Track) {
-  proved require joined.pauses.is_empty(), joined.start() == earlier.start()
-  proved require joined.end() == max(earlier.end(), later.end())
+// `end` is when the earlier track ended.
+fn add_pauses(edit joined: Track, end: Time, later: Track) {
+  proved require joined.start() <= end and joined.end() == max(end, later.end())
+  proved require every pause in joined.pauses { pause.end <= end }
   claim joined.samples == old joined.samples
-  claim marks_any_gap(joined.pauses, earlier, later)
-  claim has_the_pauses_of(joined.pauses, earlier, later)
+  claim marks_any_gap(joined.pauses, end, later)
+  claim has_the_pauses_of(joined.pauses, old joined.pauses, end, later)
 
-  for at, pause in earlier.pauses {
-    invariant joined.pauses == earlier.pauses[..at]
-
-    joined.add_pause(pause.start, pause.end, pause.cause)
-  }
-
-  joined.add_pause(earlier.end(), later.start(), :not_recorded)
+  joined.add_pause(end, later.start(), :not_recorded)
   for at, pause in later.pauses {
     invariant every added in joined.pauses {
-      added.end
-        <= max(earlier.end(), if at == 0 { later.start() } else { later.pauses[at - 1].end })
+      added.end <= max(end, if at == 0 { later.start() } else { later.pauses[at - 1].end })
     }
 
-    joined.add_pause(max(pause.start, earlier.end()), pause.end, pause.cause)
+    joined.add_pause(max(pause.start, end), pause.end, pause.cause)
   }
 }
 
@@ -164,21 +160,21 @@ fn odometer_at(run: Track, time: Time) -> Int? {
   before.distance + share
 }
 
-spec fn marks_any_gap(pauses: [Pause], earlier: Track, later: Track) -> Bool {
-  if earlier.end() < later.start() {
+spec fn marks_any_gap(pauses: [Pause], end: Int, later: Track) -> Bool {
+  if end < later.start() {
     any pause in pauses {
-      pause.start == earlier.end() and pause.end == later.start() and pause.cause is :not_recorded
+      pause.start == end and pause.end == later.start() and pause.cause is :not_recorded
     }
   }
 }
 
 // Each second is paused or moving as it was in the track that supplies it, and for the same cause.
-spec fn has_the_pauses_of(pauses: [Pause], earlier: Track, later: Track) -> Bool {
+spec fn has_the_pauses_of(pauses: [Pause], earlier: [Pause], end: Int, later: Track) -> Bool {
   every time: Time {
     every cause: Cause {
       is_paused(pauses, time, cause)
-        == if time < earlier.end() {
-          is_paused(earlier.pauses, time, cause)
+        == if time < end {
+          is_paused(earlier, time, cause)
         } else if time < later.start() {
           cause is :not_recorded
         } else {

@@ -113,7 +113,7 @@ fn finish_line(run: Track) -> Reading {
   claim result.time == run.samples[run.samples.size - 1].time
   claim result.distance == (run.readings().last()?.distance else 0)
 
-  Reading { time: run.end(), distance: run.last_reading_by(run.end())?.distance else 0 }
+  Reading { time: run.end(), distance: run.last_reading?.distance else 0 }
 }
 
 // Returns when each whole kilometer between the start and the finish was reached.

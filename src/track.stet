@@ -15,13 +15,19 @@ pub data Reading { time: Time, distance: Centimeters }
 pub type Cause = timer_stopped | not_recorded
 pub data Pause { start: Time, end: Time, cause: Cause } where start < end
 
-pub type Track { pub readonly samples: List<Sample>, pub readonly pauses: List<Pause> }
+// `last_reading` is kept so that adding to a long track never has to search back through it.
+pub type Track {
+  pub readonly samples: List<Sample>,
+  pub readonly pauses: List<Pause>,
+  pub readonly last_reading: Reading?,
+}
   claim @samples.size > 0 and is_in_time_order(@samples)
   claim distance_never_falls(@samples)
   claim every pause in @pauses {
     @samples[0].time <= pause.start and pause.end <= @samples[@samples.size - 1].time
   }
   claim never_overlap(@pauses)
+  claim is_last_reading(@last_reading, @samples)
 
 pub spec fn is_in_time_order(samples: [Sample]) -> Bool {
   every j in 0..samples.size {
@@ -37,6 +43,18 @@ pub spec fn distance_never_falls(samples: [Sample]) -> Bool {
       }
     }
   }
+}
+
+spec fn is_last_reading(last: Reading?, samples: [Sample]) -> Bool {
+  reading = last else return every sample in samples { sample.distance is none }
+  (any sample in samples {
+    sample.time == reading.time and sample.distance == reading.distance
+  })
+    and every sample in samples {
+      if sample.distance is some(distance) {
+        sample.time <= reading.time and distance <= reading.distance
+      }
+    }
 }
 
 pub spec fn never_overlap(pauses: [Pause]) -> Bool {
@@ -61,11 +79,20 @@ pub fn Track.new(take samples: List<Sample>) -> Track {
   require samples.size > 0, samples.is_sorted_by(sample => sample.time)
   proved require distance_never_falls(samples)
 
-  Track { samples, pauses: [] }
+  last_reading = samples.last_where(each => each.distance is not none)?.reading()
+  Track { samples, pauses: [], last_reading }
 }
 
 pub fn Track.start(self) -> Time { @samples[0].time }
 pub fn Track.end(self) -> Time { @samples[@samples.size - 1].time }
+
+pub fn Track.push(edit self, take sample: Sample) {
+  proved require sample.time >= @end()
+  proved require if sample.distance is some(next) { next >= (@last_reading?.distance else 0) }
+
+  if sample.reading() is some(reading) { @last_reading = reading }
+  @samples.push(sample)
+}
 
 // Adds the part of a pause that's within the run and after the pauses so far, if there is one.
 pub fn Track.add_pause(edit self, start: Time, end: Time, cause: Cause) {
