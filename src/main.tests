@@ -241,3 +241,86 @@ test "one distance that's far too high doesn't spoil the run" with scenarios {
     expect saved("out.fit") == file
   })
 }
+
+const restart_warning: Text = "over 5 minutes passed with no sample, so that's taken as a restart"
+
+test "a last sample that's dated late doesn't hide the gap" with scenarios {
+  with_recordings(() => {
+    var first = first_hour()
+    first[3600] = sample_message(eight + 4200, 10_800)
+    expect summary(first, second_hour()) == [
+      "a.fit: {restart_warning}",
+      "Total 21.597 1:59:59 5:33 2:01 -",
+      "2027-01-05 08:59:59 10.797 2:01 not recorded",
+      "The recordings overlap, so 1 sample of the later one went unused.",
+    ]
+  })
+}
+
+test "a silence of 301 seconds is a restart, whatever the odometer does" with scenarios {
+  with_recordings(() => {
+    resumed = each(first_hour()[1501..].list(), running(1501, 3600))
+    expect summary(running(0, 1200) + resumed, second_hour()) == [
+      "a.fit: {restart_warning}",
+      "Total 20.697 1:54:59 5:33 7:01 -",
+      "2027-01-05 08:20:00 3.600 5:01 not recorded",
+      "2027-01-05 09:00:00 9.897 2:00 not recorded",
+    ]
+  })
+}
+
+test "a silence of 300 seconds is running" with scenarios {
+  with_recordings(() => {
+    expect summary(running(0, 1200) + first_hour()[1500..], second_hour())
+      == ["Total 21.600 2:00:00 5:33 2:00 -", "2027-01-05 09:00:00 10.800 2:00 not recorded"]
+  })
+}
+
+// There's no sample between 08:20:00 and 08:30:00, and the timer is stopped at the first of those.
+fn first_hour_with_rest(seconds: Int) -> List<Message> {
+  running(0, 1200)
+    + [timer_message(eight + 1200, 4), timer_message(eight + 1200 + seconds, 0)]
+    + first_hour()[1800..]
+}
+
+test "only a running timer counts toward a silence" with scenarios {
+  with_recordings(() => {
+    expect summary(first_hour_with_rest(300), second_hour()) == [
+      "Total 21.600 1:55:00 5:19 7:00 -",
+      "2027-01-05 08:20:00 3.600 5:00 timer stopped",
+      "2027-01-05 09:00:00 10.800 2:00 not recorded",
+    ]
+    expect summary(first_hour_with_rest(299), second_hour()) == [
+      "a.fit: {restart_warning}",
+      "Total 19.800 1:50:00 5:33 12:00 -",
+      "2027-01-05 08:20:00 3.600 10:00 not recorded",
+      "2027-01-05 09:00:00 9.000 2:00 not recorded",
+    ]
+  })
+}
+
+fn second_hour_with_early_start(seconds: Int) -> List<Message> {
+  running(3720 - seconds, 3739 - seconds) + second_hour()[20..]
+}
+
+test "first samples that are dated into the other recording go unused" with scenarios {
+  with_recordings(() => {
+    expect summary(first_hour(), second_hour_with_early_start(600)) == [
+      "b.fit: {restart_warning}",
+      "Total 21.540 1:59:40 5:33 2:20 -",
+      "2027-01-05 09:00:00 10.800 2:20 not recorded",
+      "The recordings overlap, so 20 samples of the later one went unused.",
+    ]
+  })
+}
+
+test "first samples that are dated before the other recording come first" with scenarios {
+  with_recordings(() => {
+    expect summary(first_hour(), second_hour_with_early_start(7200)) == [
+      "b.fit: {restart_warning}",
+      "Total 21.597 1:59:59 5:33 1:00:01 -",
+      "2027-01-05 07:02:19 0.057 57:41 not recorded",
+      "2027-01-05 09:00:00 10.857 2:20 not recorded",
+    ]
+  })
+}
