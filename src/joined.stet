@@ -5,6 +5,7 @@ import ./details { Details }
 import ./fit/writer
 import ./join
 import ./recording { Recording }
+import ./stopwatch { has_no_silence }
 import ./track { Sample, Track }
 
 // `overlap` is how many of the later recording's samples were left out.
@@ -23,6 +24,9 @@ pub fn of(a: Recording, b: Recording) -> Joined {
   spec earlier = if join.goes_first(a.track, b.track) { a } else { b }
   spec later = if join.goes_first(a.track, b.track) { b } else { a }
   claim if succeeds { is_made_from(result, earlier, later) }
+
+  // Over five minutes without a sample never count as moving.
+  claim if succeeds { has_no_silence(result.track) }
 
   // Neither recording is lost whole: the joined run has a sample from the time of each.
   claim if succeeds {

@@ -1,6 +1,7 @@
 import cursor { ByteOrder }
 import ./fit/message { AppField, Layout, Message }
 import ./fit/reader
+import ./splits
 import ./sketch { sample, sample_message, track_of, zero }
 
 // Declares an app with one field. Its maker's code is what tells it from other apps.
@@ -186,4 +187,47 @@ test "any two files that can be read make a file that reads back" (a: [Scribble]
   (first, second) = (scribbled(a, :little), scribbled(b, :big))
   whole = of(first, second) catch WouldBeLost(_) { return }  // `of` claims just when that happens.
   expect recording.from_file(whole.to_file()).track.samples == whole.track.samples
+}
+
+table Wait     | seconds: Int {
+  short        | 100
+  longest      | 300
+  silence      | 301
+  long_silence | 700
+}
+
+type Waits = List<Wait> where it.size <= 12
+
+fn times_after(start: Int, waits: [Wait]) -> List<Int> {
+  var times: List<Int> = [start]
+  for wait in waits { times.push(times[times.size - 1] + wait.seconds) }
+  times
+}
+
+fn is_watched(second: Int, times: [Int]) -> Bool {
+  any i in 1..times.size { times[i - 1] <= second < times[i] <= times[i - 1] + 300 }
+}
+
+// The runner does 3 m every second, and both odometers count all of it, even in a silence.
+test "the run is just the seconds that either file watched" (a: Waits, b: Waits, delay: u8) {
+  (first, second) = (times_after(0, a), times_after(5 * Int(delay), b))
+  whole = of(
+    recording.from_messages(first.map(time => sample_message(time, 3 * time))),
+    recording.from_messages(second.map(time => sample_message(time, 3 * time))),
+  ) catch WouldBeLost(_) {
+    return
+  }  // `of` claims just when that happens.
+
+  var watched = 0, now = 0
+  for each in whole.track.samples {
+    for time in now..each.time - zero {
+      if is_watched(time, first) or is_watched(time, second) { watched += 1 }
+    }
+
+    now = each.time - zero
+    expect each.distance == 300 * watched
+  }
+
+  expect now == max(first[a.size], second[b.size])
+  expect splits.whole_run(whole.track).moving == watched
 }

@@ -30,6 +30,13 @@ pub spec fn moving_between(pauses: [Pause], from: Int, to: Int) -> Int {
   to - from - (paused_before(pauses, to) - paused_before(pauses, from))
 }
 
+// Whether the timer never runs for over five minutes between one sample and the next.
+pub spec fn has_no_silence(run: Track) -> Bool {
+  every i in 1..run.samples.size {
+    moving_between(run.pauses, run.samples[i - 1].time, run.samples[i].time) <= 300
+  }
+}
+
 pub proof fn moving_time_is_bounded(pauses: [Pause], from: Int, to: Int) {
   require never_overlap(pauses), from <= to
   claim 0 <= moving_between(pauses, from, to) <= to - from

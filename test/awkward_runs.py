@@ -1,13 +1,14 @@
 #!/usr/bin/env python3
 """Joins awkward pairs of recordings with $PROGRAM, and compares the file and the printed tables
-with a slow model of NOTES.md. They have pauses, dips, false and missing readings, ties and every
-overlap."""
+with a slow model of NOTES.md. They have pauses, silences, dips, false and missing readings, ties and
+every overlap."""
 import os
 import random
 import subprocess
 from collections import namedtuple
 from datetime import datetime, timedelta
 from fractions import Fraction
+from functools import reduce
 from pathlib import Path
 
 import plain_fit as fit
@@ -20,7 +21,7 @@ START, KILOMETER = 1_168_070_400, 100_000
 
 
 def record(rng, name, watch_number):
-    """Saves a made-up recording, and returns the run that should be read from it."""
+    """Saves a made-up recording, and returns the pieces that should be read from it."""
     watch = fit.Watch(rng.choice("<>"))
     watch.add(fit.FILE_ID, None, [(0, fit.ENUM, 4), (1, fit.UINT16, watch_number)])
     time = START + rng.choice([0, 0, 1, 40, 400, 4000])
@@ -39,15 +40,26 @@ def record(rng, name, watch_number):
             if stopped_at is not None:
                 stops.append((stopped_at, time))
             stopped_at = time if stopped_at is None else None
-        time += rng.choice([0, 1, 1, 31, 32, 40, 400])
+        time += rng.choice([0, 0, 1, 1, 1, 1, 31, 31, 32, 32, 40, 40, 300, 301, 400])
         odometer += rng.choice([0, 301, 25_000, 50_000, 230_000])
 
     Path(name).write_bytes(watch.saved() if rng.random() < 0.5 else watch.interrupted())
     last = samples[-1].time
     if stopped_at is not None:
         stops.append((stopped_at, last))
-    pauses = [Pause(start, min(end, last), "timer stopped") for start, end in stops]
-    return Run(mended(samples), [pause for pause in pauses if pause.start < pause.end], watch_number)
+    pauses = [Pause(start, end, "timer stopped") for start, end in stops]
+
+    pieces = [samples[:1]]
+    for before, sample in zip(samples, samples[1:]):
+        if moving_time(pauses, before.time, sample.time) > 300:
+            pieces.append([])
+        pieces[-1].append(sample)
+    return [Run(mended(piece), within(pauses, piece[0].time, piece[-1].time), watch_number) for piece in pieces]
+
+
+def within(pauses, start, end):
+    cut = [pause._replace(start=max(pause.start, start), end=min(pause.end, end)) for pause in pauses]
+    return [pause for pause in cut if pause.start < pause.end]
 
 
 def readings(samples):
@@ -96,8 +108,12 @@ def join(earlier, later):
     return Run(earlier.samples + added, pauses, earlier.watch)
 
 
-def has_sample_during(run, piece):
-    return any(piece.samples[0].time <= each.time <= piece.samples[-1].time for each in run.samples)
+def join_all(pieces):
+    return reduce(join, sorted(pieces, key=lambda each: (each.samples[0].time, -each.samples[-1].time)))
+
+
+def has_sample_during(run, pieces):
+    return any(pieces[0].samples[0].time <= each.time <= pieces[-1].samples[-1].time for each in run.samples)
 
 
 def splits_and_total(run):
@@ -190,7 +206,8 @@ for seed in range(int(os.environ.get("PAIRS", 700))):
     result = subprocess.run(
         [os.environ["PROGRAM"], "a.fit", "b.fit", "-o", "out.fit"], capture_output=True, text=True)
 
-    run = join(*sorted(pair, key=lambda each: (each.samples[0].time, -each.samples[-1].time)))
+    assert result.stderr.count("restart") == sum(len(pieces) > 1 for pieces in pair), result.stderr
+    run = join_all(pair[0] + pair[1])
     if not all(has_sample_during(run, each) for each in pair):
         assert result.returncode == 1 and "would be lost" in result.stderr, result
         continue
@@ -198,6 +215,6 @@ for seed in range(int(os.environ.get("PAIRS", 700))):
     assert result.returncode == 0, result.stderr
     splits, total = splits_and_total(run)
     check_file(Path("out.fit").read_bytes(), run, splits, total)
-    unused = sum(len(each.samples) for each in pair) - len(run.samples)
+    unused = sum(len(each.samples) for each in pair[0] + pair[1]) - len(run.samples)
     printed = [" ".join(line.split()) for line in result.stdout.splitlines()]
     assert printed == printed_lines(run, splits, total, unused), result.stdout
