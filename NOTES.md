@@ -9,10 +9,6 @@
   doesn't, though rule 3 could be read to ask for it. If the earlier one has no distances, the total
   counts only from the later one's first reading after the overlap. A recording that falls between
   two of the other's samples is refused, though it could be spliced in.
-- **What if the clock is wrong, but the samples are still in order?** They're believed, and the
-  jump counts as moving time. So a last sample that's dated ten minutes late hides the gap, and
-  drops the start of the other recording as an overlap. Catching that needs a limit on the time
-  between samples, past which it's a pause or the join is refused.
 - **Is a false reading the "previous one" of the reading after it?** It isn't taken to be, since it
   has to give the same run as a missing one. So of 0, 20,000, 10,000 and 9 m, both in the middle are
   false. By the readings strictly as recorded, the 10,000 would stay.
@@ -27,6 +23,7 @@
 5. Time that wasn't recorded is shown as a pause, and my splits add up to my run.
 6. The joined file is a valid recording, written whole or not at all, and never over an original.
 7. A false reading gives the same run as a missing one.
+8. Over five minutes of running timer without a sample never count as moving, or add distance.
 
 ## Other rules
 Reading
@@ -44,6 +41,9 @@ Reading
   stop counts from the sample before it and a start from the one after it, with a warning. But a
   pause with no sample inside it is believed, and so is a timer that's listed wholly before or after
   the samples. A stop with no date, before the first sample, is ignored.
+- After those steps, over 300 seconds of running timer between neighboring samples is a restart, with
+  one warning for the file. The pieces are separate recordings, each with its own odometer. All the
+  time between two of them is a gap, even if the timer was stopped for part of it.
 - A reading is false if it's more than 100 m above its recording's next, and the previous one is no
   higher than that next one. Its sample stays, without a distance, with a warning. This is judged
   before any is held, and a recording's first and last readings are never false.
@@ -51,9 +51,12 @@ Reading
 - A heart rate of zero, or of over 254, counts as missing.
 
 Joining
-- Of two recordings that start together, the longer counts as the earlier, or else the first named.
-- A recording that ends within the other adds nothing, even during the other's pauses. But if it
-  falls between two of the other's samples, the two don't really overlap, and the join is refused.
+- All the pieces of both files are joined in order of start. Of two that start together, the longer
+  counts as the earlier, or else the one from the first named file.
+- A recording that ends within another adds no samples, even during the other's pauses. The overlap
+  note counts the unused samples of all pieces.
+- A piece may go unused. But a join is refused if it would have no sample from the time of a whole
+  file, which is from that file's first sample to its last.
 - After an overlap, the distance carries on by the later odometer from the time of the earlier one's
   last reading.
 - Between two readings, the later odometer is interpolated by its own moving time, rounding down to
@@ -69,8 +72,8 @@ Splits
 
 The joined file
 - It replaces any file of that name, other than the two originals.
-- It has the earlier recording's watch, sport and time zone, or the later one's where it has none.
-  The sport is running unless a recording says otherwise.
+- It has the watch, sport and time zone of the file with the first piece, or the other's where that
+  has none. The sport is running unless a recording says otherwise.
 - Samples lose their running totals of calories, cycles and power, which would restart at the join,
   and any app field that their file didn't describe.
 - If a file declares one app number or app field twice, the last declaration is used throughout.

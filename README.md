@@ -23,8 +23,11 @@ Build it with `stet build -o tmp/runjoin`, and name the two recordings in either
     2027-01-03 08:14:45  2.709    2:14  not recorded
 
 A `-` means that nothing was measured. If the watch restarted twice, join the first two recordings,
-and then join the result to the third. A join that would lose a whole recording, because it falls
-between two samples of the other, is refused.
+and then join the result to the third. A join that would lose a whole file, because it falls between
+two samples of the other, is refused.
+
+If the timer ran for over five minutes without a sample, the watch froze or its clock was wrong.
+That's taken as a restart, with a warning, and the file's pieces are joined like separate recordings.
 
 The joined file has the samples, with their positions, cadence and other fields, including those of
 add-on apps. Its timer events, laps (one for each kilometer) and totals are new. The watch's own

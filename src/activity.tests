@@ -78,7 +78,7 @@ test "the messages give back the track" {
     track_of([sample(0, none)]),
     track_of([sample(0, 0), sample(5, 9), sample(9, 9)], [(0, 5), (5, 9)]),
   )
-  expect recording.from_messages(to_messages(run, Details {})).track == run
+  expect recording.from_messages(to_messages(run, Details {})).pieces == [run]
 }
 
 test "a run that's too long for FIT's totals is refused" {

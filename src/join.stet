@@ -1,6 +1,10 @@
-// Joins two tracks into one.
+// Joins tracks into one.
+part proofs/join
+
 import ./fit/timestamps { Time }
-import ./stopwatch { Stopwatch, moving_between, moving_time_is_bounded }
+import ./stopwatch {
+  Stopwatch, has_no_silence, moving_between, moving_time_is_bounded, same_moving_time,
+}
 import ./track {
   Cause, Centimeters, Pause, Reading, Sample, Track, differs_only_in_distance, is_paused,
 }
@@ -20,8 +24,43 @@ pub fn goes_first(a: Track, b: Track) -> Bool {
   (a.start(), -a.end()) <= (b.start(), -b.end())
 }
 
+// Joins the pieces in order of start. Of two with just the same time, the first given is kept.
+pub fn all(take pieces: List<Track>) -> Track fails TooFar {
+  require pieces.size > 0
+
+  spec in_order = (old pieces).sorted_by(piece => (piece.start(), -piece.end()))
+  claim if succeeds { one_by_one(in_order) == result } else { one_by_one(in_order) is none }
+  claim if succeeds and every piece in old pieces { has_no_silence(piece) } {
+    has_no_silence(result)
+  }
+
+  pieces.sort_by(piece => (piece.start(), -piece.end()))
+  prove identical(pieces, in_order)
+  var run = pieces[0]
+  for at in 1..pieces.size {
+    invariant one_by_one(pieces[..at]) == run and run.start() == pieces[0].start()
+    invariant if every piece in pieces { has_no_silence(piece) } { has_no_silence(run) }
+
+    prove one_by_one(pieces[..at + 1][..at]) == run
+    prove if join(run, pieces[at]) fails { one_by_one(pieces[..at + 1]) is none }
+    proof stays_refused(pieces, at + 1)
+    run = join(run, pieces[at])
+  }
+
+  run
+}
+
+// Each piece is joined to the run so far, so all that's claimed of `join` holds at each step.
+spec fn one_by_one(pieces: [Track]) -> Track? {
+  last = try pieces.last()
+  if pieces.size == 1 { return last }
+
+  so_far = try one_by_one(pieces[..pieces.size - 1])
+  if so_far.start() <= last.start() and join(so_far, last) returns run { run } else { none }
+}
+
 // Returns how many of `later`'s samples are from a time that `earlier` already covers.
-pub fn overlap(earlier: Track, later: Track) -> Size {
+fn overlap(earlier: Track, later: Track) -> Size {
   claim result <= later.samples.size
   claim every i, sample in later.samples { (i < result) == (sample.time <= earlier.end()) }
 
@@ -29,7 +68,7 @@ pub fn overlap(earlier: Track, later: Track) -> Size {
 }
 
 // This adds to the earlier track, `run`, without copying it, so many pieces are joined quickly.
-pub fn join(take run: Track, later: Track) -> Track fails TooFar {
+fn join(take run: Track, later: Track) -> Track fails TooFar {
   require run.start() <= later.start()
 
   spec earlier = old run
@@ -94,6 +133,9 @@ pub fn join(take run: Track, later: Track) -> Track fails TooFar {
     has_the_pauses_of(result.pauses, earlier.pauses, earlier.end(), later)
   }
 
+  // The join makes no silence of its own.
+  claim if succeeds and has_no_silence(earlier) and has_no_silence(later) { has_no_silence(result) }
+
   (end, unused) = (run.end(), overlap(run, later))
   reached = run.last_reading else Reading { time: end, distance: 0 }
 
@@ -103,6 +145,10 @@ pub fn join(take run: Track, later: Track) -> Track fails TooFar {
 
   for sample in later.samples[unused..] { run.push(shifted(sample, shift)) }
   add_pauses(edit run, end, later)
+  proof if has_no_silence(earlier) and has_no_silence(later) {
+    adds_no_silence(run, earlier, later, unused)
+  }
+
   run
 }
 

@@ -8,7 +8,7 @@ import ./recording { Recording }
 import ./stopwatch { has_no_silence }
 import ./track { Sample, Track }
 
-// `overlap` is how many of the later recording's samples were left out.
+// `overlap` is how many samples were left out, because an earlier piece covers their time.
 pub data Joined { track: Track, details: Details, apps: Apps, overlap: Int }
 
 pub data WouldBeLost {}
@@ -21,67 +21,117 @@ WouldBeLost is Shown {
 
 // The recordings may be in either order.
 pub fn of(a: Recording, b: Recording) -> Joined {
-  spec earlier = if join.goes_first(a.track, b.track) { a } else { b }
-  spec later = if join.goes_first(a.track, b.track) { b } else { a }
-  claim if succeeds { is_made_from(result, earlier, later) }
+  // The track is `join.all`'s, so all that's claimed of that holds here too.
+  claim if succeeds {
+    pool(a, b) returns pooled and join.all(pooled.pieces) returns run and result.track == run
+  }
+
+  claim if succeeds {
+    result.overlap == sample_count(a) + sample_count(b) - result.track.samples.size
+  }
+
+  claim if succeeds {
+    if starts_first(a, b) { has_details_of(result, a, b) } else { has_details_of(result, b, a) }
+  }
 
   // Over five minutes without a sample never count as moving.
   claim if succeeds { has_no_silence(result.track) }
 
-  // Neither recording is lost whole: the joined run has a sample from the time of each.
+  // Neither file is lost whole: the joined run has a sample from the time of each.
   claim if succeeds {
-    has_sample_during(result.track, a.track) and has_sample_during(result.track, b.track)
+    has_sample_during(result.track, a) and has_sample_during(result.track, b)
   }
 
   claim if fails {
     fails apps.TooManyApps
-      or join.join(earlier.track, later.track) fails
-      or (later.track.end() < earlier.track.end()
-        and not has_sample_during(earlier.track, later.track))
+      or (pool(a, b) returns pooled
+        and (join.all(pooled.pieces) fails
+          or (join.all(pooled.pieces) returns run
+            and not (has_sample_during(run, a) and has_sample_during(run, b)))))
   }
 
-  if join.goes_first(a.track, b.track) { in_order(a, b) } else { in_order(b, a) }
+  Pool { pieces, apps: all_apps } = take pool(a, b)
+  run = join.all(pieces)
+  if is_lost(a, run) or is_lost(b, run) { fail WouldBeLost {} }
+
+  (earlier, later) = if starts_first(a, b) {
+    (a.details, b.details)
+  } else {
+    (b.details, a.details)
+  }
+
+  Joined {
+    overlap: sample_count(a) + sample_count(b) - run.samples.size,
+    track: run,
+    details: earlier.filled_from(later),
+    apps: all_apps,
+  }
 }
 
-fn in_order(earlier: Recording, later: Recording) -> Joined {
-  if later.track.falls_between_samples_of(earlier.track) { fail WouldBeLost {} }
+fn starts_first(a: Recording, b: Recording) -> Bool { join.goes_first(a.pieces[0], b.pieces[0]) }
 
-  var all_apps = earlier.apps
-  numbers = all_apps.merge(later.apps)
+fn sample_count(file: Recording) -> Int { file.pieces.sum(piece => piece.samples.size) }
 
-  var run = join.join(earlier.track, later.track)
-  spec plain = run
-  run.edit_extras(earlier.track.samples.size, (edit extras) => extras.renumber_apps(field => {
+fn is_lost(file: Recording, run: Track) -> Bool {
+  not run.samples.any(sample => file.start() <= sample.time <= file.end())
+}
+
+// The pieces of both files, with one numbering of their apps.
+data Pool { pieces: List<Track>, apps: Apps }
+
+// The file that starts first keeps its numbers. The pieces stay as they were named, to settle ties.
+fn pool(a: Recording, b: Recording) -> Pool fails apps.TooManyApps {
+  spec given = a.pieces + b.pieces
+  claim if succeeds {
+    result.pieces.size == given.size and every i, piece in result.pieces {
+      if (i < a.pieces.size) == starts_first(a, b) {
+        piece == given[i]
+      } else {
+        is_renumbered(piece, given[i])
+      }
+    }
+  }
+
+  claim if succeeds {
+    every piece in result.pieces { has_no_silence(piece) }
+  }
+
+  var all_apps = if starts_first(a, b) { a.apps } else { b.apps }
+  pieces = if starts_first(a, b) {
+    numbers = all_apps.merge(b.apps)
+    a.pieces + b.pieces.map(piece => renumbered(piece, numbers))
+  } else {
+    numbers = all_apps.merge(a.apps)
+    a.pieces.map(piece => renumbered(piece, numbers)) + b.pieces
+  }
+
+  Pool { pieces, apps: all_apps }
+}
+
+fn renumbered(take piece: Track, numbers: Map<u8, u8>) -> Track {
+  claim is_renumbered(result, old piece)
+
+  piece.edit_extras((edit extras) => extras.renumber_apps(field => {
     numbers.get(field.app) else panic("a recording only keeps the fields of its declared apps")
   }))
 
-  Joined {
-    track: run,
-    details: earlier.details.filled_from(later.details),
-    apps: all_apps,
-    overlap: join.overlap(earlier.track, later.track),
-  }
+  piece
 }
 
-// The track is `join.join`'s, so all that's claimed of that holds here too, app fields aside.
-spec fn is_made_from(whole: Joined, earlier: Recording, later: Recording) -> Bool {
-  seam = earlier.track.samples.size
-  earlier.track.start() <= later.track.start()
-    and join.join(earlier.track, later.track) returns plain
-    and whole.track.pauses == plain.pauses
-    and whole.track.samples.size == plain.samples.size
-    and whole.track.samples[..seam] == earlier.track.samples
-    and (every i, sample in whole.track.samples {
-      differs_only_in_app_fields(sample, plain.samples[i])
-    })
-    and whole.overlap == seam + later.track.samples.size - whole.track.samples.size
-    and whole.details.file_id == (earlier.details.file_id else later.details.file_id)
+spec fn is_renumbered(piece: Track, plain: Track) -> Bool {
+  piece.pauses == plain.pauses
+    and piece.samples.size == plain.samples.size
+    and every i, sample in piece.samples { differs_only_in_app_fields(sample, plain.samples[i]) }
+}
+
+spec fn has_details_of(whole: Joined, earlier: Recording, later: Recording) -> Bool {
+  whole.details.file_id == (earlier.details.file_id else later.details.file_id)
     and whole.details.sport == (earlier.details.sport else later.details.sport)
     and whole.details.utc_offset == (earlier.details.utc_offset else later.details.utc_offset)
 }
 
-spec fn has_sample_during(run: Track, piece: Track) -> Bool {
-  any sample in run.samples { piece.start() <= sample.time <= piece.end() }
+spec fn has_sample_during(run: Track, file: Recording) -> Bool {
+  any sample in run.samples { file.start() <= sample.time <= file.end() }
 }
 
 spec fn differs_only_in_app_fields(a: Sample, b: Sample) -> Bool {
@@ -108,18 +158,20 @@ fn holds(file: [u8], run: Track) -> Bool {
   claim if result { reads_back_as(file, run) }
 
   found = recording.from_file(file) catch _ { return false }
+  [piece] = found.pieces else return false
   found.repairs == recording.Repairs {}
-    and found.track.samples == run.samples
-    and pause_times(found.track) == pause_times(run)
+    and piece.samples == run.samples
+    and pause_times(piece) == pause_times(run)
 }
 
 // A file doesn't say why it's paused, so the causes aren't compared.
 spec fn reads_back_as(file: [u8], run: Track) -> Bool {
   recording.from_file(file) returns found
     and found.repairs == recording.Repairs {}
-    and found.track.samples == run.samples
-    and found.track.pauses.size == run.pauses.size
-    and every i, pause in found.track.pauses {
+    and found.pieces.size == 1
+    and found.pieces[0].samples == run.samples
+    and found.pieces[0].pauses.size == run.pauses.size
+    and every i, pause in found.pieces[0].pauses {
       pause.start == run.pauses[i].start and pause.end == run.pauses[i].end
     }
 }

@@ -2,7 +2,7 @@ import cursor { ByteOrder }
 import ./fit/message { AppField, Layout, Message }
 import ./fit/reader
 import ./splits
-import ./sketch { sample, sample_message, track_of, zero }
+import ./sketch { sample, sample_message, timer_message, track_of, zero }
 
 // Declares an app with one field. Its maker's code is what tells it from other apps.
 fn app_messages(number: Int, maker: Int) -> List<Message> {
@@ -80,6 +80,39 @@ test "of two recordings of just the same time, the first named is kept" {
   expect of(a, b).details == a.details and of(b, a).details == b.details
 }
 
+test "of two pieces of just the same time, the first named is kept, whichever file starts first" {
+  a = recording.from_messages([sample_message(1000, 0, 111)])
+  b = recording.from_messages([sample_message(0, 0), sample_message(1000, 0, 122)])
+  expect of(a, b).track.samples[1].heart_rate == 111 and of(b, a).track.samples[1].heart_rate == 122
+}
+
+test "each piece's app values stay with that file's app" {
+  before = app_messages(0, 100) + sample_with(0, [(0, 11)]) + sample_with(1000, [(0, 12)])
+  after = app_messages(0, 200) + sample_with(500, [(0, 21)]) + sample_with(1500, [(0, 22)])
+  (a, b) = (recording.from_messages(before), recording.from_messages(after))
+  expect each(of(a, b), of(b, a)).track.samples.map(each => {
+    (each.extras.layout.app_fields[0].app, each.extras.app_values[0])
+  }) == [(0, 11), (1, 21), (0, 12), (1, 22)]
+}
+
+test "a file in pieces is refused just if the run has no sample from the time of all of it" {
+  outer = recording.from_messages([
+    sample_message(0, 0),
+    timer_message(0, 4),
+    timer_message(1000, 0),
+    sample_message(1000, 0),
+    sample_message(1200, 600),
+  ])
+  expect of(outer, recording.from_messages([
+    sample_message(100, 0),
+    sample_message(999, 0),
+  ])) fails WouldBeLost {}
+  expect of(outer, recording.from_messages([
+    sample_message(100, 0),
+    sample_message(1001, 0),
+  ])).overlap == 2
+}
+
 test "a recording within the other is refused just if the other has no sample from its time" {
   (from, length) = (each(0..=6), each(0..=6))
   outer = recording.from_messages([sample_message(0, 0), sample_message(4, 9)])
@@ -107,7 +140,7 @@ test "a sample with as many fields as FIT allows still has room for its own" {
   }
 
   found = recording.from_file(writer.write([crowded]))
-  expect recording.from_file(of(found, found).to_file()).track == found.track
+  expect recording.from_file(of(found, found).to_file()).pieces == found.pieces
 }
 
 fn file_of(run: Track) -> List<u8> { writer.write(activity.to_messages(run, Details {})) }
@@ -186,7 +219,8 @@ fn scribbled(scribbles: [Scribble], order: ByteOrder) -> Recording {
 test "any two files that can be read make a file that reads back" (a: [Scribble], b: [Scribble]) {
   (first, second) = (scribbled(a, :little), scribbled(b, :big))
   whole = of(first, second) catch WouldBeLost(_) { return }  // `of` claims just when that happens.
-  expect recording.from_file(whole.to_file()).track.samples == whole.track.samples
+  expect recording.from_file(whole.to_file()).pieces.map(each => each.samples)
+    == [whole.track.samples]
 }
 
 table Wait     | seconds: Int {

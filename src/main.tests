@@ -42,7 +42,7 @@ test "two recordings become one, in whichever order they're named" with scenario
     expect run_command("b.fit a.fit -o ba.fit").exit_code == 0
     expect saved("ab.fit") == saved("ba.fit")
 
-    whole = recording.from_file(saved("ab.fit")).track
+    [whole] = recording.from_file(saved("ab.fit")).pieces else panic("it has no restart")
     expect whole.samples == [
       sample(0, 0, 140),
       sample(10, 30, 150),
@@ -173,8 +173,11 @@ fn refusal_to_lose_a_recording() -> CommandResult {
 test "a stale clock after the restart doesn't lose the run before it" with scenarios {
   with_recordings(() => {
     write_file("stale.fit", writer.write([sample_message(-3600, 0), sample_message(600, 2)]))
-    expect run_command("a.fit stale.fit -o out.fit") == refusal_to_lose_a_recording()
-    expect read_file_bytes("out.fit") is none
+    expect run_command("a.fit stale.fit -o out.fit").exit_code == 0
+    [whole] = recording.from_file(saved("out.fit")).pieces else panic("it has no restart")
+    expect sketch.seconds(whole) == [-3600, 0, 10, 330, 480, 600]
+    expect sketch.centimeters(whole) == [some(0), 0, 3000, 100_000, 150_000, 150_000]
+    expect sketch.pause_seconds(whole) == [(-3600, 0), (100, 130), (480, 600)]
   })
 }
 

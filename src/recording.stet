@@ -7,15 +7,31 @@ import ./fit/profile { EventType }
 import ./fit/reader
 import ./fit/timestamps { Time }
 import ./ordering
+import ./stopwatch { Stopwatch, has_no_silence, moving_between, same_moving_time }
 import ./timer
 import ./track {
   Centimeters, HeartRate, Sample, Track, differs_only_in_distance, distance_never_falls,
+  is_in_time_order, is_paused_like,
 }
 
 // A reading that's further than this above the next one may be false. It's 100 m.
 const max_believed_fall = 10_000
 
-pub data Recording { track: Track, details: Details, apps: Apps, repairs: Repairs }
+// If the timer runs for more seconds than this between two samples, that's a restart.
+const max_wait = 300
+
+// There's one more piece for each restart within the file, and each has its own odometer.
+pub type Recording {
+  pub readonly pieces: List<Track>,
+  pub readonly details: Details,
+  pub readonly apps: Apps,
+  pub readonly repairs: Repairs,
+}
+  claim @pieces.size > 0
+  claim every piece in @pieces { has_no_silence(piece) }
+
+pub fn Recording.start(self) -> Time { @pieces[0].start() }
+pub fn Recording.end(self) -> Time { @pieces[@pieces.size - 1].end() }
 
 pub data Repairs {
   is_unfinished: Bool = false,
@@ -53,21 +69,21 @@ pub fn from_file(file: [u8]) -> Recording {
 pub fn from_messages(messages: [Message]) -> Recording {
   // Each sample is as the watch recorded it, unless there's a warning about its distances.
   claim if succeeds {
-    every sample in result.track.samples {
+    every sample in samples_of(result.pieces) {
       any message in messages { is_read_from(sample, message, result.repairs) }
     }
   }
 
   // None is left out without being counted, and so warned of.
   claim if succeeds {
-    result.track.samples.size + result.repairs.untimed + result.repairs.out_of_order
+    samples_of(result.pieces).size + result.repairs.untimed + result.repairs.out_of_order
       == messages.count(each => each.kind() == profile.sample)
   }
 
   // Unless the clock went back, each one that has a date is kept.
   spec sound = messages.filter(each => is_dated_sample(each))
   claim if succeeds and sound.map(each => each.time else 0).is_sorted() {
-    are_read_from(result.track.samples, sound, result.repairs)
+    are_read_from(samples_of(result.pieces), sound, result.repairs)
   }
 
   found = details.find(messages)
@@ -79,21 +95,114 @@ pub fn from_messages(messages: [Message]) -> Recording {
   if count == 0 { fail Unusable.no_samples }
 
   declared = apps.find(messages)
-  dated = dated_samples(messages, declared)
-  kept = ordering.longest_in_order(dated.map(each => Int(each.time)))
-  var samples = kept.map(at => dated[at])
+  var samples = dated_samples(messages, declared)
+  dated = samples.size
+  kept = ordering.longest_in_order(samples.map(each => Int(each.time)))
+  if kept.size < dated { samples = kept.map(at => samples[at]) }
   if samples.is_empty() { fail Unusable.clock_not_set }
 
+  // The timer is the whole file's, but distances can't be mended until the pieces are known.
+  var timeline = Track.new(samples.map(each => Sample {
+    time: each.time,
+    distance: none,
+    heart_rate: none,
+    extras: Message.new(profile.sample),
+  }))
+
   var repairs = Repairs {
-    untimed: count - dated.size,
-    out_of_order: dated.size - samples.size,
-    distance_too_high: drop_false_readings(edit samples),
-    distance_held: hold_distance(edit samples),
+    untimed: count - dated,
+    out_of_order: dated - samples.size,
+    presses_retimed: timer.add_pauses(edit timeline, timer_presses(messages, kept)),
   }
 
-  var run = Track.new(samples)
-  repairs.presses_retimed = timer.add_pauses(edit run, timer_presses(messages, kept))
-  Recording { track: run, details: found, apps: declared, repairs }
+  pieces = cut_at_silences(samples, timeline, edit repairs)
+  Recording { pieces, details: found, apps: declared, repairs }
+}
+
+// A wrong clock looks just like a frozen watch, so any long silence is taken as a restart.
+fn cut_at_silences(samples: [Sample], timeline: Track, edit repairs: Repairs) -> List<Track> {
+  proved require samples.size > 0 and is_in_time_order(samples)
+  proved require repairs.distance_too_high >= 0 and repairs.distance_held >= 0
+  claim result.size > 0 and are_mended_from(samples_of(result), samples, repairs)
+  claim repairs.untimed == old repairs.untimed and repairs.out_of_order == old repairs.out_of_order
+
+  // It's cut at every silence, and nowhere else.
+  claim every piece in result { is_paused_like(piece, timeline) and has_no_silence(piece) }
+  claim every i in 1..result.size {
+    moving_between(timeline.pauses, result[i - 1].end(), result[i].start()) > 5 * 60
+  }
+
+  stopwatch = Stopwatch.new(timeline)
+  var pieces = List<Track>(), from = 0
+  for at, sample in samples {
+    invariant 0 <= from <= at and (from == 0) == pieces.is_empty()
+    invariant if at == samples.size { from == at }
+    invariant repairs.distance_too_high >= 0 and repairs.distance_held >= 0
+    invariant are_mended_from(samples_of(pieces), samples[..from], repairs)
+    invariant every piece in pieces { is_paused_like(piece, timeline) and has_no_silence(piece) }
+    invariant every i in from + 1..min(at + 1, samples.size) {
+      moving_between(timeline.pauses, samples[i - 1].time, samples[i].time) <= 300
+    }
+
+    invariant if pieces.last() is some(last) and from < samples.size {
+      moving_between(timeline.pauses, last.end(), samples[from].time) > 300
+    }
+
+    if samples.get(at + 1) is some(next)
+        and stopwatch.moving_at(next.time) - stopwatch.moving_at(sample.time) <= max_wait {
+      continue
+    }
+
+    pieces.push(to_piece(samples[from..at + 1], timeline, edit repairs))
+    from = at + 1
+  }
+
+  pieces
+}
+
+fn to_piece(recorded: [Sample], timeline: Track, edit repairs: Repairs) -> Track {
+  proved require recorded.size > 0 and is_in_time_order(recorded)
+  proved require repairs.distance_too_high >= 0 and repairs.distance_held >= 0
+  proved require every i in 1..recorded.size {
+    moving_between(timeline.pauses, recorded[i - 1].time, recorded[i].time) <= 300
+  }
+
+  claim are_mended_from(result.samples, recorded, repairs)
+  claim is_paused_like(result, timeline) and has_no_silence(result)
+  claim repairs.untimed == old repairs.untimed and repairs.out_of_order == old repairs.out_of_order
+  claim repairs.distance_too_high >= old repairs.distance_too_high
+  claim repairs.distance_held >= old repairs.distance_held
+
+  var samples = copy recorded
+  repairs.distance_too_high += drop_false_readings(edit samples)
+  repairs.distance_held += hold_distance(edit samples)
+
+  var piece = Track.new(samples)
+  piece.copy_pauses(timeline)
+  prove every i in 1..recorded.size {
+    moving_between(piece.pauses, recorded[i - 1].time, recorded[i].time) <= 300
+  } by {
+    same_moving_time(piece.pauses, timeline.pauses, recorded[i - 1].time, recorded[i].time)
+  }
+
+  piece
+}
+
+spec fn samples_of(pieces: [Track]) -> [Sample] { pieces.flat_map(piece => piece.samples) }
+
+spec fn are_mended_from(samples: [Sample], recorded: [Sample], repairs: Repairs) -> Bool {
+  samples.size == recorded.size and every i, sample in samples {
+    sample.time == recorded[i].time
+      and sample.heart_rate == recorded[i].heart_rate
+      and is_mended_from(sample.distance, recorded[i].distance, repairs)
+  }
+}
+
+// A distance is as it was recorded, unless some are counted as left out or as held.
+spec fn is_mended_from(distance: Int?, recorded: Int?, repairs: Repairs) -> Bool {
+  distance == recorded
+    or (recorded is not none
+      and if distance is none { repairs.distance_too_high > 0 } else { repairs.distance_held > 0 })
 }
 
 fn calendar_time(message: Message) -> Time? {
@@ -167,13 +276,7 @@ spec fn is_read_from(sample: Sample, message: Message, repairs: Repairs) -> Bool
       sample.heart_rate is none
     })
     and message.get(profile.sample_distance) returns distance
-    and (sample.distance == distance
-      or (distance is not none
-        and if sample.distance is none {
-          repairs.distance_too_high > 0
-        } else {
-          repairs.distance_held > 0
-        }))
+    and is_mended_from(sample.distance, distance, repairs)
 }
 
 // Takes the distance from each sample whose reading is false, and returns how many there were. A

@@ -2,6 +2,12 @@ import ./fit/message { Field, Layout }
 import ./fit/writer
 import ./sketch { centimeters, pause_seconds, sample_message, seconds, timer_message, zero }
 
+// The run in a file that has no restart in it.
+fn Recording.track(self) -> Track {
+  expect @pieces.size == 1
+  @pieces[0]
+}
+
 test "a heart rate that's absent, marked as missing or zero is missing" {
   var absent = sample_message(3, 0)
   absent.remove(3)
@@ -10,7 +16,7 @@ test "a heart rate that's absent, marked as missing or zero is missing" {
     sample_message(1, 0, none),
     sample_message(2, 0, 0),
     absent,
-  ]).track
+  ]).track()
   expect run.samples.map(each => each.heart_rate) == [some(140), none, none, none]
 }
 
@@ -21,7 +27,7 @@ test "other fields are kept, apart from running totals" {
 
   // In FIT's profile, these count cycles (18, 19), power (28, 29) and calories (33).
   kept = others.filter(number => number is not 18 | 19 | 28 | 29 | 33)
-  extras = from_messages([message]).track.samples[0].extras
+  extras = from_messages([message]).track().samples[0].extras
   expect extras.layout.fields.map(field => field.number) == kept
   expect kept.all(number => extras.get(number) == 1000 + u32(number))
 }
@@ -34,14 +40,14 @@ test "a distance that dips is held until it recovers" {
     sample_message(3, 99),
     sample_message(4, 101),
   ])
-  expect centimeters(recording.track) == [some(10_000), 10_000, none, 10_000, 10_100]
+  expect centimeters(recording.track()) == [some(10_000), 10_000, none, 10_000, 10_100]
   expect recording.repairs == Repairs { distance_held: 2 }
 }
 
 test "a sample whose distance is held keeps all else that it had" {
   var dipped = sample_message(1, 99, 150)
   dipped.set(4, :uint8, 88)
-  held = from_messages([sample_message(0, 100, 140), dipped]).track.samples[1]
+  held = from_messages([sample_message(0, 100, 140), dipped]).track().samples[1]
   expect held.time == dipped.time and held.heart_rate == 150 and held.extras.get(4) == 88
 }
 
@@ -58,12 +64,12 @@ test "a reading is false just if it's over 100 m above the next, and the one bef
 }
 
 test "a reading is judged before any is held" {
-  expect centimeters(with_meters([50, 40, 900, 45]).track) == [some(5000), 5000, none, 5000]
+  expect centimeters(with_meters([50, 40, 900, 45]).track()) == [some(5000), 5000, none, 5000]
 }
 
 test "a false reading doesn't shield the one after it" {
   found = with_meters([0, 20_000, 10_000, 9])
-  expect centimeters(found.track) == [some(0), none, none, 900]
+  expect centimeters(found.track()) == [some(0), none, none, 900]
   expect found.repairs == Repairs { distance_too_high: 2 }
 }
 
@@ -78,7 +84,7 @@ test "a false reading gives the same run as a missing one" (levels: List<Level?>
     if reading is some(meters) and meters > next + 100 and previous <= next {
       var without = copy readings
       without[at] = none
-      expect with_meters(readings).track == with_meters(without).track
+      expect with_meters(readings).track() == with_meters(without).track()
     }
   }
 }
@@ -92,19 +98,19 @@ test "samples with no date or a stray time are left out and counted" {
     sample_message(2, 6),
     sample_message(2, 6),
   ])
-  expect seconds(recording.track) == [0, 2, 2]
+  expect seconds(recording.track()) == [0, 2, 2]
   expect recording.repairs == Repairs { untimed: 2, out_of_order: 1 }
 }
 
 test "a stray time just after the first sample is left out, and not the first sample" {
   recording = from_messages([0, -86_400, 2, 3].map(second => sample_message(second, 0)))
-  expect seconds(recording.track) == [0, 2, 3]
+  expect seconds(recording.track()) == [0, 2, 3]
   expect recording.repairs == Repairs { out_of_order: 1 }
 }
 
 test "FIT's first calendar time is a date, and the second before it isn't" {
   recording = from_messages([Message.new(20, 0x0fff_ffff), Message.new(20, 0x1000_0000)])
-  expect recording.track.start() == 0x1000_0000 and recording.repairs == Repairs { untimed: 1 }
+  expect recording.track().start() == 0x1000_0000 and recording.repairs == Repairs { untimed: 1 }
 }
 
 test "a timer that was stopped before the clock was set makes no pause" {
@@ -113,7 +119,7 @@ test "a timer that was stopped before the clock was set makes no pause" {
     sample_message(0, 0),
     timer_message(10, 0),
     sample_message(20, 60),
-  ]).track
+  ]).track()
   expect run.pauses.is_empty()
 }
 
@@ -122,7 +128,7 @@ test "a file's packed distances are read as plain ones" {
   run = from_file(writer.write([
     Message { layout, time: zero, values: [0x2c, 0x01, 0xfa] },
     Message { layout, time: zero + 3, values: [0x2d, 0x81, 0x04] },
-  ])).track
+  ])).track()
   expect centimeters(run) == [some(25_000), 26_050]
   expect run.samples.all(each => each.extras.bytes(8) is none)
 }
@@ -141,7 +147,7 @@ test "a pause lasts from the timer's first stop to its next start" {
     timer_message(28, 3),
     timer_message(40, 4),
     sample_message(50, 100),
-  ]).track
+  ]).track()
   expect pause_seconds(run) == [(10, 20), (40, 50)]
 }
 
@@ -158,7 +164,7 @@ test "the pauses are the seconds of the run in which the timer stood still" (pre
     messages.push(timer_message(now, if press.starts { 0 } else { 4 }))
   }
 
-  pauses = pause_seconds(from_messages(messages).track)
+  pauses = pause_seconds(from_messages(messages).track())
   for second in 0..40 {
     stood_still = if second < now { stopped.has(second) } else { not is_running }
     expect pauses.any(((start, end)) => start <= second < end) == (4 <= second < 30 and stood_still)
@@ -172,7 +178,7 @@ test "a pause is kept however short or long it is" {
     timer_message(10, 4),
     timer_message(10 + length, 0),
     sample_message(20 + length, 60),
-  ]).track
+  ]).track()
   expect pause_seconds(run) == [(10, 10 + length)] and run.pauses[0].cause is :timer_stopped
 }
 
@@ -193,10 +199,10 @@ fn run_with_timer(stop: Int, restart: Int, last_stop: Int) -> List<Message> {
 
 test "a timer event with a wrong date is timed by the samples around it" {
   wrong = each(-86_400, 86_400, 45 - zero)
-  expect pause_seconds(from_messages(run_with_timer(110, wrong, 300)).track) == [(110, 200)]
-  expect pause_seconds(from_messages(run_with_timer(wrong, 190, 300)).track) == [(100, 190)]
-  expect pause_seconds(from_messages(run_with_timer(wrong, wrong, 300)).track) == [(100, 200)]
-  expect pause_seconds(from_messages(run_with_timer(110, 190, wrong)).track) == [(110, 190)]
+  expect pause_seconds(from_messages(run_with_timer(110, wrong, 300)).track()) == [(110, 200)]
+  expect pause_seconds(from_messages(run_with_timer(wrong, 190, 300)).track()) == [(100, 190)]
+  expect pause_seconds(from_messages(run_with_timer(wrong, wrong, 300)).track()) == [(100, 200)]
+  expect pause_seconds(from_messages(run_with_timer(110, 190, wrong)).track()) == [(110, 190)]
 }
 
 test "only the timer events that were given another time are counted" {
@@ -222,7 +228,7 @@ test "a timer event is placed among the samples that are kept" {
     timer_message(25, 0),
     sample_message(30, 60),
     sample_message(40, 90),
-  ]).track
+  ]).track()
   expect pause_seconds(run) == [(20, 25)]
 }
 
@@ -231,14 +237,14 @@ test "a pause with no sample in it is believed, wherever it is in the file" {
   pause = [messages.remove(3), messages.remove(3)]
   at = each(1..6)
   found = from_messages(messages[..at] + pause + messages[at..])
-  expect pause_seconds(found.track) == [(110, 190)] and found.repairs == Repairs {}
+  expect pause_seconds(found.track()) == [(110, 190)] and found.repairs == Repairs {}
 }
 
 test "a timer that's listed apart from the samples is taken by its dates" {
   presses = [timer_message(0, 0), timer_message(5, 4), timer_message(25, 0), timer_message(35, 4)]
   samples = List.filled_by(5, i => sample_message(10 * i, 0))
   found = from_messages(each(presses + samples, samples + presses))
-  expect pause_seconds(found.track) == [(5, 25), (35, 40)] and found.repairs == Repairs {}
+  expect pause_seconds(found.track()) == [(5, 25), (35, 40)] and found.repairs == Repairs {}
 }
 
 type AnyDate = Int where -300 <= it <= 300
@@ -260,7 +266,7 @@ test "whatever a press is dated, running isn't a pause" (rests: List<Bool>, slip
 
   if presses.is_empty() { return }
   messages[presses[Int(slip.press) % presses.size]].time = slip.second.map(second => zero + second)
-  pauses = pause_seconds(from_messages(messages).track)
+  pauses = pause_seconds(from_messages(messages).track())
 
   // A date within a rest's ten seconds could be true, and may shorten that rest.
   for i, is_rest in rests {
@@ -271,6 +277,24 @@ test "whatever a press is dated, running isn't a pause" (rests: List<Bool>, slip
       expect pauses.any(((start, end)) => start <= from + 3 and from + 7 <= end)
     }
   }
+}
+
+test "each piece has its own odometer, and the pauses of its own time" {
+  found = from_messages([
+    sample_message(0, 0),
+    timer_message(5, 4),
+    timer_message(8, 0),
+    sample_message(10, 900),
+    timer_message(20, 4),
+    timer_message(30, 0),
+    timer_message(321, 4),
+    sample_message(330, 5),
+    timer_message(335, 0),
+    sample_message(340, 20),
+  ])
+  expect found.pieces.map(centimeters) == [[some(0), 90_000], [some(500), 2000]]
+  expect found.pieces.map(pause_seconds) == [[(5, 8)], [(330, 335)]]
+  expect found.repairs == Repairs {}
 }
 
 test "a file with no run in it is refused" {

@@ -40,6 +40,10 @@ pub fn warnings(found: Recording) -> List<Text> {
     lines.push("left out {samples(repairs.out_of_order)} where the clock jumped")
   }
 
+  if found.pieces.size > 1 {
+    lines.push("over 5 minutes passed with no sample, so that's taken as a restart")
+  }
+
   if repairs.distance_too_high > 0 {
     distances = repairs.distance_too_high.with_noun("distance that was", "distances that were")
     lines.push("left out {distances} too high")
@@ -54,7 +58,10 @@ pub fn warnings(found: Recording) -> List<Text> {
     lines.push("timed {events} by the nearest samples, since the clock was wrong")
   }
 
-  if not found.track.has_distance() { lines.push("it has no distances, so it adds only time") }
+  if not found.pieces.any(piece => piece.has_distance()) {
+    lines.push("it has no distances, so it adds only time")
+  }
+
   lines
 }
 

@@ -1,6 +1,6 @@
 // Converts between the time of day and moving time, which stands still in each pause.
 import ./fit/timestamps { Time }
-import ./track { Pause, Track, never_overlap }
+import ./track { Cause, Pause, Track, is_paused, never_overlap }
 
 // `moving` is the seconds on the stopwatch throughout the pause.
 data Stop { pause: Pause, moving: Int }
@@ -45,6 +45,40 @@ pub proof fn moving_time_is_bounded(pauses: [Pause], from: Int, to: Int) {
     0
       <= paused_before(pauses[..n], to) - paused_before(pauses[..n], from)
       <= max(min(pauses[n - 1].end, to) - from, 0)
+  }
+}
+
+// Pauses that cover the same seconds of a stretch leave it the same moving time.
+pub proof fn same_moving_time(a: [Pause], b: [Pause], from: Int, to: Int) {
+  require never_overlap(a), never_overlap(b), from <= to
+  require every time in from..to {
+    every cause: Cause { is_paused(a, time, cause) == is_paused(b, time, cause) }
+  }
+
+  claim moving_between(a, from, to) == moving_between(b, from, to)
+  decreases to - from
+
+  if from < to {
+    same_moving_time(a, b, from, to - 1)
+    one_second(a, to - 1)
+    one_second(b, to - 1)
+  }
+}
+
+proof fn one_second(pauses: [Pause], time: Int) {
+  require never_overlap(pauses)
+  claim moving_between(pauses, time, time + 1)
+    == if is_paused(pauses, time, :timer_stopped) or is_paused(pauses, time, :not_recorded) {
+      0
+    } else {
+      1
+    }
+
+  moving_time_is_bounded(pauses, time, time + 1)
+  prove every n in 0..=pauses.size {
+    (paused_before(pauses[..n], time + 1) > paused_before(pauses[..n], time))
+        == any pause in pauses[..n] { pause.start <= time < pause.end }
+      and paused_before(pauses[..n], time + 1) >= paused_before(pauses[..n], time)
   }
 }
 

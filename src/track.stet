@@ -75,6 +75,14 @@ pub spec fn is_paused(pauses: [Pause], time: Int, cause: Cause) -> Bool {
   any pause in pauses { pause.start <= time < pause.end and pause.cause == cause }
 }
 
+pub spec fn is_paused_like(piece: Track, whole: Track) -> Bool {
+  every time in piece.start()..piece.end() {
+    every cause: Cause {
+      is_paused(piece.pauses, time, cause) == is_paused(whole.pauses, time, cause)
+    }
+  }
+}
+
 pub fn Track.new(take samples: List<Sample>) -> Track {
   require samples.size > 0, samples.is_sorted_by(sample => sample.time)
   proved require distance_never_falls(samples)
@@ -103,9 +111,23 @@ pub fn Track.add_pause(edit self, start: Time, end: Time, cause: Cause) {
   if from < to { @pauses.push(Pause { start: from, end: to, cause }) }
 }
 
-// Changes the extras of each sample from position `first` on.
-pub fn Track.edit_extras(edit self, first: Size, change: fn(edit Message)) {
-  for at in first..@samples.size { change(edit @samples[at].extras) }
+// Gives a track that has no pauses the ones that `whole` has in its time.
+pub fn Track.copy_pauses(edit self, whole: Track) {
+  proved require @pauses.is_empty()
+  claim @samples == old @samples
+  claim is_paused_like(self, whole)
+
+  first = whole.pauses.partition_point(pause => pause.end <= @start())
+  for at in first..whole.pauses.partition_point(pause => pause.start < @end()) {
+    invariant every added in @pauses { at > 0 and added.end <= whole.pauses[at - 1].end }
+
+    pause = whole.pauses[at]
+    @add_pause(pause.start, pause.end, pause.cause)
+  }
+}
+
+pub fn Track.edit_extras(edit self, change: fn(edit Message)) {
+  for at in 0..@samples.size { change(edit @samples[at].extras) }
 }
 
 pub fn Sample.reading(self) -> Reading? { Reading { time: @time, distance: try @distance } }
@@ -135,12 +157,6 @@ pub fn Track.last_reading_by(self, time: Time) -> Reading? {
 pub fn Track.first_reading_after(self, time: Time) -> Reading? {
   at = try @samples.find_where(each => each.time > time and each.distance is not none)
   @samples[at].reading()
-}
-
-// Whether all of this track is after one of `other`'s samples, and before the next.
-pub fn Track.falls_between_samples_of(self, other: Track) -> Bool {
-  next = other.samples.find_where(each => each.time >= @start()) else return false
-  next > 0 and @end() < other.samples[next].time
 }
 
 pub fn Track.has_distance(self) -> Bool { @samples.any(each => each.distance is not none) }

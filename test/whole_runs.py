@@ -107,3 +107,10 @@ assert Path("unprinted.fit").read_bytes() == Path("up-to-piece1.fit").read_bytes
 
 print("48 hours, at a sample each second")
 try_pieces(rng, make_run(rng, 172_800, [1]), [range(0, 86_000), range(86_400, 172_800)])
+
+print("as many restarts as fit in 49 days")
+run = [Moment(START + 310 * (i // 10) + i % 10, 300 * i, None, 0) for i in range(138_000)]
+record("first.fit", run[:69_000], "<", True)
+record("second.fit", run[69_000:], "<", True)
+join("first.fit", "second.fit", "restarts.fit")
+check("restarts.fit", run, [range(at, at + 10) for at in range(0, len(run), 10)])
