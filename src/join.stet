@@ -2,9 +2,8 @@
 part proofs/join
 
 import ./fit/timestamps { Time }
-import ./stopwatch {
-  Stopwatch, has_no_silence, moving_between, moving_time_is_bounded, same_moving_time,
-}
+import ./odometer { Odometer, shown_at }
+import ./stopwatch { has_no_silence, moving_between, moving_time_is_bounded, same_moving_time }
 import ./track {
   Cause, Centimeters, Pause, Reading, Sample, Track, differs_only_in_distance, is_paused,
 }
@@ -120,7 +119,7 @@ fn join(take run: Track, later: Track) -> Track fails TooFar {
   claim if succeeds {
     every i, sample in kept {
       if sample.distance is some(recorded) and result.samples[seam + i].distance is some(total) {
-        showed(later, last?.time else earlier.end(), recorded - (total - (last?.distance else 0)))
+        total - (last?.distance else 0) == recorded - shown_at(later, last?.time else earlier.end())
       }
     }
   }
@@ -138,11 +137,7 @@ fn join(take run: Track, later: Track) -> Track fails TooFar {
 
   (end, unused) = (run.end(), overlap(run, later))
   reached = run.last_reading else Reading { time: end, distance: 0 }
-
-  // With no baseline, none of the samples that are added has a distance to shift.
-  baseline = odometer_at(later, reached.time)
-  shift = reached.distance - (baseline else 0)
-
+  shift = reached.distance - Odometer.new(later).at(reached.time)
   for sample in later.samples[unused..] { run.push(shifted(sample, shift)) }
   add_pauses(edit run, end, later)
   proof if has_no_silence(earlier) and has_no_silence(later) {
@@ -177,35 +172,6 @@ fn shifted(sample: Sample, shift: Int) -> Sample fails TooFar {
   Sample { ..sample, distance: Centimeters.of(distance + shift) else fail TooFar {} }
 }
 
-// Returns what a track's odometer showed at `time`, or none if it has no reading after that. Before
-// its first reading nothing was measured, so that counts as standing still.
-fn odometer_at(run: Track, time: Time) -> Int? {
-  claim if result is some(shown) { showed(run, time, shown) }
-  claim every sample in run.samples {
-    if sample.time > time and sample.distance is some(distance) {
-      result is some(shown) and shown <= distance
-    }
-  }
-
-  after = try run.first_reading_after(time)
-  before = run.last_reading_by(time) else return after.distance
-  proof moving_time_is_bounded(run.pauses, before.time, time)
-  proof moving_time_is_bounded(run.pauses, time, after.time)
-
-  stopwatch = Stopwatch.new(run)
-  start = stopwatch.moving_at(before.time)
-  moving = stopwatch.moving_at(after.time) - start
-  (part, whole) = if moving > 0 {
-    (stopwatch.moving_at(time) - start, moving)
-  } else {
-    (time - before.time, after.time - before.time)
-  }
-
-  share = (after.distance - before.distance).mul_div(part, whole, :down)
-    else panic("a share is no more than the whole")
-  before.distance + share
-}
-
 spec fn marks_any_gap(pauses: [Pause], end: Int, later: Track) -> Bool {
   if end < later.start() {
     any pause in pauses {
@@ -227,22 +193,6 @@ spec fn has_the_pauses_of(pauses: [Pause], earlier: [Pause], end: Int, later: Tr
           is_paused(later.pauses, time, cause)
         }
     }
-  }
-}
-
-// Whether a track's odometer showed `shown` at `time`, at an even pace over the moving time between
-// its readings. If there's none between them, it goes by the clock.
-spec fn showed(run: Track, time: Int, shown: Int) -> Bool {
-  after = run.samples.first_where(each => each.time > time and each.distance is not none)
-    else return false
-  before = run.samples.last_where(each => each.time <= time and each.distance is not none)
-    else return after.distance == shown
-  (from, to) = (before.distance else 0, after.distance else 0)
-  moving = moving_between(run.pauses, before.time, after.time)
-  if moving == 0 {
-    shown == from + (to - from) * (time - before.time) / (after.time - before.time)
-  } else {
-    shown == from + (to - from) * moving_between(run.pauses, before.time, time) / moving
   }
 }
 

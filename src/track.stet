@@ -149,14 +149,4 @@ pub fn Track.readings(self) -> List<Reading> {
   @samples.filter_map(each => each.reading())
 }
 
-pub fn Track.last_reading_by(self, time: Time) -> Reading? {
-  at = try @samples.find_last_where(each => each.time <= time and each.distance is not none)
-  @samples[at].reading()
-}
-
-pub fn Track.first_reading_after(self, time: Time) -> Reading? {
-  at = try @samples.find_where(each => each.time > time and each.distance is not none)
-  @samples[at].reading()
-}
-
 pub fn Track.has_distance(self) -> Bool { @samples.any(each => each.distance is not none) }
