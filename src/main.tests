@@ -327,3 +327,35 @@ test "first samples that are dated before the other recording come first" with s
     ]
   })
 }
+
+// A sample each second, with a heart rate and no distance.
+fn unmeasured(from: Int, to: Int) -> List<Message> {
+  List.filled_by(to - from + 1, i => sample_message(eight + from + i, none, 140))
+}
+
+test "an overlap's distance isn't lost if the earlier recording has none" with scenarios {
+  with_recordings(() => {
+    expect summary(unmeasured(0, 300), running(1, 601)) == [
+      "a.fit: it has no distances, so it adds only time",
+      "Total 1.800 10:01 5:34 0:00 140",
+      "No pauses.",
+      "The recordings overlap, so 300 samples of the later one went unused.",
+    ]
+  })
+}
+
+test "a recording within one that has no distances gives it its own" with scenarios {
+  with_recordings(() => {
+    expect summary(unmeasured(0, 900), running(100, 700)) == [
+      "a.fit: it has no distances, so it adds only time",
+      "Total 1.800 15:00 8:20 0:00 140",
+      "No pauses.",
+      "The recordings overlap, so 601 samples of the later one went unused.",
+    ]
+
+    [whole] = recording.from_file(saved("out.fit")).pieces else panic("it has no restart")
+    expect whole.samples == List.filled_by(901, at => {
+      sample(eight + at, if 100 <= at <= 700 { 3 * (at - 100) } else { none }, 140)
+    })
+  })
+}
