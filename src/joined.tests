@@ -265,3 +265,36 @@ test "the run is just the seconds that either file watched" (a: Waits, b: Waits,
   expect now == max(first[a.size], second[b.size])
   expect splits.whole_run(whole.track).moving == watched
 }
+
+type Minutes = Int where 0 <= it <= 20
+data Stretch { delay: Minutes, length: Minutes, has_distance: Bool }
+type Stretches = List<Stretch> where 1 <= it.size <= 4
+
+// Each stretch has a sample every minute, and a silence after it. The runner does 180 m a minute.
+// Also returns the minutes that the file measured.
+fn recorded_in(stretches: [Stretch]) -> (Recording, Set<Int>) {
+  var messages = List<Message>(), measured = Set<Int>(), now = 0
+  for stretch in stretches {
+    now += stretch.delay
+    for i in 0..=stretch.length {
+      messages.push(
+        sample_message(60 * (now + i), if stretch.has_distance { 180 * i } else { none })
+      )
+      if stretch.has_distance and i > 0 { _ = measured.add(now + i) }
+    }
+
+    now += stretch.length + 6
+  }
+
+  (recording.from_messages(messages), measured)
+}
+
+test "each minute that either file measured counts once" (a: Stretches, b: Stretches) {
+  ((first, in_first), (second, in_second)) = (recorded_in(a), recorded_in(b))
+  measured = in_first.union(in_second)
+  run = of(first, second).track
+  expect splits.whole_run(run).distance() == 18_000 * measured.size
+  for reading in run.readings() {
+    expect reading.distance == 18_000 * measured.count(minute => zero + 60 * minute <= reading.time)
+  }
+}

@@ -8,7 +8,6 @@ import subprocess
 from collections import namedtuple
 from datetime import datetime, timedelta
 from fractions import Fraction
-from functools import reduce
 from pathlib import Path
 
 import plain_fit as fit
@@ -86,9 +85,9 @@ def moving_time(pauses, start, end):
 
 def odometer_at(run, time):
     before = [each for each in readings(run.samples) if each.time <= time]
-    after = next(each for each in readings(run.samples) if each.time > time)
-    if not before:
-        return after.distance
+    after = next((each for each in readings(run.samples) if each.time > time), None)
+    if not before or not after:
+        return (after or before[-1]).distance
     a = before[-1]
     pauses = run.pauses if moving_time(run.pauses, a.time, after.time) else []
     share = Fraction(moving_time(pauses, a.time, time), moving_time(pauses, a.time, after.time))
@@ -108,8 +107,23 @@ def join(earlier, later):
     return Run(earlier.samples + added, pauses, earlier.watch)
 
 
+def filled(run, later):
+    known = readings(later.samples)
+    so_far = max((each.distance for each in readings(run.samples)), default=0)
+    times = [each.time for each in run.samples if known and known[0].time <= each.time <= known[-1].time]
+    return run._replace(samples=[
+        each._replace(distance=so_far + odometer_at(later, each.time) - odometer_at(later, times[0]))
+        if each.time in times else each
+        for each in run.samples])
+
+
 def join_all(pieces):
-    return reduce(join, sorted(pieces, key=lambda each: (each.samples[0].time, -each.samples[-1].time)))
+    pieces = sorted(pieces, key=lambda each: (each.samples[0].time, -each.samples[-1].time))
+    run = pieces[0]
+    for at, later in enumerate(pieces[1:], 1):
+        earlier = max(pieces[:at], key=lambda each: each.samples[-1].time)
+        run = join(run if readings(earlier.samples) else filled(run, later), later)
+    return run
 
 
 def has_sample_during(run, pieces):
