@@ -5,10 +5,12 @@
   those of FIT, which running watches write, so the program reads and writes FIT activity files.
 - **Who wins an overlap?** The recording that started first. The other one only adds what it
   recorded after the first one's last sample.
-- **Should the later recording fill in what the earlier one lacks during an overlap?** Today it
-  doesn't, though rule 3 could be read to ask for it. If the earlier one has no distances, the total
-  counts only from the later one's first reading after the overlap. A recording that falls between
-  two of the other's samples is refused, though it could be spliced in.
+- **Should an earlier recording that has some distances be filled in too?** It isn't: "has no
+  distances" is taken to mean none at all, and otherwise it wins the overlap. So if its odometer goes
+  quiet, and the later one has no reading after the earlier one's end, that stretch isn't counted.
+- **Should a filled-in recording count what falls between its samples at either end?** It doesn't,
+  since its first filled sample has the distance so far. So if it has no sample at the later one's
+  first or last reading, up to one wait between its samples goes uncounted at that end.
 - **Is a false reading the "previous one" of the reading after it?** It isn't taken to be, since it
   has to give the same run as a missing one. So of 0, 20,000, 10,000 and 9 m, both in the middle are
   false. By the readings strictly as recorded, the 10,000 would stay.
@@ -57,6 +59,9 @@ Joining
   note counts the unused samples of all pieces.
 - A piece may go unused. But a join is refused if it would have no sample from the time of a whole
   file, which is from that file's first sample to its last.
+- If the earlier recording has no distances, its samples from the later one's first reading to its
+  last take them from the later odometer, even if the later one ends within it. The first of them has
+  the run's distance so far, or zero.
 - After an overlap, the distance carries on by the later odometer from the time of the earlier one's
   last reading.
 - Between two readings, the later odometer is interpolated by its own moving time, rounding down to

@@ -1,19 +1,12 @@
 // Joins tracks into one.
 part proofs/join
 
+import ./filling
 import ./fit/timestamps { Time }
 import ./odometer { Odometer, shown_at }
 import ./stopwatch { has_no_silence, moving_between, moving_time_is_bounded, same_moving_time }
 import ./track {
-  Cause, Centimeters, Pause, Reading, Sample, Track, differs_only_in_distance, is_paused,
-}
-
-pub data TooFar {}
-
-TooFar is Shown {
-  fn text(self) -> LogLine {
-    "the total distance is more than the 42,949 km that FIT can hold"
-  }
+  Cause, Centimeters, Pause, Reading, Sample, TooFar, Track, differs_only_in_distance, is_paused,
 }
 
 // Whether `a` should be the earlier track of a join. Of two that start together, it's the longer.
@@ -35,27 +28,65 @@ pub fn all(take pieces: List<Track>) -> Track fails TooFar {
 
   pieces.sort_by(piece => (piece.start(), -piece.end()))
   prove identical(pieces, in_order)
-  var run = pieces[0]
+
+  // The run needs distances while it ends with a piece that had none, even once that's partly
+  // filled in, since more pieces may lie within it.
+  var run = pieces[0], needs_distances = not run.has_distance()
+  spec var leader = 0
   for at in 1..pieces.size {
     invariant one_by_one(pieces[..at]) == run and run.start() == pieces[0].start()
+    invariant 0 <= leader < at and pieces[leader].end() == run.end()
+    invariant every i in 0..leader { pieces[i].end() < run.end() }
+    invariant every i in 0..at { pieces[i].end() <= run.end() }
+    invariant needs_distances == not pieces[leader].has_distance()
     invariant if every piece in pieces { has_no_silence(piece) } { has_no_silence(run) }
 
+    prove pieces[..at].find_where(piece => piece.end() >= run.end()) == leader
+    prove needs_distances == ends_unmeasured(run, pieces[..at])
     prove one_by_one(pieces[..at + 1][..at]) == run
-    prove if join(run, pieces[at]) fails { one_by_one(pieces[..at + 1]) is none }
+    prove one_by_one(pieces[..at + 1]) == next_step(run, pieces[at], needs_distances)
     proof stays_refused(pieces, at + 1)
-    run = join(run, pieces[at])
+    later = pieces[at]
+    if needs_distances { run = filling.fill_in(run, later) }
+    if later.end() > run.end() {
+      needs_distances = not later.has_distance()
+      spec leader = at
+    }
+
+    run = join(run, later)
   }
 
   run
 }
 
-// Each piece is joined to the run so far, so all that's claimed of `join` holds at each step.
+// Each piece is joined to the run so far, so what's claimed of `fill_in` and `join` holds at each
+// step.
 spec fn one_by_one(pieces: [Track]) -> Track? {
   last = try pieces.last()
   if pieces.size == 1 { return last }
 
-  so_far = try one_by_one(pieces[..pieces.size - 1])
-  if so_far.start() <= last.start() and join(so_far, last) returns run { run } else { none }
+  before = pieces[..pieces.size - 1]
+  so_far = try one_by_one(before)
+  next_step(so_far, last, ends_unmeasured(so_far, before))
+}
+
+spec fn next_step(so_far: Track, later: Track, needs_distances: Bool) -> Track? {
+  earlier = try if not needs_distances {
+    some(so_far)
+  } else if filling.is_unmeasured_from(so_far, later.start())
+      and filling.fill_in(so_far, later) returns filled {
+    some(filled)
+  } else {
+    none
+  }
+
+  if earlier.start() <= later.start() and join(earlier, later) returns run { run } else { none }
+}
+
+// Whether the piece that gave the run its last sample has no distances.
+spec fn ends_unmeasured(run: Track, pieces: [Track]) -> Bool {
+  pieces.first_where(piece => piece.end() >= run.end()) is some(piece)
+    and every sample in piece.samples { sample.distance is none }
 }
 
 // Returns how many of `later`'s samples are from a time that `earlier` already covers.

@@ -88,6 +88,39 @@ test "a track with no distances leaves the other's alone" {
     == [some(400), none]
 }
 
+test "a track with no distances takes them from the later one's moving time, rounding down" {
+  joined = all([
+    track_of([0, 10, 12, 15, 21, 30].map(second => sample(second, none, 140))),
+    track_of([sample(5, none), sample(8, 7), sample(22, 17), sample(35, none)], [(12, 20)]),
+  ])
+  expect centimeters(joined) == [none, some(0), 333, 333, 500, none, none]
+  expect joined.samples.map(each => each.heart_rate) == [some(140), 140, 140, 140, 140, 140, none]
+}
+
+test "each piece within a track that has no distances counts on from the run so far" {
+  joined = all([
+    track_of([sample(0, 0), sample(10, 30)]),
+    track_of(List.filled_by(7, i => sample(400 + 100 * i, none))),
+    track_of([sample(400, 5), sample(500, 305)]),
+    track_of([sample(900, 0), sample(1100, 600)]),
+  ])
+  expect centimeters(joined)
+    == [some(0), 3000, 3000, 33_000, none, none, none, 33_000, 63_000, 93_000]
+}
+
+test "a track that has a distance of its own isn't filled in" {
+  earlier = track_of([sample(0, 0), sample(10, none), sample(20, none)])
+  expect all([earlier, track_of([sample(10, 0), sample(20, 30)])]) == earlier
+}
+
+test "distances that FIT can't hold aren't filled in" {
+  expect all([
+    track_of([sample(0, 42_949_672)]),
+    track_of([sample(400, none), sample(401, none)]),
+    track_of([sample(400, 0), sample(401, 1)]),
+  ]) fails TooFar {}
+}
+
 test "a total that FIT can't hold is refused" {
   expect join(
     track_of([sample(0, 42_949_672)]),

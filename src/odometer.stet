@@ -1,4 +1,6 @@
 // Says what a track's odometer showed at any time, including those between its readings.
+part proofs/odometer
+
 import ./fit/timestamps { Time }
 import ./stopwatch { Stopwatch, moving_between, moving_time_is_bounded }
 import ./track { Centimeters, Pause, Reading, Track }

@@ -6,6 +6,14 @@ import ./fit/timestamps { Time }
 pub type Centimeters = Int where 0 <= it < 0xffff_ffff
 pub type HeartRate = Int where 1 <= it < 0xff
 
+pub data TooFar {}
+
+TooFar is Shown {
+  fn text(self) -> LogLine {
+    "the total distance is more than the 42,949 km that FIT can hold"
+  }
+}
+
 // `distance` is the total so far. `extras` has the sample's other fields, such as its position.
 pub data Sample { time: Time, distance: Centimeters?, heart_rate: HeartRate?, extras: Message }
 
@@ -100,6 +108,15 @@ pub fn Track.push(edit self, take sample: Sample) {
 
   if sample.reading() is some(reading) { @last_reading = reading }
   @samples.push(sample)
+}
+
+// Gives a distance to a sample that's after all of those that have one.
+pub fn Track.set_distance(edit self, at: Size, distance: Centimeters) {
+  proved require at < @samples.size and distance >= (@last_reading?.distance else 0)
+  proved require every i in at..@samples.size { @samples[i].distance is none }
+
+  @samples[at].distance = distance
+  @last_reading = Reading { time: @samples[at].time, distance }
 }
 
 // Adds the part of a pause that's within the run and after the pauses so far, if there is one.

@@ -114,3 +114,14 @@ record("first.fit", run[:69_000], "<", True)
 record("second.fit", run[69_000:], "<", True)
 join("first.fit", "second.fit", "restarts.fit")
 check("restarts.fit", run, [range(at, at + 10) for at in range(0, len(run), 10)])
+
+print("all of those pieces within one recording that has no distances")
+record("pieces.fit", run, "<", True)
+times = range(START - 10, run[-1].time, 10)
+watch = fit.Watch()
+for time in sorted({*times, *(moment.time for moment in run[9::10])}):
+    watch.add(fit.SAMPLE, time, [(fit.HEART_RATE, fit.UINT8, 140)])
+Path("unmeasured.fit").write_bytes(watch.saved())
+join("unmeasured.fit", "pieces.fit", "filled.fit")
+[session] = [values for kind, values in fit.read(Path("filled.fit").read_bytes()) if kind == fit.SESSION]
+assert session[9] == 9 * 300 * 13_800 and session[8] == (run[-1].time - times[0]) * 1000, session

@@ -1,0 +1,44 @@
+// Why an interpolated odometer never falls.
+part of odometer
+
+pub proof fn Odometer.never_falls(self, a: Int, b: Int) {
+  require a <= b
+  claim @shown(a) <= @shown(b)
+
+  pauses = @stopwatch.pauses()
+  moving_time_is_bounded(pauses, a, b)
+  prove every time in a..=b {
+    every reading in @readings {
+      if reading.time <= time {
+        reading.distance <= @shown(time)
+      } else {
+        @shown(time) <= reading.distance
+      }
+    }
+  } by {
+    @is_between_readings(time)
+  }
+
+  if @readings.find_where(each => each.time > a) is some(next)
+      and next > 0
+      and b < @readings[next].time {
+    moving_time_is_bounded(pauses, @readings[next - 1].time, a)
+    moving_time_is_bounded(pauses, b, @readings[next].time)
+    prove @readings.find_where(each => each.time > b) == next
+  }
+}
+
+pub proof fn Odometer.is_between_readings(self, time: Int) {
+  claim every reading in @readings {
+    if reading.time <= time {
+      reading.distance <= @shown(time)
+    } else {
+      @shown(time) <= reading.distance
+    }
+  }
+
+  if @readings.find_where(each => each.time > time) is some(next) and next > 0 {
+    moving_time_is_bounded(@stopwatch.pauses(), @readings[next - 1].time, time)
+    moving_time_is_bounded(@stopwatch.pauses(), time, @readings[next].time)
+  }
+}
