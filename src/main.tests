@@ -162,6 +162,27 @@ test "each failure has its exit code, and saves nothing" with scenarios {
   })
 }
 
+// A file that was cut off just after it gave its type, where 4 is an activity.
+fn file_of_type(code: u8) -> List<u8> {
+  concat([[12, 0x10, 0x34, 8, 0, 0, 0, 0], ".FIT", [0x40, 0, 0, 0, 0, 1, 0, 1, 0, 0, code]])
+}
+
+test "a file with no run in it is refused, with the reason" with scenarios {
+  undated: List<u8> = [0x41, 0, 0, 20, 0, 1, 3, 1, 2, 1, 120, 1, 120, 1, 120]
+  (file, reason) = each(
+    (file_of_type(4), "samples"),
+    (file_of_type(4) + undated, "date"),
+    (file_of_type(6) + undated, "activity"),
+    (List<u8>(), "FIT"),
+  )
+  with_recordings(() => {
+    write_file("a.fit", file)
+    write_file("b.fit", file)
+    result = run_command("a.fit b.fit -o out.fit")
+    expect result.exit_code == 1 and result.stdout == "" and result.stderr.contains(reason)
+  })
+}
+
 fn refusal_to_lose_a_recording() -> CommandResult {
   refusal(
     1,
