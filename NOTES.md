@@ -1,26 +1,25 @@
 # Notes
 
 ## Open questions
-- **Which format?** SPEC.md names none. Its definition messages, reusable slots and short times are
-  those of FIT, which running watches write, so the program reads and writes FIT activity files.
-- **Who wins an overlap?** The recording that started first. The other one only adds what it
-  recorded after the first one's last sample.
 - **Should an earlier recording that has some distances be filled in too?** It isn't: "has no
-  distances" is taken to mean none at all, and otherwise it wins the overlap. So if its odometer goes
-  quiet, and the later one has no reading after the earlier one's end, that stretch isn't counted.
+  distances" is taken to mean none at all, and otherwise it wins the overlap. So if its odometer
+  goes quiet, and the later one has no reading after the earlier one's end, that stretch isn't
+  counted, though rule 3 could be read to ask for it.
 - **Should a filled-in recording count what falls between its samples at either end?** It doesn't,
   since its first filled sample has the distance so far. So if it has no sample at the later one's
   first or last reading, up to one wait between its samples goes uncounted at that end.
-- **Is a false reading the "previous one" of the reading after it?** It isn't taken to be, since it
-  has to give the same run as a missing one. So of 0, 20,000, 10,000 and 9 m, both in the middle are
-  false. By the readings strictly as recorded, the 10,000 would stay.
-- **Does a restarted odometer count from zero?** It isn't assumed to, since a watch may restore it.
-  So if the later recording's first reading is 360 m, after samples with none, those are left out.
+- **Is a false reading the "previous one" of the reading after it?** It isn't taken to be, because
+  of rule 7. So of 0, 20,000, 10,000 and 9 m, both in the middle are false. By the readings strictly
+  as recorded, the 10,000 would stay.
+- **What of a file that mixes packed and plain distances?** Packed ones are unpacked first, counting
+  forward through the whole file. So those just after a false plain reading inherit its error, and
+  hide it. And if a piece begins with packed ones and has a plain one later, the step to that one
+  can be out by a multiple of 256 m.
 
 ## Rules that must always hold
 1. Every sample that's kept has exactly the time at which my watch took it.
 2. My distance never goes down, and it doesn't grow while nothing was recording.
-3. No stretch of my run is lost at the join, and none is counted twice.
+3. No stretch of my run is lost at a join, and none is counted twice.
 4. A missing heart rate stays missing. It's never written as zero, and never lowers an average.
 5. Time that wasn't recorded is shown as a pause, and my splits add up to my run.
 6. The joined file is a valid recording, written whole or not at all, and never over an original.
@@ -43,9 +42,9 @@ Reading
   stop counts from the sample before it and a start from the one after it, with a warning. But a
   pause with no sample inside it is believed, and so is a timer that's listed wholly before or after
   the samples. A stop with no date, before the first sample, is ignored.
-- After those steps, over 300 seconds of running timer between neighboring samples is a restart, with
-  one warning for the file. The pieces are separate recordings, each with its own odometer. All the
-  time between two of them is a gap, even if the timer was stopped for part of it.
+- After those steps, over 300 seconds of running timer between neighboring samples is a restart,
+  with one warning for the file. The pieces are separate recordings, each with its own odometer.
+  None of the time between two of them is recorded, even if the timer was stopped for part of it.
 - A reading is false if it's more than 100 m above its recording's next, and the previous one is no
   higher than that next one. Its sample stays, without a distance, with a warning. This is judged
   before any is held, and a recording's first and last readings are never false.
@@ -60,8 +59,8 @@ Joining
 - A piece may go unused. But a join is refused if it would have no sample from the time of a whole
   file, which is from that file's first sample to its last.
 - If the earlier recording has no distances, its samples from the later one's first reading to its
-  last take them from the later odometer, even if the later one ends within it. The first of them has
-  the run's distance so far, or zero.
+  last take them from the later odometer, even if the later one ends within it. The first of them
+  has the run's distance so far, or zero.
 - After an overlap, the distance carries on by the later odometer from the time of the earlier one's
   last reading.
 - Between two readings, the later odometer is interpolated by its own moving time, rounding down to

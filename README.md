@@ -27,7 +27,7 @@ and then join the result to the third. A join that would lose a whole file, beca
 two samples of the other, is refused.
 
 If the timer ran for over five minutes without a sample, the watch froze or its clock was wrong.
-That's taken as a restart, with a warning, and the file's pieces are joined like separate recordings.
+That's taken as a restart, with a warning, and the pieces are joined like separate recordings.
 
 The joined file has the samples, with their positions, cadence and other fields, including those of
 add-on apps. Its timer events, laps (one for each kilometer) and totals are new. The watch's own
@@ -36,6 +36,17 @@ finer rules.
 
 It exits with 1 if the recordings can't be joined, 2 for a wrong argument or a file that can't be
 read, and 3 if the output can't be written.
+
+## Limits
+- It reads and writes only FIT.
+- The recording that started first wins an overlap. It takes distances from the other only if it
+  has none at all.
+- A later odometer counts only from its first reading. If that's 360 m, those are left out.
+- There's no speed limit. A reading is only left out as false if the next is over 100 m lower, and
+  no lower than the one before. A packed distance always counts forward, so a small dip in one adds
+  nearly 256 m.
+- Apart from samples that are out of order and silences of over five minutes, a clock is believed.
+- Distance that was covered in such a silence is left out, unless the other file recorded it.
 
 ## What's proved
 The proofs cover every input, but they don't rule out a panic.
@@ -47,28 +58,39 @@ The proofs cover every input, but they don't rule out a panic.
 - Each sample has the time and heart rate of a message in its file, where a heart rate of zero or
   over 254 is missing. It has that message's distance too, unless some distance is counted as held
   or as too high.
+- The step that cuts a file into pieces does so at every silence of over five minutes of running
+  timer, and nowhere else. Each piece has the file's pauses for its time.
 - The step that leaves out false readings takes the distance from just those samples, and changes
   nothing else. It takes none from an odometer that never fell.
 - The step that holds a dipping distance keeps it at its highest so far, and changes nothing else.
 - Every sample that's left out is counted. Unless the clock went back, every sample with a date is
   kept, in its order.
 - These start from decoded messages, in a file that's accepted. Decoding, accepting a sound file,
-  keeping a sample's other fields and turning the counts into warnings are only tested.
+  keeping a sample's other fields, mending each piece's distances by those steps in that order, and
+  the warnings are only tested.
 
 **Joining**
+- The pieces of both files are joined one at a time, in order of start. What follows holds at each
+  join, where the earlier recording is the run so far.
 - Joining keeps all of the earlier recording's samples, and all of the later one's that come after
   them. It changes none of their times, heart rates or other fields of the watch's own, and a
   missing heart rate stays missing. That apps' fields are kept is only tested.
-- The joined run has at least one sample from the time of each recording. The rest of an overlap is
-  left out even where the earlier recording has no samples or distances for it.
+- The earlier distances change only if the piece that the run ends with had none. Then just the
+  samples from the later one's first reading to its last get one: the distance so far, plus what
+  the later odometer counted since the first of them.
 - The joined distance never falls, and is the same on both sides of a gap. After a gap or an
   overlap, it's the earlier recording's last distance plus what the later odometer counted since.
   Whatever that odometer showed at its first reading isn't counted.
+- Between its readings, the later odometer goes by its own moving time, or by the clock if there's
+  none. That these rules lose no stretch of a true run, and count none twice, is only tested.
 - A gap is a pause, from the last sample before it to the first one after it. Every other second is
   paused just if it was in the recording that supplies it, so no pause is lost or made up. Finding
   the timer pauses in a recording, and mending their dates, is only tested.
-- The watch, sport and time zone are the earlier recording's, or the later one's where it has none.
-  Finding and writing them is only tested.
+- The finished run never has over five minutes of moving time between one sample and the next.
+- It has at least one sample from the time of each file. The rest of an overlap is left out even
+  where the earlier recording has no samples for it, and the count of unused samples is exact.
+- The watch, sport and time zone are those of the file with the first piece, or the other's where
+  that has none. Finding and writing them is only tested.
 
 **Splits**
 - The splits run from the first sample to the last, each beginning where the one before it ends and
@@ -90,9 +112,10 @@ The proofs cover every input, but they don't rule out a panic.
 
 ## What's checked on every run
 Before it's saved, the joined file is decoded again, and must give the same samples and the same
-pause times, with nothing to mend. It's proved that the check can't be skipped, and that it compares
-all of that. It uses the program's own reader, so it can't see a mistake that the reader shares with
-the writer, or tell a heart rate written as zero from a missing one. Tests cover those.
+pause times, with no restart and nothing to mend. It's proved that the check can't be skipped, and
+that it compares all of that. It uses the program's own reader, so it can't see a mistake that the
+reader shares with the writer, or tell a heart rate written as zero from a missing one. Tests cover
+those.
 
 ## What's only tested
 Besides what's named above:
@@ -101,8 +124,9 @@ Besides what's named above:
 - That the fewest samples are left out when the clock jumps, and which ones if there's a choice.
 - That a crash or a failing disk never leaves part of a file.
 
-Two scripts check whole joins with a separate FIT reader in Python. One has runs of up to 48 hours.
-The other compares the file and the tables with a slow model of NOTES.md, on 700 awkward pairs.
+Two scripts check whole joins with a separate FIT reader in Python. One has runs of up to 48 hours,
+and one of 13,800 pieces. The other compares the file and the tables with a slow model of NOTES.md,
+on 700 awkward pairs.
 
 Every test file is made up. No file from a real watch has been tried, and the output hasn't been
 given to Garmin's own tools.
