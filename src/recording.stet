@@ -135,11 +135,10 @@ fn cut_at_silences(samples: [Sample], timeline: Track, edit repairs: Repairs) ->
   stopwatch = Stopwatch.new(timeline)
   var pieces = List<Track>(), from = 0
   for at, sample in samples {
-    invariant 0 <= from <= at and (from == 0) == pieces.is_empty()
     invariant if at == samples.size { from == at }
-    invariant repairs.distance_too_high >= 0 and repairs.distance_held >= 0
     invariant are_mended_from(samples_of(pieces), samples[..from], repairs)
-    invariant every piece in pieces { is_paused_like(piece, timeline) and has_no_silence(piece) }
+
+    // There's been no silence since `from`, and there was one just before it.
     invariant every i in from + 1..min(at + 1, samples.size) {
       moving_between(timeline.pauses, samples[i - 1].time, samples[i].time) <= 300
     }

@@ -60,6 +60,8 @@ pub proof fn same_moving_time(a: [Pause], b: [Pause], from: Int, to: Int) {
 
   if from < to {
     same_moving_time(a, b, from, to - 1)
+
+    // The last second counts alike for both.
     one_second(a, to - 1)
     one_second(b, to - 1)
   }
@@ -73,13 +75,6 @@ proof fn one_second(pauses: [Pause], time: Int) {
     } else {
       1
     }
-
-  moving_time_is_bounded(pauses, time, time + 1)
-  prove every n in 0..=pauses.size {
-    (paused_before(pauses[..n], time + 1) > paused_before(pauses[..n], time))
-        == any pause in pauses[..n] { pause.start <= time < pause.end }
-      and paused_before(pauses[..n], time + 1) >= paused_before(pauses[..n], time)
-  }
 }
 
 pub spec fn Stopwatch.pauses(self) -> [Pause] {

@@ -22,8 +22,6 @@ pub proof fn Odometer.never_falls(self, a: Int, b: Int) {
   if @readings.find_where(each => each.time > a) is some(next)
       and next > 0
       and b < @readings[next].time {
-    moving_time_is_bounded(pauses, @readings[next - 1].time, a)
-    moving_time_is_bounded(pauses, b, @readings[next].time)
     prove @readings.find_where(each => each.time > b) == next
   }
 }
@@ -38,7 +36,6 @@ pub proof fn Odometer.is_between_readings(self, time: Int) {
   }
 
   if @readings.find_where(each => each.time > time) is some(next) and next > 0 {
-    moving_time_is_bounded(@stopwatch.pauses(), @readings[next - 1].time, time)
     moving_time_is_bounded(@stopwatch.pauses(), time, @readings[next].time)
   }
 }
