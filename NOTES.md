@@ -1,20 +1,11 @@
 # Notes
 
 ## Open questions
-- **Should an earlier recording that has some distances be filled in too?** It isn't: "has no
-  distances" is taken to mean none at all, and otherwise it wins the overlap. So if its odometer
-  goes quiet, and the later one has no reading after the earlier one's end, that stretch isn't
-  counted, though rule 3 could be read to ask for it.
-- **Should a filled-in recording count what falls between its samples at either end?** It doesn't,
-  since its first filled sample has the distance so far. So if it has no sample at the later one's
-  first or last reading, up to one wait between its samples goes uncounted at that end.
-- **Is a false reading the "previous one" of the reading after it?** It isn't taken to be, because
-  of rule 7. So of 0, 20,000, 10,000 and 9 m, both in the middle are false. By the readings strictly
-  as recorded, the 10,000 would stay.
-- **What of a file that mixes packed and plain distances?** Packed ones are unpacked first, counting
-  forward through the whole file. So those just after a false plain reading inherit its error, and
-  hide it. And if a piece begins with packed ones and has a plain one later, the step to that one
-  can be out by a multiple of 256 m.
+- **Should a joined file remember where an overlap changed pieces?** It doesn't, since no pause is
+  there to show it. So if that file is joined again, it's one piece, and a step between the two
+  altimeters counts as climb, though rule 10 could be read to forbid it. A gap is safe.
+- **Should the table show a climb that FIT can't hold?** It doesn't: 65,535 m or more is taken to be
+  missing there too. The laps that are left may then not add up to the total.
 
 ## Rules that must always hold
 1. Every sample that's kept has exactly the time at which my watch took it.
@@ -25,6 +16,9 @@
 6. The joined file is a valid recording, written whole or not at all, and never over an original.
 7. A false reading gives the same run as a missing one.
 8. Over five minutes of running timer without a sample never count as moving, or add distance.
+9. My laps add up to my run in distance, time and climb.
+10. Height gained or lost in a pause or across a restart never counts as climb.
+11. The choice of laps changes no sample, split, pause or total.
 
 ## Other rules
 Reading
@@ -33,7 +27,8 @@ Reading
 - A finished file is refused if its checksum is wrong or a message makes no sense. Anything after
   the checksum, even a chained FIT file, is left out with a warning.
 - A file is refused if it isn't an activity, has no sample with a date, or has something other than
-  an unsigned number in a field that the program has to interpret.
+  an unsigned number in a field that the program has to interpret. In a height or a lap's field,
+  that only counts as missing. An unsigned number is FIT's enum, uint8, uint16 or uint32.
 - A sample with no time, or one from before the watch's clock was set, is left out with a warning.
 - If the clock jumps, the fewest samples are left out that leave the rest in order, with a warning.
   Of equal choices, it's the one that ends earliest and then starts latest. Samples of one recording
@@ -74,7 +69,36 @@ Splits
   between readings. The total distance is from the first reading to the last.
 - A heart rate is the plain mean of the samples' readings, without those taken inside a pause.
 
+The watch's laps, with `--laps watch`
+- Each lap in a file gives a mark at its start time plus its elapsed time, rounded down to a second,
+  or at its timestamp if it lacks either. Then, in this order:
+  - A mark belongs to the latest piece of its own file that starts at or before it. If it has no
+    time or no such piece, it's left out, with one warning for the file.
+  - A mark after its piece's last sample moves back to that sample.
+  - It's unused if it's at the run's first second, or at or before the last sample of a piece that's
+    joined earlier.
+  - One whose trigger is "session end" is unused unless it's at the run's last second.
+  - Of those left in one second, the first in the file counts.
+- Laps run from the first sample, through each mark, to the last sample. Each keeps the trigger and
+  intensity of the mark that ends it. If no mark ends the last, its trigger is "session end".
+- Times and heart rates follow the splits' rules. The distance at a mark is the joined odometer's,
+  interpolated as in an overlap, or its nearest reading if it has none on one side. The watch's own
+  totals aren't used.
+
+Speed and climb, of either kind of lap and of the session
+- The speed is distance over moving time, rounded down to a millimeter a second. It's missing if the
+  run has no distances, or there's no moving time.
+- A sample's height is its enhanced altitude, or else its plain one. Samples with neither are
+  skipped, and so are those strictly inside a pause.
+- The first height is the reference. A height 3 m or more from the reference adds the whole
+  difference to the ascent or descent, and becomes the reference.
+- The first height after any pause, or from another piece, is a new reference and adds nothing.
+- A lap's ascent is the run's at its end less the run's at its start, each rounded down to a meter.
+  So is its descent. A sample belongs to the same lap as for heart rates.
+- A lap or run with no heights, other than skipped ones, has neither figure.
+
 The joined file
+- A speed, ascent, descent, trigger, intensity or count of laps that FIT can't hold is missing.
 - It replaces any file of that name, other than the two originals.
 - It has the watch, sport and time zone of the file with the first piece, or the other's where that
   has none. The sport is running unless a recording says otherwise.

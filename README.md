@@ -40,11 +40,21 @@ read, and 3 if the output can't be written.
 ## Limits
 - It reads and writes only FIT.
 - The recording that started first wins an overlap. It takes distances from the other only if it
-  has none at all.
+  has none at all. So if its odometer only goes quiet, and the later one has no reading after the
+  earlier one's end, that stretch isn't counted.
+- A recording that takes distances from the other starts them at the distance so far. So if it has
+  no sample at the other's first or last reading, up to one wait between its samples goes uncounted
+  at that end.
 - A later odometer counts only from its first reading. If that's 360 m, those are left out.
 - There's no speed limit. A reading is only left out as false if the next is over 100 m lower, and
   no lower than the one before. A packed distance always counts forward, so a small dip in one adds
   nearly 256 m.
+- A false reading isn't "the one before" for the reading after it. So of 0, 20,000, 10,000 and 9 m,
+  both in the middle are left out.
+- In a file that mixes packed and plain distances, the packed ones are unpacked first, counting
+  forward through the whole file. So those just after a false plain reading inherit its error, and
+  hide it. And if a piece begins with packed ones and has a plain one later, the step to that one
+  can be out by a multiple of 256 m.
 - Apart from samples that are out of order and silences of over five minutes, a clock is believed.
 - Distance that was covered in such a silence is left out, unless the other file recorded it.
 
