@@ -2,7 +2,7 @@
 // the summaries that other programs expect at the end.
 import ./apps { Apps }
 import ./details { Details, Sport }
-import ./fit/message { Message }
+import ./fit/message { Message, Unsigned }
 import ./fit/profile { EventType }
 import ./fit/timestamps { Time }
 import ./splits { Split }
@@ -77,8 +77,13 @@ fn summary(kind: u16, subject: Int, split: Split, index: Int, has_distance: Bool
   built
 }
 
+fn speed(split: Split, has_distance: Bool) -> Int? {
+  if has_distance { Unsigned.uint16.held(split.speed()) } else { none }
+}
+
 fn lap(split: Split, index: Int, has_distance: Bool) -> Message {
   var built = summary(profile.lap, profile.lap_subject, split, index, has_distance)
+  built.set(profile.lap_average_speed, :uint16, speed(split, has_distance))
   built.set(profile.lap_average_heart_rate, :uint8, split.pulse?.average)
   built.set(profile.lap_highest_heart_rate, :uint8, split.pulse?.highest)
   built
@@ -88,6 +93,7 @@ fn session(whole: Split, lap_count: Int, has_distance: Bool, sport: Sport?) -> M
   var built = summary(profile.session, profile.session_subject, whole, 0, has_distance)
   built.set(profile.session_sport, :choice, sport?.code else profile.running)
   built.set(profile.session_sub_sport, :choice, sport?.sub_code)
+  built.set(profile.session_average_speed, :uint16, speed(whole, has_distance))
   built.set(profile.session_average_heart_rate, :uint8, whole.pulse?.average)
   built.set(profile.session_highest_heart_rate, :uint8, whole.pulse?.highest)
   built.set(profile.session_first_lap, :uint16, 0)

@@ -85,3 +85,27 @@ test "a run that's too long for FIT's totals is refused" {
   expect to_messages(track_of([sample(0, 0), sample(4_294_967, 42_949_672)]), Details {}) succeeds
   expect to_messages(track_of([sample(0, 0), sample(4_294_968, 0)]), Details {}) fails TooLong {}
 }
+
+// Gives a field of each lap, and then one of the session.
+fn figures(run: Track, in_lap: u8, in_session: u8) -> List<u32?> {
+  to_messages(run, Details {})
+    .filter(each => each.kind() is 18 | 19)
+    .map(each => each.get(if each.kind() == 19 { in_lap } else { in_session }))
+}
+
+fn speeds(run: Track) -> List<u32?> { figures(run, 13, 14) }
+
+test "a speed is the distance over the moving time, rounded down" {
+  expect speeds(track_of([sample(0, 0), sample(250, 1000), sample(380, 1020)], [(250, 350)]))
+    == [some(4000), 666, 3642]
+  expect speeds(track_of([sample(0, 5), sample(9, 5)])) == [some(0), 0]
+}
+
+test "there's no speed without distances or moving time, or if FIT can't hold it" {
+  expect speeds(track_of([sample(0, none), sample(9, none)])) == [none, none]
+  expect speeds(track_of([sample(0, 0), sample(9, 20)], [(0, 9)])) == [none, none]
+
+  ending_at = Sample { ..sample(10, 0), distance: 65_534 }
+  expect speeds(track_of([sample(0, 0), ending_at])) == [some(65_534), 65_534]
+  expect speeds(track_of([sample(0, 0), Sample { ..ending_at, distance: 65_535 }])) == [none, none]
+}

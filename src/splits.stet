@@ -16,6 +16,11 @@ pub fn Split.distance(self) -> Int { @to.distance - @from.distance }
 pub fn Split.elapsed(self) -> Int { @to.time - @from.time }
 pub fn Split.paused(self) -> Int { @elapsed() - @moving }
 
+// In millimeters a second of moving time, rounded down.
+pub fn Split.speed(self) -> Int? {
+  if @moving > 0 { @distance() * 10 / @moving } else { none }
+}
+
 pub fn whole_run(run: Track) -> Split {
   claim result.from == start_line(run) and result.to == finish_line(run)
   claim result.elapsed() - result.moving == run.pauses.sum(pause => pause.end - pause.start)

@@ -37,6 +37,12 @@ pub table Unsigned | code: u8 | size: u8 | missing: u32 {
   uint32           | 0x86     | 4        | 0xffff_ffff
 }
 
+// Returns none for a value that this type can't hold.
+pub fn Unsigned.held(self, value: Int?) -> Int? {
+  known = try value
+  if 0 <= known < @missing { known } else { none }
+}
+
 // A field that should hold one unsigned number holds something else.
 pub data NotANumber { kind: u16, field: u8 }
 

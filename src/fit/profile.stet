@@ -48,12 +48,14 @@ pub const summary_index: u8 = 254
 pub const index_count = 4096
 
 pub const lap: u16 = 19
+pub const lap_average_speed: u8 = 13
 pub const lap_average_heart_rate: u8 = 15
 pub const lap_highest_heart_rate: u8 = 16
 
 pub const session: u16 = 18
 pub const session_sport: u8 = 5
 pub const session_sub_sport: u8 = 6
+pub const session_average_speed: u8 = 14
 pub const session_average_heart_rate: u8 = 16
 pub const session_highest_heart_rate: u8 = 17
 pub const session_first_lap: u8 = 25
