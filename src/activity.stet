@@ -5,6 +5,7 @@ import ./details { Details, Sport }
 import ./fit/message { Message, Unsigned }
 import ./fit/profile { EventType }
 import ./fit/timestamps { Time }
+import ./laps { Lap, Laps }
 import ./splits { Split }
 import ./track { Sample, Track }
 
@@ -17,8 +18,8 @@ TooLong is Shown {
 }
 
 pub fn to_messages(run: Track, details: Details, apps: Apps = Apps {}) -> List<Message> {
-  whole = splits.whole_run(run)
-  if whole.elapsed() * 1000 >= 0xffff_ffff { fail TooLong {} }
+  Laps { list, total } = laps.of(run)
+  if total.split.elapsed() * 1000 >= 0xffff_ffff { fail TooLong {} }
 
   // The sort is stable, so within one second the timer starts, then come the samples, then it
   // stops, and then a lap ends.
@@ -29,15 +30,14 @@ pub fn to_messages(run: Track, details: Details, apps: Apps = Apps {}) -> List<M
   timeline.push(timer_event(run.end(), :stop_all))
 
   has_distance = run.has_distance()
-  laps = splits.by_kilometer(run)
-  for index, split in laps { timeline.push(lap(split, index, has_distance)) }
+  for index, lap in list { timeline.push(lap_message(lap, index, has_distance)) }
   timeline.sort_by_int(each => each.time else panic("each of these was given a time"))
 
   var messages: List<Message> = [details.file_id else new_file_id(run.start())]
   messages.append(apps.to_messages())
   messages.append(timeline)
-  messages.push(session(whole, laps.size, has_distance, details.sport))
-  messages.push(activity(whole, details.utc_offset))
+  messages.push(session(total, list.size, has_distance, details.sport))
+  messages.push(activity(total.split, details.utc_offset))
   messages
 }
 
@@ -81,21 +81,27 @@ fn speed(split: Split, has_distance: Bool) -> Int? {
   if has_distance { Unsigned.uint16.held(split.speed()) } else { none }
 }
 
-fn lap(split: Split, index: Int, has_distance: Bool) -> Message {
+fn lap_message(lap: Lap, index: Int, has_distance: Bool) -> Message {
+  split = lap.split
   var built = summary(profile.lap, profile.lap_subject, split, index, has_distance)
   built.set(profile.lap_average_speed, :uint16, speed(split, has_distance))
   built.set(profile.lap_average_heart_rate, :uint8, split.pulse?.average)
   built.set(profile.lap_highest_heart_rate, :uint8, split.pulse?.highest)
+  built.set(profile.lap_ascent, :uint16, Unsigned.uint16.held(lap.climb?.up))
+  built.set(profile.lap_descent, :uint16, Unsigned.uint16.held(lap.climb?.down))
   built
 }
 
-fn session(whole: Split, lap_count: Int, has_distance: Bool, sport: Sport?) -> Message {
+fn session(total: Lap, lap_count: Int, has_distance: Bool, sport: Sport?) -> Message {
+  whole = total.split
   var built = summary(profile.session, profile.session_subject, whole, 0, has_distance)
   built.set(profile.session_sport, :choice, sport?.code else profile.running)
   built.set(profile.session_sub_sport, :choice, sport?.sub_code)
   built.set(profile.session_average_speed, :uint16, speed(whole, has_distance))
   built.set(profile.session_average_heart_rate, :uint8, whole.pulse?.average)
   built.set(profile.session_highest_heart_rate, :uint8, whole.pulse?.highest)
+  built.set(profile.session_ascent, :uint16, Unsigned.uint16.held(total.climb?.up))
+  built.set(profile.session_descent, :uint16, Unsigned.uint16.held(total.climb?.down))
   built.set(profile.session_first_lap, :uint16, 0)
   built.set(profile.session_lap_count, :uint16, lap_count)
   built

@@ -1,5 +1,5 @@
 import ./recording
-import ./sketch { sample, track_of, zero }
+import ./sketch { at_height, sample, track_of, zero }
 
 fn paused_run() -> Track {
   track_of(
@@ -108,4 +108,30 @@ test "there's no speed without distances or moving time, or if FIT can't hold it
   ending_at = Sample { ..sample(10, 0), distance: 65_534 }
   expect speeds(track_of([sample(0, 0), ending_at])) == [some(65_534), 65_534]
   expect speeds(track_of([sample(0, 0), Sample { ..ending_at, distance: 65_535 }])) == [none, none]
+}
+
+fn ascents(run: Track) -> List<u32?> { figures(run, 21, 22) }
+fn descents(run: Track) -> List<u32?> { figures(run, 22, 23) }
+
+test "a height belongs to the same lap as a heart rate, and a lap with none has no climb" {
+  run = track_of([
+    at_height(sample(0, 0), 100),
+    at_height(sample(0, 0), 120),
+    at_height(sample(300, 1000), 150),
+    sample(600, 2000),
+    at_height(sample(601, 2003), 100),
+  ])
+  expect ascents(run) == [some(10), none, 0, 10] and descents(run) == [some(0), none, 10, 10]
+  expect ascents(paused_run()) == [none, none, none]
+    and descents(paused_run()) == [none, none, none]
+}
+
+test "an ascent or a descent that FIT can't hold is missing" {
+  run = track_of([(0, 5), (1, 5 * 65_535), (2, 0)].map(((second, height)) => {
+    var high = sample(second, 0)
+    high.extras.set(78, :uint32, height)
+    high
+  }))
+
+  expect ascents(run) == [some(65_534), 65_534] and descents(run) == [none, none]
 }

@@ -15,6 +15,12 @@ pub fn sample(second: Int, meters: Int?, heart_rate: Int? = none) -> Sample {
   }
 }
 
+// The height is in FIT's units, which are fifths of a meter above -500 m.
+pub fn at_height(take sample: Sample, height: Int?) -> Sample {
+  sample.extras.set(2, :uint16, height)
+  sample
+}
+
 // Each pause is the seconds at which the timer was stopped and started.
 pub fn track_of(samples: [Sample], pauses: [(Int, Int)] = []) -> Track {
   expect samples.filter_map(each => each.distance).is_sorted()

@@ -87,6 +87,11 @@ pub fn Message.get(self, number: u8) -> u32? {
   if value == unsigned.missing { none } else { value }
 }
 
+// Like `get`, for a field that's no reason to refuse a file.
+pub fn Message.get_if_unsigned(self, number: u8) -> u32? {
+  @get(number) catch NotANumber(_) { none }
+}
+
 // Replaces or adds a field. A value of none is written as the type's mark for "missing".
 pub fn Message.set(edit self, number: u8, unsigned: Unsigned, value: Int?) {
   require if value is some(known) { 0 <= known < unsigned.missing }

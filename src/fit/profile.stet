@@ -14,10 +14,12 @@ pub const sport_sub_sport: u8 = 1
 pub const running = 1
 
 pub const sample: u16 = 20
+pub const sample_altitude: u8 = 2
 pub const sample_heart_rate: u8 = 3
 pub const sample_distance: u8 = 5
 pub const sample_speed: u8 = 6
 pub const sample_packed: u8 = 8
+pub const sample_enhanced_altitude: u8 = 78
 
 // Counts of calories, cycles and power since the recording began.
 pub const sample_running_totals: [u8; 5] = [18, 19, 28, 29, 33]
@@ -51,6 +53,8 @@ pub const lap: u16 = 19
 pub const lap_average_speed: u8 = 13
 pub const lap_average_heart_rate: u8 = 15
 pub const lap_highest_heart_rate: u8 = 16
+pub const lap_ascent: u8 = 21
+pub const lap_descent: u8 = 22
 
 pub const session: u16 = 18
 pub const session_sport: u8 = 5
@@ -58,6 +62,8 @@ pub const session_sub_sport: u8 = 6
 pub const session_average_speed: u8 = 14
 pub const session_average_heart_rate: u8 = 16
 pub const session_highest_heart_rate: u8 = 17
+pub const session_ascent: u8 = 22
+pub const session_descent: u8 = 23
 pub const session_first_lap: u8 = 25
 pub const session_lap_count: u8 = 26
 
