@@ -63,8 +63,10 @@ fn height_of(sample: Sample) -> u32? {
     else sample.extras.get_if_unsigned(profile.sample_altitude)
 }
 
-// Whether a pause starts between two samples.
+// Whether a pause starts between two samples, or they're from different pieces. A restarted
+// altimeter can be far out, so heights aren't compared across either.
 fn has_break(run: Track, from: Time, to: Time) -> Bool {
-  run.pauses.get(run.pauses.partition_point(pause => pause.start < from)) is some(pause)
-    and pause.start < to
+  next_pause = run.pauses.get(run.pauses.partition_point(pause => pause.start < from))?.start
+  next_seam = run.seams.get(run.seams.partition_point(seam => seam < from))
+  (next_pause else to) < to or (next_seam else to) < to
 }

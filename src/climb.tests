@@ -1,4 +1,5 @@
 import ./fit/message { Field }
+import ./join
 import ./sketch { at_height, sample, track_of, zero }
 
 // There's a sample each second, and the heights are in fifths of a meter.
@@ -51,4 +52,23 @@ test "the enhanced altitude comes first, unless it's missing or isn't an unsigne
 
   signed.extras.layout.fields[0].type_code = 0x83
   expect height_of(signed) is none
+}
+
+// Has a sample every ten seconds, and rises 4 m at each.
+fn slope(start: Int, count: Int, height: Int) -> Track {
+  track_of(List.filled_by(count, at => at_height(sample(start + 10 * at, none), height + 20 * at)))
+}
+
+test "the first height from another piece adds nothing, after a gap or an overlap" {
+  expect up_and_down(join.all([slope(0, 3, 100), slope(25, 3, 900)])) == (16, 0)
+  expect up_and_down(join.all([slope(0, 3, 100), slope(each(15, 20), 3, 900)])) == (12, 0)
+}
+
+test "a piece that goes unused doesn't interrupt the climb" {
+  expect up_and_down(join.all([slope(0, 5, 100), slope(each(0, 5, 20), 3, 900)])) == (16, 0)
+}
+
+test "a piece with no heights still parts those around it" {
+  flat = track_of([sample(15, none), sample(40, none)])
+  expect up_and_down(join.all([slope(0, 3, 100), flat, slope(30, 4, 900)])) == (12, 0)
 }

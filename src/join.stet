@@ -169,6 +169,7 @@ fn join(take run: Track, later: Track) -> Track fails TooFar {
   (end, unused) = (run.end(), overlap(run, later))
   reached = run.last_reading else Reading { time: end, distance: 0 }
   shift = reached.distance - Odometer.new(later).at(reached.time)
+  if later.end() > end { run.add_seam() }
   for sample in later.samples[unused..] { run.push(shifted(sample, shift)) }
   add_pauses(edit run, end, later)
   proof if has_no_silence(earlier) and has_no_silence(later) {

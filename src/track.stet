@@ -23,10 +23,12 @@ pub data Reading { time: Time, distance: Centimeters }
 pub type Cause = timer_stopped | not_recorded
 pub data Pause { start: Time, end: Time, cause: Cause } where start < end
 
+// `seams` has each time after which the samples come from another piece.
 // `last_reading` is kept so that adding to a long track never has to search back through it.
 pub type Track {
   pub readonly samples: List<Sample>,
   pub readonly pauses: List<Pause>,
+  pub readonly seams: List<Time> = [],
   pub readonly last_reading: Reading?,
 }
   claim @samples.size > 0 and is_in_time_order(@samples)
@@ -35,6 +37,7 @@ pub type Track {
     @samples[0].time <= pause.start and pause.end <= @samples[@samples.size - 1].time
   }
   claim never_overlap(@pauses)
+  claim @seams.is_sorted() and every seam in @seams { seam <= @samples[@samples.size - 1].time }
   claim is_last_reading(@last_reading, @samples)
 
 pub spec fn is_in_time_order(samples: [Sample]) -> Bool {
@@ -109,6 +112,9 @@ pub fn Track.push(edit self, take sample: Sample) {
   if sample.reading() is some(reading) { @last_reading = reading }
   @samples.push(sample)
 }
+
+// Notes that the samples from now on are another piece's.
+pub fn Track.add_seam(edit self) { @seams.push(@end()) }
 
 // Gives a distance to a sample that's after all of those that have one.
 pub fn Track.set_distance(edit self, at: Size, distance: Centimeters) {
