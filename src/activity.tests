@@ -1,5 +1,5 @@
 import ./recording
-import ./sketch { at_height, sample, track_of, zero }
+import ./sketch { at_height, sample, track_of, with_marks, zero }
 
 fn paused_run() -> Track {
   track_of(
@@ -72,13 +72,14 @@ test "a run with no distances has no total distance" {
   expect messages.filter(each => each.kind() is 18 | 19).map(each => each.get(9)) == [none, none]
 }
 
-test "the messages give back the track" {
+test "the messages give back the track, with a mark where each lap ends" {
   run = each(
     paused_run(),
     track_of([sample(0, none)]),
     track_of([sample(0, 0), sample(5, 9), sample(9, 9)], [(0, 5), (5, 9)]),
   )
-  expect recording.from_messages(to_messages(run, Details {})).pieces == [run]
+  ends = splits.by_kilometer(run).map(split => split.to.time - zero)
+  expect recording.from_messages(to_messages(run, Details {})).pieces == [with_marks(run, ends)]
 }
 
 test "a run that's too long for FIT's totals is refused" {

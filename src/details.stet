@@ -1,8 +1,7 @@
 // What a recording says about the run as a whole, and that can't be worked out from its samples.
 import ./fit/message { AppField, Message }
-import ./fit/profile
+import ./fit/profile { Code }
 
-type Code = Int where 0 <= it < 0xff
 pub data Sport { code: Code, sub_code: Code? }
 
 // `file_id` names the watch. `utc_offset` is the seconds by which local time was ahead of UTC.

@@ -171,6 +171,10 @@ fn join(take run: Track, later: Track) -> Track fails TooFar {
   shift = reached.distance - Odometer.new(later).at(reached.time)
   if later.end() > end { run.add_seam() }
   for sample in later.samples[unused..] { run.push(shifted(sample, shift)) }
+  for mark in later.marks {
+    if mark.time > end { run.add_mark(mark) }
+  }
+
   add_pauses(edit run, end, later)
   proof if has_no_silence(earlier) and has_no_silence(later) {
     adds_no_silence(run, earlier, later, unused)

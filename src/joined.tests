@@ -140,7 +140,8 @@ test "a sample with as many fields as FIT allows still has room for its own" {
   }
 
   found = recording.from_file(writer.write([crowded]))
-  expect recording.from_file(of(found, found).to_file()).pieces == found.pieces
+  expect recording.from_file(of(found, found).to_file()).pieces
+    == [sketch.with_marks(found.pieces[0], [0])]
 }
 
 fn file_of(run: Track) -> List<u8> { writer.write(activity.to_messages(run, Details {})) }

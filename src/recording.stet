@@ -6,6 +6,7 @@ import ./fit/packed
 import ./fit/profile { EventType }
 import ./fit/reader
 import ./fit/timestamps { Time }
+import ./marks
 import ./ordering
 import ./stopwatch { Stopwatch, has_no_silence, moving_between, same_moving_time }
 import ./timer
@@ -45,6 +46,9 @@ pub data Repairs {
 
   // How many presses of the timer had a wrong date, or none.
   presses_retimed: Int = 0,
+
+  // How many of the watch's laps have no time, or ended before the first sample.
+  laps_left_out: Int = 0,
 }
 
 pub table Unusable | message: LogLine {
@@ -115,7 +119,8 @@ pub fn from_messages(messages: [Message]) -> Recording {
     presses_retimed: timer.add_pauses(edit timeline, timer_presses(messages, kept)),
   }
 
-  pieces = cut_at_silences(samples, timeline, edit repairs)
+  var pieces = cut_at_silences(samples, timeline, edit repairs)
+  repairs.laps_left_out = marks.add_all(edit pieces, messages)
   Recording { pieces, details: found, apps: declared, repairs }
 }
 

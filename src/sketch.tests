@@ -1,7 +1,7 @@
 // Short ways for tests to write samples and tracks.
 import ./fit/message { Message }
-import ./fit/profile
-import ./track { Sample, Track }
+import ./fit/profile { Code }
+import ./track { Mark, Sample, Track }
 
 // Tests count their times from here, which is 2021-09-08 01:46:40 UTC.
 pub const zero = 1_000_000_000
@@ -30,11 +30,21 @@ pub fn track_of(samples: [Sample], pauses: [(Int, Int)] = []) -> Track {
   track
 }
 
+pub fn with_marks(take track: Track, seconds: [Int], trigger: Code? = none) -> Track {
+  for second in seconds {
+    track.add_mark(Mark { time: zero + second, trigger, intensity: none })
+  }
+
+  track
+}
+
 pub fn pause_seconds(track: Track) -> List<(Int, Int)> {
   track.pauses.map(pause => (pause.start - zero, pause.end - zero))
 }
 
 pub fn seconds(track: Track) -> List<Int> { track.samples.map(each => each.time - zero) }
+
+pub fn mark_seconds(track: Track) -> List<Int> { track.marks.map(mark => mark.time - zero) }
 
 pub fn centimeters(track: Track) -> List<Int?> {
   track.samples.map(each => if each.distance is some(known) { some(Int(known)) } else { none })
@@ -52,5 +62,12 @@ pub fn timer_message(second: Int, event_type: Int) -> Message {
   var message = Message.new(21, zero + second)
   message.set(0, :choice, 0)
   message.set(1, :choice, event_type)
+  message
+}
+
+// The trigger 0 is "manual", and 7 is "session end".
+pub fn lap_message(second: Int, trigger: Int? = 0) -> Message {
+  var message = Message.new(19, zero + second)
+  message.set(24, :choice, trigger)
   message
 }

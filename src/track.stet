@@ -1,5 +1,6 @@
 // A run as samples and pauses, whatever file it came from.
 import ./fit/message { Message }
+import ./fit/profile { Code }
 import ./fit/timestamps { Time }
 
 // These are FIT's ranges. A heart rate can't be zero, so zero can't stand in for a missing one.
@@ -23,11 +24,16 @@ pub data Reading { time: Time, distance: Centimeters }
 pub type Cause = timer_stopped | not_recorded
 pub data Pause { start: Time, end: Time, cause: Cause } where start < end
 
-// `seams` has each time after which the samples come from another piece.
-// `last_reading` is kept so that adding to a long track never has to search back through it.
+// Where one of the watch's own laps ended.
+pub data Mark { time: Time, trigger: Code?, intensity: Code? }
+
+// `marks` are in their file's order, which may not be that of their times. `seams` has each time
+// after which the samples come from another piece. `last_reading` is kept so that adding to a long
+// track never has to search back through it.
 pub type Track {
   pub readonly samples: List<Sample>,
   pub readonly pauses: List<Pause>,
+  pub readonly marks: List<Mark> = [],
   pub readonly seams: List<Time> = [],
   pub readonly last_reading: Reading?,
 }
@@ -37,6 +43,9 @@ pub type Track {
     @samples[0].time <= pause.start and pause.end <= @samples[@samples.size - 1].time
   }
   claim never_overlap(@pauses)
+  claim every mark in @marks {
+    @samples[0].time <= mark.time <= @samples[@samples.size - 1].time
+  }
   claim @seams.is_sorted() and every seam in @seams { seam <= @samples[@samples.size - 1].time }
   claim is_last_reading(@last_reading, @samples)
 
@@ -111,6 +120,12 @@ pub fn Track.push(edit self, take sample: Sample) {
 
   if sample.reading() is some(reading) { @last_reading = reading }
   @samples.push(sample)
+}
+
+pub fn Track.add_mark(edit self, mark: Mark) {
+  proved require @start() <= mark.time <= @end()
+
+  @marks.push(mark)
 }
 
 // Notes that the samples from now on are another piece's.

@@ -1,6 +1,9 @@
 // The numbers that FIT's profile gives to the messages, fields and values that are used here. Each
 // kind of message comes first, and then its fields. FIT calls a sample a "record".
 
+// The value of a field that makes a choice, such as a sport or a lap's trigger.
+pub type Code = Int where 0 <= it < 0xff
+
 pub const file_id: u16 = 0
 pub const file_id_type: u8 = 0
 pub const file_id_manufacturer: u8 = 1
@@ -55,6 +58,8 @@ pub const lap_average_heart_rate: u8 = 15
 pub const lap_highest_heart_rate: u8 = 16
 pub const lap_ascent: u8 = 21
 pub const lap_descent: u8 = 22
+pub const lap_intensity: u8 = 23
+pub const lap_trigger: u8 = 24
 
 pub const session: u16 = 18
 pub const session_sport: u8 = 5
