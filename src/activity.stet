@@ -18,7 +18,7 @@ TooLong is Shown {
 }
 
 pub fn to_messages(run: Track, details: Details, apps: Apps = Apps {}) -> List<Message> {
-  Laps { list, total } = laps.of(run)
+  Laps { list, total } = laps.of(run, :km)
   if total.split.elapsed() * 1000 >= 0xffff_ffff { fail TooLong {} }
 
   // The sort is stable, so within one second the timer starts, then come the samples, then it

@@ -1,7 +1,8 @@
-// Divides a run at each whole kilometer of its odometer.
+// Divides a run at each whole kilometer of its odometer, or at given times.
 part proofs/splits
 
 import ./fit/timestamps { Time }
+import ./odometer { Odometer, shown_at }
 import ./pulse { Pulse }
 import ./stopwatch { Stopwatch, moving_between, moving_time_is_bounded }
 import ./track { HeartRate, Pause, Reading, Sample, Track, never_overlap }
@@ -32,10 +33,7 @@ pub fn whole_run(run: Track) -> Split {
 }
 
 pub fn by_kilometer(run: Track) -> List<Split> {
-  // The splits cover the run from start to finish, and each begins where the one before it ends.
-  claim result.size > 0
-  claim result[0].from == start_line(run) and result[result.size - 1].to == finish_line(run)
-  claim every i in 1..result.size { result[i].from == result[i - 1].to }
+  claim divides(result, run)
 
   // Each split ends at the next whole kilometer, unless the run ends first.
   claim every split in result {
@@ -48,28 +46,57 @@ pub fn by_kilometer(run: Track) -> List<Split> {
   // None is empty, unless the whole run is.
   claim result.size == 1 or every split in result { split.distance() > 0 }
 
-  // A split's paused time is the part of the pauses that falls within it, and the rest is moving.
-  claim every split in result { is_timed(split, run.pauses) }
-
-  // No time or distance is negative.
-  claim every split in result {
-    0 <= split.moving <= split.elapsed() and split.distance() >= 0
-  }
-
-  // They add up to the run.
-  spec whole = whole_run(run)
-  claim result.sum(split => split.moving) == whole.moving
-  claim result.sum(split => split.to.time - split.from.time - split.moving) == whole.paused()
-  claim result.sum(split => split.to.distance - split.from.distance) == whole.distance()
-
-  // Each sample's heart rate counts toward just one split.
-  claim every i, split in result {
-    has_pulse_of(split, samples_in(run, split, i == 0), run.pauses)
-  }
-
   stopwatch = Stopwatch.new(run)
   var ends = kilometer_marks(run, stopwatch)
   ends.push(finish_line(run))
+  divide(run, ends, stopwatch)
+}
+
+// There's a split that ends at each of the times, and the last of those is the run's end.
+pub fn ending_at(run: Track, times: [Time]) -> List<Split> {
+  require times.is_sorted(), times.last() == run.end(), run.start() <= times[0]
+  claim divides(result, run)
+  claim result.size == times.size and every i, split in result {
+    split.to.time == times[i] and split.to.distance == shown_at(run, times[i])
+  }
+
+  odometer = Odometer.new(run)
+  divide(run, times.map(time => Reading { time, distance: odometer.at(time) }), Stopwatch.new(run))
+}
+
+pub spec fn divides(splits: [Split], run: Track) -> Bool {
+  whole = whole_run(run)
+
+  // The splits cover the run from start to finish, and each begins where the one before it ends.
+  splits.size > 0
+    and splits[0].from == start_line(run)
+    and splits[splits.size - 1].to == finish_line(run)
+    and (every i in 1..splits.size { splits[i].from == splits[i - 1].to })
+    // A split's paused time is the part of the pauses that falls within it, and the rest is moving.
+    and (every split in splits { is_timed(split, run.pauses) })
+    // No time or distance is negative.
+    and (every split in splits {
+      0 <= split.moving <= split.elapsed() and split.distance() >= 0
+    })
+    // They add up to the run.
+    and splits.sum(split => split.moving) == whole.moving
+    and splits.sum(split => split.to.time - split.from.time - split.moving) == whole.paused()
+    and splits.sum(split => split.to.distance - split.from.distance) == whole.distance()
+    // Each sample's heart rate counts toward just one split.
+    and every i, split in splits {
+      has_pulse_of(split, samples_in(run, split, i == 0), run.pauses)
+    }
+}
+
+fn divide(run: Track, ends: [Reading], stopwatch: Stopwatch) -> List<Split> {
+  proved require stopwatch.follows(run) and ends.last() == finish_line(run)
+  proved require every i, to in ends {
+    from = if i == 0 { start_line(run) } else { ends[i - 1] }
+    from.time <= to.time and from.distance <= to.distance
+  }
+
+  claim divides(result, run)
+  claim result.size == ends.size and every i, split in result { split.to == ends[i] }
 
   // A sample that's exactly on a mark belongs to the split that ends there.
   var splits = List<Split>(), from = start_line(run), rest = run.samples[..]

@@ -60,6 +60,7 @@ pub const lap_ascent: u8 = 21
 pub const lap_descent: u8 = 22
 pub const lap_intensity: u8 = 23
 pub const lap_trigger: u8 = 24
+pub const session_end_trigger = 7
 
 pub const session: u16 = 18
 pub const session_sport: u8 = 5
