@@ -1,11 +1,11 @@
-// Builds a FIT activity from a track: its samples and timer events, a lap for each kilometer, and
-// the summaries that other programs expect at the end.
+// Builds a FIT activity from a track: its samples and timer events, its laps, and the summaries
+// that other programs expect at the end.
 import ./apps { Apps }
 import ./details { Details, Sport }
 import ./fit/message { Message, Unsigned }
 import ./fit/profile { EventType }
 import ./fit/timestamps { Time }
-import ./laps { Lap, Laps }
+import ./laps { Lap, LapKind, Laps }
 import ./splits { Split }
 import ./track { Sample, Track }
 
@@ -17,8 +17,13 @@ TooLong is Shown {
   }
 }
 
-pub fn to_messages(run: Track, details: Details, apps: Apps = Apps {}) -> List<Message> {
-  Laps { list, total } = laps.of(run, :km)
+pub fn to_messages(
+  run: Track,
+  details: Details,
+  apps: Apps = Apps {},
+  kind: LapKind = :km,
+) -> List<Message> {
+  Laps { list, total } = laps.of(run, kind)
   if total.split.elapsed() * 1000 >= 0xffff_ffff { fail TooLong {} }
 
   // The sort is stable, so within one second the timer starts, then come the samples, then it
@@ -89,6 +94,8 @@ fn lap_message(lap: Lap, index: Int, has_distance: Bool) -> Message {
   built.set(profile.lap_highest_heart_rate, :uint8, split.pulse?.highest)
   built.set(profile.lap_ascent, :uint16, Unsigned.uint16.held(lap.climb?.up))
   built.set(profile.lap_descent, :uint16, Unsigned.uint16.held(lap.climb?.down))
+  built.set(profile.lap_intensity, :choice, lap.intensity)
+  built.set(profile.lap_trigger, :choice, lap.trigger)
   built
 }
 
@@ -103,7 +110,7 @@ fn session(total: Lap, lap_count: Int, has_distance: Bool, sport: Sport?) -> Mes
   built.set(profile.session_ascent, :uint16, Unsigned.uint16.held(total.climb?.up))
   built.set(profile.session_descent, :uint16, Unsigned.uint16.held(total.climb?.down))
   built.set(profile.session_first_lap, :uint16, 0)
-  built.set(profile.session_lap_count, :uint16, lap_count)
+  built.set(profile.session_lap_count, :uint16, Unsigned.uint16.held(lap_count))
   built
 }
 

@@ -136,3 +136,11 @@ test "an ascent or a descent that FIT can't hold is missing" {
 
   expect ascents(run) == [some(65_534), 65_534] and descents(run) == [none, none]
 }
+
+test "a count of laps that FIT can't hold is missing" {
+  (count, written) = each((65_534, some(u32(65_534))), (65_535, none))
+  run = with_marks(track_of([sample(0, 0), sample(count, 9)]), List.filled_by(count, at => at + 1))
+  messages = to_messages(run, Details {}, kind: :watch)
+  expect messages.count(each => each.kind() == 19) == count
+  expect messages[messages.size - 2].get(26) == written
+}

@@ -4,6 +4,7 @@ import ./apps { Apps }
 import ./details { Details }
 import ./fit/writer
 import ./join
+import ./laps { LapKind }
 import ./recording { Recording }
 import ./stopwatch { has_no_silence }
 import ./track { Sample, Track }
@@ -143,11 +144,11 @@ spec fn differs_only_in_app_fields(a: Sample, b: Sample) -> Bool {
     and a.extras.layout.order == b.extras.layout.order
 }
 
-pub fn Joined.to_file(self) -> List<u8> {
+pub fn Joined.to_file(self, kind: LapKind = :km) -> List<u8> {
   // This holds because of the check below, which runs every time.
   claim if succeeds { reads_back_as(result, @track) }
 
-  file = writer.write(activity.to_messages(@track, @details, @apps))
+  file = writer.write(activity.to_messages(@track, @details, @apps, kind))
 
   // The runner may well delete the originals, so a bug here mustn't go unnoticed.
   if not holds(file, @track) { panic("the joined file doesn't read back as the joined run") }

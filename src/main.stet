@@ -1,10 +1,11 @@
-// runjoin FIRST SECOND -o OUT
+// runjoin FIRST SECOND -o OUT [--laps km|watch]
 //
 // This is the only module that touches files or the terminal.
 import cli
 import io
 import system
 import ./joined
+import ./laps { LapKind }
 import ./recording { Recording }
 import ./report
 
@@ -12,10 +13,13 @@ import ./report
 data Options {
   first: cli.File,
   second: cli.File,
-  out: cli.File,  // where to save the joined recording
+  out: cli.File,        // where to save the joined recording
+  laps: LapKind = :km,  // write a lap for each kilometer, or the watch's own laps
 }
 
-Options is cli.Cli { first as "FIRST", second as "SECOND", out as "-o --out FILE" }
+Options is cli.Cli {
+  first as "FIRST", second as "SECOND", out as "-o --out FILE", laps as "--laps"
+}
 
 table Trouble   | exit_code: u8 {
   bad_recording | 1
@@ -25,13 +29,13 @@ table Trouble   | exit_code: u8 {
 
 data Failure { trouble: Trouble, message: Text }
 
-fn load(file: cli.File) -> Recording {
+fn load(file: cli.File, kind: LapKind) -> Recording {
   bytes = io.read(file.path()) catch e { fail Failure { trouble: :bad_argument, message: "{e}" } }
   found = recording.from_file(bytes) catch e {
     fail Failure { trouble: :bad_recording, message: "{file.text()}: {e}" }
   }
 
-  for warning in report.warnings(found) {
+  for warning in report.warnings(found, kind) {
     Log.line("runjoin: warning: {system.unquoted_line("{file.text()}: {warning}")}")
   }
 
@@ -51,12 +55,14 @@ fn run(options: Options) {
 
   // What's saved and printed is the join of the two recordings that were named.
   claim before joined.of(a, b) {
-    (any load(file) returned found { identical(file, options.first) and identical(found, a) })
-      and any load(file) returned found { identical(file, options.second) and identical(found, b) }
+    (any load(file, _) returned found { identical(file, options.first) and identical(found, a) })
+      and any load(file, _) returned found {
+        identical(file, options.second) and identical(found, b)
+      }
   }
 
-  claim before joined.Joined.to_file(whole) {
-    last joined.of returned made and identical(made, whole)
+  claim before joined.Joined.to_file(whole, kind) {
+    kind == options.laps and last joined.of returned made and identical(made, whole)
   }
 
   claim before report.tables(whole) { last joined.of returned made and identical(made, whole) }
@@ -69,7 +75,7 @@ fn run(options: Options) {
 
   claim if succeeds { io.save returned _ }
 
-  (first, second) = (load(options.first), load(options.second))
+  (first, second) = (load(options.first, options.laps), load(options.second, options.laps))
   overwrites = is_an_input(options) catch e {
     fail Failure { trouble: :bad_argument, message: "{e}" }
   }
@@ -82,7 +88,10 @@ fn run(options: Options) {
     fail Failure { trouble: :bad_recording, message: "{e}" }
   }
 
-  file = whole.to_file() catch e { fail Failure { trouble: :bad_recording, message: "{e}" } }
+  file = whole.to_file(options.laps) catch e {
+    fail Failure { trouble: :bad_recording, message: "{e}" }
+  }
+
   io.save(options.out.path(), file) catch e {
     fail Failure { trouble: :lost_output, message: "{e}" }
   }

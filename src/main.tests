@@ -3,8 +3,9 @@ import server/scenarios {
   CommandResult, check_all_or_nothing, check_concurrent, read_file_bytes, run_command, write_file,
 }
 import ./fit/message { Message }
+import ./fit/reader
 import ./fit/writer
-import ./sketch { sample, sample_message, timer_message }
+import ./sketch { lap_message, sample, sample_message, timer_message }
 
 fn before_restart() -> List<u8> {
   writer.write([
@@ -378,5 +379,89 @@ test "a recording within one that has no distances gives it its own" with scenar
     expect whole.samples == List.filled_by(901, at => {
       sample(eight + at, if 100 <= at <= 700 { 3 * (at - 100) } else { none }, 140)
     })
+  })
+}
+
+test "--laps takes only km or watch" with scenarios {
+  with_recordings(() => {
+    result = run_command("a.fit b.fit -o out.fit {each("--laps miles", "--laps")}")
+    expect result.exit_code == 2 and result.stdout == "" and result.stderr.contains("--laps")
+    expect read_file_bytes("out.fit") is none
+  })
+}
+
+test "laps don't make a run of a file that has none" with scenarios {
+  undated: List<u8> = [0x41, 0, 0, 20, 0, 1, 3, 1, 2, 1, 120, 1, 120, 1, 120]
+  lap: List<u8> = [0x42, 0, 0, 19, 0, 1, 24, 1, 0, 2, 7]
+  (file, command, reason) = each(
+    (file_of_type(4) + lap, "--laps watch a.fit b.fit -o out.fit", "samples"),
+    (file_of_type(4) + undated + lap, "a.fit b.fit -o out.fit --laps km", "date"),
+  )
+  with_recordings(() => {
+    write_file("a.fit", file)
+    write_file("b.fit", file)
+    result = run_command(command)
+    expect result.exit_code == 1 and result.stdout == "" and result.stderr.contains(reason)
+  })
+}
+
+// An hour at 3 m a second and a heart rate of 150. `height` gives the fifths of a meter above sea
+// level at each second of it.
+fn hour_from(start: Int, height: fn(Int) -> Int?) -> List<Message> {
+  List.filled_by(3601, i => {
+    var built = sample_message(eight + start + i, 3 * i, 150)
+    if height(i) is some(fifths) { built.set(2, :uint16, 2500 + fifths) }
+    built
+  })
+}
+
+fn manual_laps(seconds: [Int]) -> List<Message> { seconds.map(each => lap_message(eight + each)) }
+
+fn join_by_watch(a: [Message], b: [Message]) -> CommandResult {
+  write_file("a.fit", writer.write(a))
+  write_file("b.fit", writer.write(b))
+  result = run_command("a.fit b.fit -o out.fit --laps watch")
+  expect result.exit_code == 0
+  result
+}
+
+// Gives one field of each message of a kind in out.fit, where 18 is the session and 19 a lap.
+fn written(kind: u16, field: u8) -> List<u32?> {
+  reader.read(saved("out.fit")).messages
+    .filter(each => each.kind() == kind)
+    .map(each => each.get(field))
+}
+
+fn join_over_a_hill() -> CommandResult {
+  join_by_watch(
+    hour_from(0, i => 500 + i / 5) + manual_laps([600, 3000]) + [lap_message(eight + 3600, 7)],
+    hour_from(3720, i => 1500 - i / 5) + manual_laps([4320]) + [lap_message(eight + 7320, 7)],
+  )
+}
+
+test "the file has the watch's laps if they're asked for, and else kilometers" with scenarios {
+  with_recordings(() => {
+    expect join_over_a_hill().stderr == ""
+    expect written(19, 9) == [some(180_000), 720_000, 360_000, 900_000]
+    expect written(19, 13) == [some(3000), 3000, 3000, 3000]
+    expect written(19, 21) == [some(24), 96, 24, 0] and written(19, 22) == [some(0), 0, 24, 120]
+    expect written(19, 24) == [some(0), 0, 0, 7] and written(18, 26) == [some(4)]
+
+    expect run_command("a.fit b.fit -o out.fit{each("", " --laps km")}").exit_code == 0
+    expect written(19, 21).size == 22 and written(19, 21)[..3] == [some(12), 12, 15]
+    expect written(19, 24).all(trigger => trigger is none)
+    expect [14, 22, 23].flat_map(field => written(18, u8(field))) == [some(3000), 144, 144]
+  })
+}
+
+test "a lap from before the run gets a warning, if the watch's laps are asked for" with scenarios {
+  with_recordings(() => {
+    result = join_by_watch(
+      hour_from(0, _ => none) + manual_laps([3604, 3600, -60]),
+      hour_from(3720, _ => none),
+    )
+    expect result.stderr
+      == "runjoin: warning: a.fit: left out 1 lap with no time, or from before its first sample\n"
+    expect run_command("a.fit b.fit -o out.fit").stderr == ""
   })
 }

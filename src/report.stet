@@ -3,6 +3,7 @@ import time
 import unicode
 import ./fit/timestamps { Time }
 import ./joined { Joined }
+import ./laps { LapKind }
 import ./recording { Recording }
 import ./splits { Split }
 import ./track { Cause, Track }
@@ -21,7 +22,7 @@ pub fn tables(whole: Joined) -> Text {
 }
 
 // Returns a line for each way in which a recording wasn't taken as it was.
-pub fn warnings(found: Recording) -> List<Text> {
+pub fn warnings(found: Recording, kind: LapKind) -> List<Text> {
   var lines = List<Text>()
   repairs = found.repairs
   if repairs.is_unfinished {
@@ -56,6 +57,11 @@ pub fn warnings(found: Recording) -> List<Text> {
   if repairs.presses_retimed > 0 {
     events = repairs.presses_retimed.with_noun("timer event", "timer events")
     lines.push("timed {events} by the nearest samples, since the clock was wrong")
+  }
+
+  if kind is :watch and repairs.laps_left_out > 0 {
+    count = repairs.laps_left_out.with_noun("lap", "laps")
+    lines.push("left out {count} with no time, or from before its first sample")
   }
 
   if not found.pieces.any(piece => piece.has_distance()) {
