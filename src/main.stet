@@ -65,7 +65,10 @@ fn run(options: Options) {
     kind == options.laps and last joined.of returned made and identical(made, whole)
   }
 
-  claim before report.tables(whole) { last joined.of returned made and identical(made, whole) }
+  claim before report.tables(whole, kind) {
+    kind == options.laps and last joined.of returned made and identical(made, whole)
+  }
+
   claim before io.save(path, bytes, is_durable) {
     identical(path, options.out.path())
       and is_durable
@@ -96,7 +99,7 @@ fn run(options: Options) {
     fail Failure { trouble: :lost_output, message: "{e}" }
   }
 
-  io.write_stdout(report.tables(whole)) catch e {
+  io.write_stdout(report.tables(whole, options.laps)) catch e {
     fail Failure {
       trouble: :lost_output,
       message: "the recording was saved, but not its table: {e}",

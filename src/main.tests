@@ -462,6 +462,100 @@ test "a lap from before the run gets a warning, if the watch's laps are asked fo
     )
     expect result.stderr
       == "runjoin: warning: a.fit: left out 1 lap with no time, or from before its first sample\n"
+    expect lap_rows(result)[..2]
+      == ["1 10.800 1:00:00 5:33 0:00 150 - -", "2 10.800 1:00:00 5:33 2:00 150 - -"]
+    expect written(19, 21) == [none, none]
     expect run_command("a.fit b.fit -o out.fit").stderr == ""
+  })
+}
+
+test "the laps are printed between the splits and the pauses, which don't change" with scenarios {
+  with_recordings(() => {
+    with_laps = join_over_a_hill().stdout
+    (splits, some(pauses)) = run_command("a.fit b.fit -o out.fit").stdout.cut_text("\n\n")
+      else panic("there are two tables")
+    expect pauses.starts_with("Paused at")
+    expect with_laps == """
+      {splits}
+
+      Lap        Km   Moving  Pace/km  Paused  Heart rate   Up  Down
+      1       1.800    10:00     5:33    0:00         150   24     0
+      2       7.200    40:00     5:33    0:00         150   96     0
+      3       3.600    20:00     5:33    2:00         150   24    24
+      4       9.000    50:00     5:33    0:00         150    0   120
+      Total  21.600  2:00:00     5:33    2:00         150  144   144
+
+      {pauses}
+      """
+  })
+}
+
+// Gives the rows of the table of laps, with single spaces.
+fn lap_rows(result: CommandResult) -> List<Text> {
+  laps = result.stdout.split_text("\n\n").get(1) else panic("there are three tables")
+  laps.lines()[1..].map(line => line.words().list().join(" "))
+}
+
+test "in an overlap, the laps and the heights are the earlier recording's" with scenarios {
+  with_recordings(() => {
+    expect lap_rows(
+      join_by_watch(
+        hour_from(0, _ => 500) + manual_laps([3300]),
+        hour_from(3000, _ => 700) + manual_laps([3302, 3600, 4200]),
+      )
+    )
+      == [
+        "1 9.900 55:00 5:33 0:00 150 0 0",
+        "2 2.700 15:00 5:33 0:00 150 0 0",
+        "3 7.200 40:00 5:33 0:00 150 0 0",
+        "Total 19.800 1:50:00 5:33 0:00 150 0 0",
+      ]
+  })
+}
+
+test "a lap ends by its elapsed time, and its own distance isn't used" with scenarios {
+  var lap = lap_message(eight)
+  lap.set(2, :uint32, sketch.zero + eight)
+  lap.set(7, :uint32, 604_900)
+  lap.set(9, :uint32, 500_000)
+  lap.set(23, :choice, 2)
+  sparse = hour_from(0, _ => none).filter(each => (each.time else 1) % 10 == 0)
+  with_recordings(() => {
+    expect lap_rows(join_by_watch(sparse + [lap], hour_from(3720, _ => none)))[..2]
+      == ["1 1.812 10:04 5:33 0:00 150 - -", "2 19.788 1:49:56 5:33 2:00 150 - -"]
+    expect written(19, 23) == [some(2), none] and written(19, 24) == [some(0), 7]
+  })
+}
+
+test "a height that wavers counts only if it's by 3 m" with scenarios {
+  (fifths, meters) = each((14, 0), (15, 5400))
+  with_recordings(() => {
+    expect lap_rows(
+      join_by_watch(
+        hour_from(0, i => 500 + i % 2 * fifths) + manual_laps([3600]),
+        hour_from(3720, _ => none),
+      )
+    )
+      == [
+        "1 10.800 1:00:00 5:33 0:00 150 {meters} {meters}",
+        "2 10.800 1:00:00 5:33 2:00 150 - -",
+        "Total 21.600 2:00:00 5:33 2:00 150 {meters} {meters}",
+      ]
+  })
+}
+
+test "height that's gained while the timer is stopped isn't climb" with scenarios {
+  first = hour_from(0, i => if i <= 1200 { 500 } else { 650 })
+  with_recordings(() => {
+    expect lap_rows(
+      join_by_watch(
+        first[..1201]
+          + [timer_message(eight + 1200, 4)]
+          + first[1201..1260]
+          + [timer_message(eight + 1260, 0)]
+          + first[1260..],
+        hour_from(3720, _ => none),
+      )
+    ) == ["1 21.600 1:59:00 5:31 3:00 150 0 0", "Total 21.600 1:59:00 5:31 3:00 150 0 0"]
   })
 }

@@ -1,17 +1,20 @@
 // The text that the runner sees.
 import time
 import unicode
+import ./fit/message { Unsigned }
 import ./fit/timestamps { Time }
 import ./joined { Joined }
-import ./laps { LapKind }
+import ./laps { Lap, LapKind }
 import ./recording { Recording }
 import ./splits { Split }
 import ./track { Cause, Track }
 
 const unknown = "-"
 
-pub fn tables(whole: Joined) -> Text {
-  var text = "{split_table(whole.track)}\n{pause_table(whole.track)}"
+pub fn tables(whole: Joined, kind: LapKind) -> Text {
+  var text = "{split_table(whole.track)}\n"
+  if kind is :watch { text.add("{lap_table(whole.track)}\n") }
+  text.add(pause_table(whole.track))
   if whole.overlap > 0 {
     text.add(
       "\nThe recordings overlap, so {samples(whole.overlap)} of the later one went unused.\n"
@@ -94,6 +97,26 @@ fn split_row(name: Str, split: Split, has_distance: Bool) -> List<Text> {
   ]
 }
 
+fn lap_table(run: Track) -> Text {
+  has_distance = run.has_distance()
+  own = laps.of(run, :watch)
+  var rows: List<List<Text>> = [
+    ["Lap", "Km", "Moving", "Pace/km", "Paused", "Heart rate", "Up", "Down"],
+  ]
+  for at, lap in own.list { rows.push(lap_row("{at + 1}", lap, has_distance)) }
+  rows.push(lap_row("Total", own.total, has_distance))
+  unicode.format_table(rows, [:left, :right, :right, :right, :right, :right, :right, :right])
+}
+
+fn lap_row(name: Str, lap: Lap, has_distance: Bool) -> List<Text> {
+  split_row(name, lap.split, has_distance) + [climbed(lap.climb?.up), climbed(lap.climb?.down)]
+}
+
+// A figure that's missing from the file, because FIT can't hold it, is missing here too.
+fn climbed(meters: Int?) -> Text {
+  if Unsigned.uint16.held(meters) is some(known) { "{known}" } else { unknown }
+}
+
 fn pause_table(run: Track) -> Text {
   if run.pauses.is_empty() { return "No pauses.\n" }
 
@@ -142,6 +165,13 @@ test duration {
   3599   => "59:59"
   3600   => "1:00:00"
   90_061 => "25:01:01"
+}
+
+test climbed {
+  none   => "-"
+  0      => "0"
+  65_534 => "65534"
+  65_535 => "-"
 }
 
 test kilometers {
