@@ -1,7 +1,7 @@
 #!/usr/bin/env python3
 """Joins awkward pairs of recordings with $PROGRAM, and compares the file and the printed tables
-with a slow model of NOTES.md. They have pauses, silences, dips, false and missing readings, ties and
-every overlap."""
+with a slow model of NOTES.md. They have pauses, silences, dips, false and missing readings, ties,
+every overlap, and laps and heights that are as awkward. Each is joined with both kinds of lap."""
 import os
 import random
 import subprocess
@@ -12,26 +12,54 @@ from pathlib import Path
 
 import plain_fit as fit
 
-Sample = namedtuple("Sample", "time distance heart_rate")
+Sample = namedtuple("Sample", "time distance heart_rate height piece", defaults=[None, None])
 Pause = namedtuple("Pause", "start end cause")
 Run = namedtuple("Run", "samples pauses watch")
-Split = namedtuple("Split", "start end origin distance moving rates")
-START, KILOMETER = 1_168_070_400, 100_000
+Mark = namedtuple("Mark", "time trigger intensity")
+File = namedtuple("File", "pieces marks")
+Split = namedtuple("Split", "start end origin distance moving rates up down")
+START, KILOMETER, SESSION_END = 1_168_070_400, 100_000, 7
 
 
-def record(rng, name, watch_number):
-    """Saves a made-up recording, and returns the pieces that should be read from it."""
+def make_up_height(rng):
+    """Returns a sample's fields for its height, and the height that should be read from them."""
+    plain = rng.choice([None, 3000, 3007, 3014, 3015, 3029, 3048])
+    base = rng.choice([fit.UINT32, fit.SINT32])
+    enhanced = rng.choice([None] * 40 + [0, 3001, 3022, 3022, 400_000])
+    fields = [(fit.ALTITUDE, fit.UINT16, plain), (fit.ENHANCED_ALTITUDE, base, enhanced)]
+    return fields, enhanced if enhanced is not None and base == fit.UINT32 else plain
+
+
+def add_lap(rng, watch, now):
+    """Adds a lap that ends around now, or doesn't say when, and returns its mark."""
+    end = now + rng.choice([0, 0, 0, 0, 1, -1, 5, 20, -40, 350, -5000])
+    stamp = rng.choice([end, end, now, None])
+    start, elapsed = rng.choice([end - 60, end - 60, None]), rng.choice([60_000, 60_999, None])
+    base = rng.choice([fit.UINT32] * 5 + [fit.SINT32])
+    trigger, intensity = rng.choice([None, 0, 0, 2, SESSION_END, SESSION_END]), rng.choice([None, 0, 1, 2])
+    watch.add(fit.LAP, stamp, [
+        (2, fit.UINT32, start), (7, base, elapsed), (9, fit.UINT32, 123),
+        (23, fit.ENUM, intensity), (24, fit.ENUM, trigger)])
+    return Mark(end if start and elapsed and base == fit.UINT32 else stamp, trigger, intensity)
+
+
+def record(rng, extra_rng, name, watch_number):
+    """Saves a made-up recording, and returns what should be read from it."""
     watch = fit.Watch(rng.choice("<>"))
     watch.add(fit.FILE_ID, None, [(0, fit.ENUM, 4), (1, fit.UINT16, watch_number)])
     time = START + rng.choice([0, 0, 1, 40, 400, 4000])
     odometer = rng.choice([0, 0, 7, 250_000])
     has_distance, stopped_at, samples, stops = rng.choice([0, 0.7, 1, 1]), None, [], []
+    has_height, has_lap, marks = extra_rng.choice([0, 0.6, 1, 1]), extra_rng.choice([0, 0.3, 0.6]), []
     for _ in range(rng.choice([1, 2, 8, 30])):
         error = rng.choice([0] * 24 + [-900, -900, -900, 10_000, 10_001, 300_000])
         shown = max(odometer + error, 0) if rng.random() < has_distance else None
         rate = rng.choice([None, 0, 1, 254, rng.randrange(90, 190), rng.randrange(90, 190)])
-        watch.add(fit.SAMPLE, time, [(fit.DISTANCE, fit.UINT32, shown), (fit.HEART_RATE, fit.UINT8, rate)])
-        samples.append(Sample(time, shown, rate or None))
+        fields, height = make_up_height(extra_rng) if extra_rng.random() < has_height else ([], None)
+        watch.add(fit.SAMPLE, time, fields + [(fit.DISTANCE, fit.UINT32, shown), (fit.HEART_RATE, fit.UINT8, rate)])
+        samples.append(Sample(time, shown, rate or None, height))
+        while extra_rng.random() < has_lap:
+            marks.append(add_lap(extra_rng, watch, time))
 
         time += rng.choice([0, 0, 1, 7])
         if rng.random() < (0.15 if stopped_at is None else 0.6):
@@ -53,7 +81,10 @@ def record(rng, name, watch_number):
         if moving_time(pauses, before.time, sample.time) > 300:
             pieces.append([])
         pieces[-1].append(sample)
-    return [Run(mended(piece), within(pauses, piece[0].time, piece[-1].time), watch_number) for piece in pieces]
+    pieces = [[each._replace(piece=(watch_number, at)) for each in piece] for at, piece in enumerate(pieces)]
+    return File(
+        [Run(mended(piece), within(pauses, piece[0].time, piece[-1].time), watch_number) for piece in pieces],
+        marks)
 
 
 def within(pauses, start, end):
@@ -117,8 +148,12 @@ def filled(run, later):
         for each in run.samples])
 
 
+def in_joining_order(pieces):
+    return sorted(pieces, key=lambda each: (each.samples[0].time, -each.samples[-1].time))
+
+
 def join_all(pieces):
-    pieces = sorted(pieces, key=lambda each: (each.samples[0].time, -each.samples[-1].time))
+    pieces = in_joining_order(pieces)
     run = pieces[0]
     for at, later in enumerate(pieces[1:], 1):
         earlier = max(pieces[:at], key=lambda each: each.samples[-1].time)
@@ -130,7 +165,54 @@ def has_sample_during(run, pieces):
     return any(pieces[0].samples[0].time <= each.time <= pieces[-1].samples[-1].time for each in run.samples)
 
 
-def splits_and_total(run):
+def piece_of(mark, file):
+    started = [each for each in file.pieces if mark.time is not None and each.samples[0].time <= mark.time]
+    return started[-1] if started else None
+
+
+def lap_ends(run, files):
+    start, end, used = run.samples[0].time, run.samples[-1].time, {}
+    order = in_joining_order(files[0].pieces + files[1].pieces)
+    for file in files:
+        for mark in file.marks:
+            piece = piece_of(mark, file)
+            if piece is None:
+                continue
+            time = min(mark.time, piece.samples[-1].time)
+            if time == start or any(time <= each.samples[-1].time for each in order[:order.index(piece)]):
+                continue
+            if mark.trigger != SESSION_END or time == end:
+                used.setdefault(time, mark._replace(time=time))
+    used.setdefault(end, Mark(end, SESSION_END, None))
+    return [used[time] for time in sorted(used)]
+
+
+def is_inside_pause(run, time):
+    return any(pause.start < time < pause.end for pause in run.pauses)
+
+
+def heights(run):
+    return [each for each in run.samples if each.height is not None and not is_inside_pause(run, each.time)]
+
+
+def climb_by(run, time):
+    """Returns the run's ascent and descent by then, in whole meters."""
+    up, down, last, reference = 0, 0, None, None
+    for each in [each for each in heights(run) if each.time <= time]:
+        meters = Fraction(each.height, 5) - 500
+        if not last or last.piece != each.piece or within(run.pauses, last.time, each.time):
+            reference = meters
+        elif abs(meters - reference) >= 3:
+            up, down, reference = up + max(meters - reference, 0), down + max(reference - meters, 0), meters
+        last = each
+    return int(up), int(down)
+
+
+def held(figure):
+    return figure if figure is not None and figure < 0xFFFF else None
+
+
+def splits_laps_and_total(run, ends):
     start, end, known = run.samples[0].time, run.samples[-1].time, readings(run.samples)
     paused = {time for pause in run.pauses for time in range(pause.start, pause.end)}
     clock = {start: 0}
@@ -147,27 +229,35 @@ def splits_and_total(run):
     marks.append((end, last))
 
     def split(a, b, is_first):
-        rates = [
-            each.heart_rate for each in run.samples
-            if each.heart_rate and (is_first or each.time > a[0]) and each.time <= b[0]
-            and not any(pause.start < each.time < pause.end for pause in run.pauses)]
-        return Split(a[0], b[0], a[1], b[1] - a[1], clock[b[0]] - clock[a[0]], rates)
+        own = [
+            each for each in run.samples
+            if (is_first or each.time > a[0]) and each.time <= b[0] and not is_inside_pause(run, each.time)]
+        rates = [each.heart_rate for each in own if each.heart_rate]
+        climb = [None, None]
+        if any(each.height is not None for each in own):
+            before = (0, 0) if is_first else climb_by(run, a[0])
+            climb = [held(through - so_far) for so_far, through in zip(before, climb_by(run, b[0]))]
+        return Split(a[0], b[0], a[1], b[1] - a[1], clock[b[0]] - clock[a[0]], rates, *climb)
 
-    splits = [split(a, b, i == 0) for i, (a, b) in enumerate(zip(marks, marks[1:]))]
-    return splits, split(marks[0], marks[-1], True)
+    def divided(marks):
+        return [split(a, b, i == 0) for i, (a, b) in enumerate(zip(marks, marks[1:]))]
+
+    laps = divided(marks[:1] + [(each.time, odometer_at(run, each.time) if known else 0) for each in ends])
+    return divided(marks), laps, split(marks[0], marks[-1], True)
 
 
 def average(rates):
     return int(Fraction(sum(rates), len(rates)) + Fraction(1, 2)) if rates else None
 
 
-def check_file(file, run, splits, total):
+def check_file(file, run, splits, ends, total):
     messages = fit.read(file)
     [watch], samples, events, laps, [session] = (
         [values for each, values in messages if each == kind]
         for kind in (fit.FILE_ID, fit.SAMPLE, fit.EVENT, fit.LAP, fit.SESSION))
     assert watch[1] == run.watch
-    assert run.samples == [(each[fit.TIME], each[fit.DISTANCE], each[fit.HEART_RATE]) for each in samples]
+    assert [each[:3] for each in run.samples] == [
+        (each[fit.TIME], each[fit.DISTANCE], each[fit.HEART_RATE]) for each in samples]
 
     starts = [total.start] + [pause.end for pause in run.pauses]
     stops = [pause.start for pause in run.pauses] + [total.end]
@@ -176,11 +266,14 @@ def check_file(file, run, splits, total):
 
     def summary(split):
         distance = split.distance if readings(run.samples) else None
+        speed = split.distance * 10 // split.moving if distance is not None and split.moving else None
         return [split.start, split.end, (split.end - split.start) * 1000, split.moving * 1000,
-                distance, average(split.rates), max(split.rates, default=None)]
+                distance, average(split.rates), max(split.rates, default=None), held(speed), split.up, split.down]
 
-    assert [[lap[n] for n in (2, fit.TIME, 7, 8, 9, 15, 16)] for lap in laps] == list(map(summary, splits))
-    assert [session[n] for n in (2, fit.TIME, 7, 8, 9, 16, 17)] == summary(total)
+    assert [[lap[n] for n in (2, fit.TIME, 7, 8, 9, 15, 16, 13, 21, 22)] for lap in laps] == list(map(summary, splits))
+    assert [session[n] for n in (2, fit.TIME, 7, 8, 9, 16, 17, 14, 22, 23)] == summary(total)
+    assert [(lap[24], lap[23]) for lap in laps] == [(each.trigger, each.intensity) for each in ends]
+    assert session[26] == len(laps)
 
 
 def duration(seconds):
@@ -192,13 +285,19 @@ def kilometers(centimeters):
     return f"{centimeters // KILOMETER}.{centimeters % KILOMETER // 100:03}"
 
 
-def printed_lines(run, splits, total, unused):
-    lines = ["Split Km Moving Pace/km Paused Heart rate"]
-    for name, split in [(each.origin // KILOMETER + 1, each) for each in splits] + [("Total", total)]:
+def printed_lines(run, splits, laps, total, unused):
+    def row(name, split):
         km = kilometers(split.distance) if readings(run.samples) else "-"
         pace = duration(round(Fraction(split.moving * KILOMETER, split.distance))) if split.distance else "-"
         paused = duration(split.end - split.start - split.moving)
-        lines.append(f"{name} {km} {duration(split.moving)} {pace} {paused} {average(split.rates) or '-'}")
+        return f"{name} {km} {duration(split.moving)} {pace} {paused} {average(split.rates) or '-'}"
+
+    lines = ["Split Km Moving Pace/km Paused Heart rate"]
+    lines += [row(each.origin // KILOMETER + 1, each) for each in splits] + [row("Total", total)]
+    if laps:
+        lines += ["", "Lap Km Moving Pace/km Paused Heart rate Up Down"]
+        for name, lap in [*enumerate(laps, 1), ("Total", total)]:
+            lines.append(f"{row(name, lap)} {lap.up} {lap.down}".replace("None", "-"))
 
     lines += ["", "Paused at (UTC) Km Length Cause" if run.pauses else "No pauses."]
     for pause in run.pauses:
@@ -216,19 +315,28 @@ def printed_lines(run, splits, total, unused):
 for seed in range(int(os.environ.get("PAIRS", 700))):
     print("seed", seed)
     rng = random.Random(seed)
-    pair = [record(rng, "a.fit", 1), record(rng, "b.fit", 2)]
-    result = subprocess.run(
-        [os.environ["PROGRAM"], "a.fit", "b.fit", "-o", "out.fit"], capture_output=True, text=True)
-
-    assert result.stderr.count("restart") == sum(len(pieces) > 1 for pieces in pair), result.stderr
+    extra_rng = random.Random(-1 - seed)
+    files = [record(rng, extra_rng, "a.fit", 1), record(rng, extra_rng, "b.fit", 2)]
+    pair = [each.pieces for each in files]
     run = join_all(pair[0] + pair[1])
-    if not all(has_sample_during(run, each) for each in pair):
-        assert result.returncode == 1 and "would be lost" in result.stderr, result
-        continue
-
-    assert result.returncode == 0, result.stderr
-    splits, total = splits_and_total(run)
-    check_file(Path("out.fit").read_bytes(), run, splits, total)
+    ends = lap_ends(run, files)
+    splits, laps, total = splits_laps_and_total(run, ends)
     unused = sum(len(each.samples) for each in pair[0] + pair[1]) - len(run.samples)
-    printed = [" ".join(line.split()) for line in result.stdout.splitlines()]
-    assert printed == printed_lines(run, splits, total, unused), result.stdout
+
+    for options in [], ["--laps", "watch"]:
+        result = subprocess.run(
+            [os.environ["PROGRAM"], "a.fit", "b.fit", "-o", "out.fit", *options], capture_output=True, text=True)
+
+        assert result.stderr.count("restart") == sum(len(pieces) > 1 for pieces in pair), result.stderr
+        assert [line.split(": ")[2] for line in result.stderr.splitlines() if "lap" in line] == [
+            name for name, file in zip(["a.fit", "b.fit"], files)
+            if options and not all(piece_of(mark, file) for mark in file.marks)], result.stderr
+        if not all(has_sample_during(run, each) for each in pair):
+            assert result.returncode == 1 and "would be lost" in result.stderr, result
+            continue
+
+        assert result.returncode == 0, result.stderr
+        written = (laps, ends) if options else (splits, [Mark(None, None, None)] * len(splits))
+        check_file(Path("out.fit").read_bytes(), run, *written, total)
+        printed = [" ".join(line.split()) for line in result.stdout.splitlines()]
+        assert printed == printed_lines(run, splits, laps if options else None, total, unused), result.stdout

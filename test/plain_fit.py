@@ -1,7 +1,7 @@
 """A plain FIT writer and reader for the scripts. It shares no code with the program."""
 import struct
 
-TIME, HEART_RATE, CADENCE, DISTANCE = 253, 3, 4, 5
+TIME, ALTITUDE, HEART_RATE, CADENCE, DISTANCE, ENHANCED_ALTITUDE = 253, 2, 3, 4, 5, 78
 FILE_ID, SESSION, LAP, SAMPLE, EVENT, ACTIVITY = 0, 18, 19, 20, 21, 34
 ENUM, UINT8, UINT16, SINT32, UINT32 = 0x00, 0x02, 0x84, 0x85, 0x86
 

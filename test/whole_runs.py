@@ -38,8 +38,8 @@ def record(name, piece, order, is_saved):
     Path(name).write_bytes(watch.saved() if is_saved else watch.interrupted())
 
 
-def join(first, second, out):
-    result = subprocess.run([os.environ["PROGRAM"], first, second, "-o", out], capture_output=True)
+def join(first, second, out, *options):
+    result = subprocess.run([os.environ["PROGRAM"], first, second, "-o", out, *options], capture_output=True)
     assert result.returncode == 0, result.stderr
 
 
@@ -125,3 +125,18 @@ Path("unmeasured.fit").write_bytes(watch.saved())
 join("unmeasured.fit", "pieces.fit", "filled.fit")
 [session] = [values for kind, values in fit.read(Path("filled.fit").read_bytes()) if kind == fit.SESSION]
 assert session[9] == 9 * 300 * 13_800 and session[8] == (run[-1].time - times[0]) * 1000, session
+
+print("more laps than FIT can count, in an overlap, on a steady slope")
+for name, start, height in ("low.fit", START, 0), ("high.fit", START + 30_000, 1_000_000):
+    watch = fit.Watch()
+    for i in range(40_001):
+        watch.add(fit.SAMPLE, start + i, [
+            (fit.DISTANCE, fit.UINT32, 300 * i), (fit.ENHANCED_ALTITUDE, fit.UINT32, height + i)])
+    for i in reversed(range(40_001)):
+        watch.add(fit.LAP, start + i, [(24, fit.ENUM, 0)])
+    Path(name).write_bytes(watch.saved())
+join("low.fit", "high.fit", "laps.fit", "--laps", "watch")
+messages = fit.read(Path("laps.fit").read_bytes())
+laps, [session] = ([values for each, values in messages if each == kind] for kind in (fit.LAP, fit.SESSION))
+assert [(lap[fit.TIME], lap[9], lap[13]) for lap in laps] == [(START + i, 300, 3000) for i in range(1, 70_001)]
+assert sum(lap[21] for lap in laps) == session[22] == 3 * (40_000 // 15 + 29_999 // 15) and session[26] is None
