@@ -19,6 +19,10 @@ pub fn fill_in(take run: Track, later: Track) -> Track fails TooFar {
     result.pauses == earlier.pauses and result.samples.size == earlier.samples.size
   }
 
+  claim if succeeds {
+    result.marks == earlier.marks and result.seams == earlier.seams
+  }
+
   // The first that's filled in has the distance so far, and the rest add what was counted since.
   claim if succeeds {
     every i, sample in earlier.samples {

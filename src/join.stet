@@ -163,6 +163,16 @@ fn join(take run: Track, later: Track) -> Track fails TooFar {
     has_the_pauses_of(result.pauses, earlier.pauses, earlier.end(), later)
   }
 
+  // The later track's marks are kept just if they're after the earlier one's last sample.
+  claim if succeeds {
+    result.marks == earlier.marks + later.marks.filter(mark => mark.time > earlier.end())
+  }
+
+  // There's a new seam just if the later track adds a sample.
+  claim if succeeds {
+    result.seams == if kept.is_empty() { earlier.seams } else { earlier.seams + [earlier.end()] }
+  }
+
   // The join makes no silence of its own.
   claim if succeeds and has_no_silence(earlier) and has_no_silence(later) { has_no_silence(result) }
 
@@ -188,6 +198,7 @@ fn add_pauses(edit joined: Track, end: Time, later: Track) {
   proved require joined.start() <= end and joined.end() == max(end, later.end())
   proved require every pause in joined.pauses { pause.end <= end }
   claim joined.samples == old joined.samples
+  claim joined.marks == old joined.marks and joined.seams == old joined.seams
   claim marks_any_gap(joined.pauses, end, later)
   claim has_the_pauses_of(joined.pauses, old joined.pauses, end, later)
 

@@ -121,6 +121,8 @@ fn renumbered(take piece: Track, numbers: Map<u8, u8>) -> Track {
 
 spec fn is_renumbered(piece: Track, plain: Track) -> Bool {
   piece.pauses == plain.pauses
+    and piece.marks == plain.marks
+    and piece.seams == plain.seams
     and piece.samples.size == plain.samples.size
     and every i, sample in piece.samples { differs_only_in_app_fields(sample, plain.samples[i]) }
 }

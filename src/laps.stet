@@ -1,6 +1,7 @@
 // The laps that go in the joined file: one for each kilometer, or else the watch's own.
 import ./climb { Altimeter, Climb }
 import ./fit/profile { Code }
+import ./fit/timestamps { Time }
 import ./splits { Split }
 import ./track { Mark, Track }
 
@@ -38,14 +39,48 @@ fn by_watch(run: Track, altimeter: Altimeter) -> List<Lap> {
 
 // Returns the mark that ends each lap, in order.
 fn lap_ends(run: Track) -> List<Mark> {
-  var marks = run.marks.filter(mark => can_end_a_lap(mark, run))
-  marks.push(Mark { time: run.end(), trigger: profile.session_end_trigger, intensity: none })
+  claim every j in 0..result.size {
+    every i in 0..j { result[i].time < result[j].time }
+  }
 
-  // The sort is stable, so the first in the file is kept of those in one second, and the mark that
-  // was just added only if the watch had none there.
-  marks.sort_by(mark => mark.time)
-  marks.dedup_by(mark => mark.time)
-  marks
+  claim result.last()?.time == run.end() and run.start() <= result[0].time
+
+  // No mark that can end a lap is lost.
+  claim every mark in run.marks {
+    if is_usable(mark, run) {
+      any end in result { end.time == mark.time }
+    }
+  }
+
+  // Each lap has the first such mark of its second. Only the last can have none.
+  claim every end in result {
+    if run.marks.first_where(mark => mark.time == end.time and is_usable(mark, run))
+        is some(first) {
+      end == first
+    } else {
+      end.time == run.end() and end.trigger == 7 and end.intensity is none
+    }
+  }
+
+  var by_time = Map<Time, Mark>()
+  for at, mark in run.marks {
+    invariant every time: Time {
+      by_time.get(time)
+        == run.marks[..at].first_where(each => each.time == time and is_usable(each, run))
+    }
+
+    if can_end_a_lap(mark, run) and not by_time.has(mark.time) { by_time[mark.time] = mark }
+  }
+
+  if not by_time.has(run.end()) {
+    by_time[run.end()] = Mark {
+      time: run.end(),
+      trigger: profile.session_end_trigger,
+      intensity: none,
+    }
+  }
+
+  by_time.values().sorted_by(mark => mark.time)
 }
 
 // A "session end" only closes its file, so the lap that a restart interrupted goes on.
@@ -64,4 +99,8 @@ fn with_climbs(stretches: [Split], altimeter: Altimeter) -> List<Lap> {
   }
 
   laps
+}
+
+spec fn is_usable(mark: Mark, run: Track) -> Bool {
+  mark.time != run.start() and if mark.trigger == 7 { mark.time == run.end() }
 }

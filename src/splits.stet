@@ -19,6 +19,11 @@ pub fn Split.paused(self) -> Int { @elapsed() - @moving }
 
 // In millimeters a second of moving time, rounded down.
 pub fn Split.speed(self) -> Int? {
+  claim (result is none) == (@moving <= 0)
+  claim if result is some(speed) and @distance() >= 0 {
+    speed * @moving <= @distance() * 10 < (speed + 1) * @moving
+  }
+
   if @moving > 0 { @distance() * 10 / @moving } else { none }
 }
 
@@ -61,6 +66,11 @@ pub fn ending_at(run: Track, times: [Time]) -> List<Split> {
   }
 
   odometer = Odometer.new(run)
+  prove every i in 1..times.size { odometer.shown(times[i - 1]) <= odometer.shown(times[i]) } by {
+    odometer.never_falls(times[i - 1], times[i])
+  }
+
+  proof odometer.is_between_readings(times[0])
   divide(run, times.map(time => Reading { time, distance: odometer.at(time) }), Stopwatch.new(run))
 }
 
