@@ -2,6 +2,7 @@
 import ./climb { Altimeter, Climb }
 import ./fit/profile { Code }
 import ./fit/timestamps { Time }
+import ./odometer { shown_at }
 import ./splits { Split }
 import ./track { Mark, Track }
 
@@ -13,12 +14,30 @@ pub data Lap { split: Split, climb: Climb?, trigger: Code? = none, intensity: Co
 pub data Laps { list: List<Lap>, total: Lap }
 
 pub fn of(run: Track, kind: LapKind) -> Laps {
+  // The total is the same whichever kind of lap is chosen.
+  claim result.total.split == splits.whole_run(run)
+  claim has_climb_of(result.total, Altimeter.new(run), true)
+
+  // The laps add up to the run in distance, time and climb.
+  claim splits.divides(result.list.map(lap => lap.split), run)
+  claim have_climbs_of(result.list, Altimeter.new(run))
+  claim result.list.sum(lap => lap.climb?.up else 0) == (result.total.climb?.up else 0)
+  claim result.list.sum(lap => lap.climb?.down else 0) == (result.total.climb?.down else 0)
+
+  claim match kind {
+    :km => result.list.map(lap => lap.split) == splits.by_kilometer(run)
+    :watch => end_at(result.list, lap_ends(run), run)
+  }
+
   altimeter = Altimeter.new(run)
+  list = match kind {
+    :km => with_climbs(splits.by_kilometer(run), altimeter)
+    :watch => by_watch(run, altimeter)
+  }
+
+  proof climbs_add_up(list, altimeter)
   Laps {
-    list: match kind {
-      :km => with_climbs(splits.by_kilometer(run), altimeter)
-      :watch => by_watch(run, altimeter)
-    },
+    list,
     total: Lap {
       split: splits.whole_run(run),
       climb: altimeter.between(run.start() - 1, run.end()),
@@ -27,9 +46,17 @@ pub fn of(run: Track, kind: LapKind) -> Laps {
 }
 
 fn by_watch(run: Track, altimeter: Altimeter) -> List<Lap> {
+  claim splits.divides(result.map(lap => lap.split), run) and have_climbs_of(result, altimeter)
+  claim end_at(result, lap_ends(run), run)
+
   ends = lap_ends(run)
   var laps = with_climbs(splits.ending_at(run, ends.map(mark => mark.time)), altimeter)
+  spec plain = laps
   for at, mark in ends {
+    invariant laps.map(lap => lap.split) == plain.map(lap => lap.split)
+    invariant laps.size == plain.size
+      and every i, lap in laps { lap.split == plain[i].split and lap.climb == plain[i].climb }
+
     laps[at].trigger = mark.trigger
     laps[at].intensity = mark.intensity
   }
@@ -92,6 +119,8 @@ fn can_end_a_lap(mark: Mark, run: Track) -> Bool {
 // As with heart rates, a sample on a mark belongs to the lap that ends there, and the first lap has
 // those at its start too.
 fn with_climbs(stretches: [Split], altimeter: Altimeter) -> List<Lap> {
+  claim result.map(lap => lap.split) == stretches and have_climbs_of(result, altimeter)
+
   var laps = List<Lap>()
   for at, split in stretches {
     after = if at == 0 { split.from.time - 1 } else { split.from.time }
@@ -103,4 +132,38 @@ fn with_climbs(stretches: [Split], altimeter: Altimeter) -> List<Lap> {
 
 spec fn is_usable(mark: Mark, run: Track) -> Bool {
   mark.time != run.start() and if mark.trigger == 7 { mark.time == run.end() }
+}
+
+spec fn end_at(laps: [Lap], marks: [Mark], run: Track) -> Bool {
+  laps.size == marks.size and every i, lap in laps {
+    lap.split.to.time == marks[i].time
+      and lap.split.to.distance == shown_at(run, marks[i].time)
+      and lap.trigger == marks[i].trigger
+      and lap.intensity == marks[i].intensity
+  }
+}
+
+spec fn have_climbs_of(laps: [Lap], altimeter: Altimeter) -> Bool {
+  every i, lap in laps { has_climb_of(lap, altimeter, i == 0) }
+}
+
+spec fn has_climb_of(lap: Lap, altimeter: Altimeter, is_first: Bool) -> Bool {
+  (after, end) = (lap.split.from.time - (if is_first { 1 } else { 0 }), lap.split.to.time)
+  (lap.climb is not none) == altimeter.has_heights(after, end)
+    and (lap.climb?.up else 0) == altimeter.up_by(end) - altimeter.up_by(after)
+    and (lap.climb?.down else 0) == altimeter.down_by(end) - altimeter.down_by(after)
+}
+
+proof fn climbs_add_up(laps: [Lap], altimeter: Altimeter) {
+  require laps.size > 0, have_climbs_of(laps, altimeter)
+  require every i in 1..laps.size { laps[i].split.from == laps[i - 1].split.to }
+
+  spec after = laps[0].split.from.time - 1
+  spec end = laps[laps.size - 1].split.to.time
+  claim laps.sum(lap => lap.climb?.up else 0) == altimeter.up_by(end) - altimeter.up_by(after)
+  claim laps.sum(lap => lap.climb?.down else 0) == altimeter.down_by(end) - altimeter.down_by(after)
+
+  decreases laps.size
+
+  if laps.size > 1 { climbs_add_up(laps[..laps.size - 1], altimeter) }
 }

@@ -5,6 +5,8 @@ import ./track { Mark, Track }
 
 // Gives each of a file's pieces its marks. Returns how many laps were left out.
 pub fn add_all(edit pieces: List<Track>, messages: [Message]) -> Int {
+  require pieces.is_sorted_by(piece => piece.start())
+
   var left_out = 0
   for each in messages {
     if each.kind() == profile.lap and not add(edit pieces, each) { left_out += 1 }
@@ -15,6 +17,23 @@ pub fn add_all(edit pieces: List<Track>, messages: [Message]) -> Int {
 
 // Returns false if the lap has no time, or ended before the first piece began.
 fn add(edit pieces: List<Track>, lap: Message) -> Bool {
+  proved require pieces.is_sorted_by(piece => piece.start())
+  claim result == (end_of(lap) is some(time) and any piece in old pieces { piece.start() <= time })
+  claim pieces.size == old pieces.size
+
+  // Just the latest piece that has started gets the mark, no later than its last sample.
+  claim every i, piece in old pieces {
+    pieces[i].samples == piece.samples
+      and if end_of(lap) is some(time)
+          and (old pieces).find_last_where(each => each.start() <= time) == i {
+            pieces[i].marks.size == piece.marks.size + 1
+              and pieces[i].marks[..piece.marks.size] == piece.marks
+              and pieces[i].marks[piece.marks.size].time == min(time, piece.end())
+          } else {
+            pieces[i].marks == piece.marks
+          }
+  }
+
   time = end_of(lap) else return false
   started = pieces.partition_point(piece => piece.start() <= time)
   if started == 0 { return false }
