@@ -1,4 +1,5 @@
-import ./sketch { sample, track_of, with_marks, zero }
+import ./join
+import ./sketch { at_height, sample, track_of, with_marks, zero }
 
 fn steady() -> Track { track_of([sample(0, 0), sample(100, 300), sample(200, 600)]) }
 
@@ -40,4 +41,35 @@ test "a heart rate on a mark belongs to the lap that ends there" {
   run = track_of([sample(0, 0, 100), sample(10, 30, 120), sample(20, 60, 180)])
   expect of(with_marks(run, [10, 15]), :watch).list.map(lap => lap.split.pulse?.average)
     == [some(110), none, 180]
+}
+
+type Seconds = Int where 0 <= it <= 3
+data Stride { seconds: Seconds, meters: u8, height: u8?, is_paused: Bool, ends_lap: Bool }
+type Strides = List<Stride> where it.size <= 20
+
+// The altimeter starts out by `error`, and is out by that much more after each pause.
+fn piece_of(strides: [Stride], start: Int, error: Int) -> Track {
+  var samples = [at_height(sample(start, 0), error)].list(), pauses = List<(Int, Int)>()
+  var ends = List<Int>(), now = start, meters = 0
+  for stride in strides {
+    if stride.is_paused and stride.seconds > 0 { pauses.push((now, now + stride.seconds)) }
+    now += stride.seconds
+    meters += stride.meters
+    height = stride.height.map(known => Int(known) + error * (pauses.size + 1))
+    samples.push(at_height(sample(now, meters), height))
+    if stride.ends_lap { ends.push(now) }
+  }
+
+  with_marks(track_of(samples, pauses), ends)
+}
+
+test "an altimeter that jumps in a pause or a restart changes no lap" (
+  a: Strides,
+  b: Strides,
+  delay: Seconds,
+) {
+  (kind, start) = (each(LapKind.all), 10 * delay)
+  steady_run = join.all([piece_of(a, 0, 0), piece_of(b, start, 0)])
+  jumpy_run = join.all([piece_of(a, 0, 100), piece_of(b, start, 2900)])
+  expect of(jumpy_run, kind) == of(steady_run, kind)
 }
