@@ -29,10 +29,27 @@ two samples of the other, is refused.
 If the timer ran for over five minutes without a sample, the watch froze or its clock was wrong.
 That's taken as a restart, with a warning, and the pieces are joined like separate recordings.
 
+The joined file has a lap for each kilometer (`--laps km`). With `--laps watch` it has your own laps
+in their place, and they're printed between the splits and the pauses, like this:
+
+    Lap        Km   Moving  Pace/km  Paused  Heart rate   Up  Down
+    1       1.800    10:00     5:33    0:00         150   24     0
+    2       7.200    40:00     5:33    0:00         150   96     0
+    3       3.600    20:00     5:33    2:00         150   24    24
+    4       9.000    50:00     5:33    0:00         150    0   120
+    Total  21.600  2:00:00     5:33    2:00         150  144   144
+
+The lap that a restart interrupted goes on across the gap. If you join in stages, give `--laps watch`
+each time, or the first join's kilometers will be taken for your laps.
+
+Every lap of either kind, and the whole run, has an average speed, an ascent and a descent. `Up` and
+`Down` are in meters. A change of height counts once it reaches 3 m, and never in a pause or across
+a restart.
+
 The joined file has the samples, with their positions, cadence and other fields, including those of
-add-on apps. Its timer events, laps (one for each kilometer) and totals are new. The watch's own
-laps and its other messages aren't copied, so keep the originals. [NOTES.md](NOTES.md) has the
-finer rules.
+add-on apps. Its timer events and totals are new. Of the watch's laps, at most their ends, triggers
+and intensities are kept, and its other messages aren't copied, so keep the originals.
+[NOTES.md](NOTES.md) has the finer rules.
 
 It exits with 1 if the recordings can't be joined, 2 for a wrong argument or a file that can't be
 read, and 3 if the output can't be written.
@@ -57,6 +74,10 @@ read, and 3 if the output can't be written.
   can be out by a multiple of 256 m.
 - Apart from samples that are out of order and silences of over five minutes, a clock is believed.
 - Distance that was covered in such a silence is left out, unless the other file recorded it.
+- A joined file doesn't show where an overlap changed from one recording to the other. If it's
+  joined again, a step between their altimeters there counts as climb.
+- A speed of 65.535 m/s or more, or an ascent or descent of 65,535 m or more, is missing, since FIT
+  can't hold it. There are no calories.
 
 ## What's proved
 The proofs cover every input, but they don't rule out a panic.
@@ -113,12 +134,35 @@ The proofs cover every input, but they don't rule out a panic.
   samples, without those inside a pause. There's none if there are no such readings.
 - These stop at the numbers. Putting them in the laps and the tables is only tested.
 
+**Laps, speed and climb**
+- The step that places a mark gives it to the latest piece that has started, no later than that
+  piece's last sample, and leaves it out just if it has no time or no such piece. Reading a lap's
+  time, trigger and intensity, taking that step for each lap, and the warning are only tested.
+- Each join keeps the earlier recording's marks, and just those of the later one that come after
+  the earlier one's last sample.
+- The watch's laps end at the marks that are kept, other than at the run's first second or at a
+  "session end" before its last. Each has the trigger and intensity of the first such mark in its
+  second, and the last has "session end" if there's none. The distance there is the joined
+  odometer's.
+- Laps of either kind run from the first sample to the last, with times and heart rates by the
+  splits' rules. Their distances, times, ascents and descents add up to the run's.
+- A speed is the distance over the moving time, rounded down, and there's none without moving time.
+- The climb follows the 3 m rule over just the heights that aren't inside a pause, and starts from a
+  new reference after each pause or change of piece. The ascent is never more than the heights rose
+  while the timer ran within one piece, and likewise the descent. Reading a sample's height is only
+  tested.
+- A lap's climb is the run's at its end less that at its start, each rounded down, and it has none
+  just if it has no heights.
+- The run's totals are the same with either kind of lap.
+- These stop at the numbers too. Writing and printing them, leaving out those that FIT can't hold,
+  and that the samples, splits and pauses come out the same with either kind, are only tested.
+
 **Saving**
 - The command changes files only by a single save, to the file that `--out` names, and only after
   its check against overwriting an original has passed. That the check recognizes an original is
   only tested, through links too.
-- The file and the tables are made from the join of the two recordings that were loaded, and the
-  command doesn't succeed without saving the file.
+- The file and the tables are made from the join of the two recordings that were loaded, with the
+  kind of lap that was asked for, and the command doesn't succeed without saving the file.
 
 ## What's checked on every run
 Before it's saved, the joined file is decoded again, and must give the same samples and the same
@@ -135,8 +179,8 @@ Besides what's named above:
 - That a crash or a failing disk never leaves part of a file.
 
 Two scripts check whole joins with a separate FIT reader in Python. One has runs of up to 48 hours,
-and one of 13,800 pieces. The other compares the file and the tables with a slow model of NOTES.md,
-on 700 awkward pairs.
+one of 13,800 pieces and one of 70,000 laps. The other compares the file and the tables with a slow
+model of NOTES.md, on 700 awkward pairs, with each kind of lap.
 
 Every test file is made up. No file from a real watch has been tried, and the output hasn't been
 given to Garmin's own tools.
