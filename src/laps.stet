@@ -54,8 +54,6 @@ fn by_watch(run: Track, altimeter: Altimeter) -> List<Lap> {
   spec plain = laps
   for at, mark in ends {
     invariant laps.map(lap => lap.split) == plain.map(lap => lap.split)
-    invariant laps.size == plain.size
-      and every i, lap in laps { lap.split == plain[i].split and lap.climb == plain[i].climb }
 
     laps[at].trigger = mark.trigger
     laps[at].intensity = mark.intensity

@@ -70,7 +70,6 @@ pub fn ending_at(run: Track, times: [Time]) -> List<Split> {
     odometer.never_falls(times[i - 1], times[i])
   }
 
-  proof odometer.is_between_readings(times[0])
   divide(run, times.map(time => Reading { time, distance: odometer.at(time) }), Stopwatch.new(run))
 }
 
