@@ -39,8 +39,8 @@ in their place, and they're printed between the splits and the pauses, like this
     4       9.000    50:00     5:33    0:00         150    0   120
     Total  21.600  2:00:00     5:33    2:00         150  144   144
 
-The lap that a restart interrupted goes on across the gap. If you join in stages, give `--laps watch`
-each time, or the first join's kilometers will be taken for your laps.
+The lap that a restart interrupted goes on across the gap. If you join in stages, give
+`--laps watch` each time, or the first join's kilometers will be taken for your laps.
 
 Every lap of either kind, and the whole run, has an average speed, an ascent and a descent. `Up` and
 `Down` are in meters. A change of height counts once it reaches 3 m, and never in a pause or across

@@ -6,6 +6,11 @@ import ./track { Mark, Track }
 // Gives each of a file's pieces its marks. Returns how many laps were left out.
 pub fn add_all(edit pieces: List<Track>, messages: [Message]) -> Int {
   require pieces.is_sorted_by(piece => piece.start())
+  claim pieces.size == old pieces.size and every i, piece in old pieces {
+    pieces[i].samples == piece.samples
+      and pieces[i].pauses == piece.pauses
+      and pieces[i].seams == piece.seams
+  }
 
   var left_out = 0
   for each in messages {
@@ -24,6 +29,8 @@ fn add(edit pieces: List<Track>, lap: Message) -> Bool {
   // Just the latest piece that has started gets the mark, no later than its last sample.
   claim every i, piece in old pieces {
     pieces[i].samples == piece.samples
+      and pieces[i].pauses == piece.pauses
+      and pieces[i].seams == piece.seams
       and if end_of(lap) is some(time)
           and (old pieces).find_last_where(each => each.start() <= time) == i {
             pieces[i].marks.size == piece.marks.size + 1

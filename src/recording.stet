@@ -30,6 +30,7 @@ pub type Recording {
 }
   claim @pieces.size > 0
   claim every piece in @pieces { has_no_silence(piece) }
+  claim every piece in @pieces { piece.seams.is_empty() }
 
 pub fn Recording.start(self) -> Time { @pieces[0].start() }
 pub fn Recording.end(self) -> Time { @pieces[@pieces.size - 1].end() }
@@ -131,6 +132,8 @@ fn cut_at_silences(samples: [Sample], timeline: Track, edit repairs: Repairs) ->
   claim result.size > 0 and are_mended_from(samples_of(result), samples, repairs)
   claim repairs.untimed == old repairs.untimed and repairs.out_of_order == old repairs.out_of_order
 
+  claim every piece in result { piece.seams.is_empty() }
+
   // It's cut at every silence, and nowhere else.
   claim every piece in result { is_paused_like(piece, timeline) and has_no_silence(piece) }
   claim every i in 1..result.size {
@@ -172,7 +175,7 @@ fn to_piece(recorded: [Sample], timeline: Track, edit repairs: Repairs) -> Track
   }
 
   claim are_mended_from(result.samples, recorded, repairs)
-  claim is_paused_like(result, timeline) and has_no_silence(result)
+  claim is_paused_like(result, timeline) and has_no_silence(result) and result.seams.is_empty()
   claim repairs.untimed == old repairs.untimed and repairs.out_of_order == old repairs.out_of_order
   claim repairs.distance_too_high >= old repairs.distance_too_high
   claim repairs.distance_held >= old repairs.distance_held
