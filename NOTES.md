@@ -1,11 +1,10 @@
 # Notes
 
 ## Open questions
-- **Should a joined file remember where an overlap changed pieces?** It doesn't, since no pause is
-  there to show it. So if that file is joined again, it's one piece, and a step between the two
-  altimeters counts as climb, though rule 10 could be read to forbid it. A gap is safe.
-- **Should the table show a climb that FIT can't hold?** It doesn't: 65,535 m or more is taken to be
-  missing there too. The laps that are left may then not add up to the total.
+- **Whose distances count where two recordings overlap each other, within a third that has none?**
+  The ticket doesn't say, and two files can't do it. The one that started first is used up to its
+  last reading, and the other carries on from there. So what the other measured before the first
+  one's first reading isn't counted, as it wouldn't be if just those two were joined.
 
 ## Rules that must always hold
 1. Every sample that's kept has exactly the time at which my watch took it.
@@ -19,9 +18,15 @@
 9. My laps add up to my run in distance, time and climb.
 10. Height gained or lost in a pause or across a restart never counts as climb.
 11. The choice of laps changes no sample, split, pause or total.
+12. Unless pieces tie, the order in which I name the files changes neither the joined file nor the
+    tables.
+13. Two files give the same joined file and tables as when only two could be named.
 
 ## Other rules
 Reading
+- Two files or more have to be named. With fewer, nothing is read.
+- Files are read in the order named, and their warnings come in that order. The first that can't be
+  read or is refused ends the command, and nothing is saved.
 - A file with no size in its header, or that ends before its checksum, is unfinished. It's read up
   to the first message that's incomplete, makes no sense or runs into blank storage (0x00 or 0xff).
 - A finished file is refused if its checksum is wrong or a message makes no sense. Anything after
@@ -47,15 +52,18 @@ Reading
 - A heart rate of zero, or of over 254, counts as missing.
 
 Joining
-- All the pieces of both files are joined in order of start. Of two that start together, the longer
-  counts as the earlier, or else the one from the first named file.
-- A recording that ends within another adds no samples, even during the other's pauses. The overlap
-  note counts the unused samples of all pieces.
+- The pieces of all the files are joined in order of start. Of two that start together, the longer
+  counts as the earlier, or else the one from the file named first.
+- A recording that ends within another adds no samples, even during the other's pauses. There's one
+  overlap note, which counts the unused samples of all the files.
 - A piece may go unused. But a join is refused if it would have no sample from the time of a whole
-  file, which is from that file's first sample to its last.
+  file, which is from that file's first sample to its last. The message names the first such file
+  that was given.
 - If the earlier recording has no distances, its samples from the later one's first reading to its
   last take them from the later odometer, even if the later one ends within it. The first of them
   has the run's distance so far, or zero.
+- But if the run already has a reading at or after the later one's first, from a third recording,
+  only the samples after the run's last reading take distances. They carry on from that reading.
 - After an overlap, the distance carries on by the later odometer from the time of the earlier one's
   last reading.
 - Between two readings, the later odometer is interpolated by its own moving time, rounding down to
@@ -99,9 +107,9 @@ Speed and climb, of either kind of lap and of the session
 
 The joined file
 - A speed, ascent, descent, trigger, intensity or count of laps that FIT can't hold is missing.
-- It replaces any file of that name, other than the two originals.
-- It has the watch, sport and time zone of the file with the first piece, or the other's where that
-  has none. The sport is running unless a recording says otherwise.
+- It replaces any file of that name, other than the originals.
+- The watch, the sport and the time zone each come from the earliest file that has one. Files rank
+  as their first pieces do. The sport is running unless a recording says otherwise.
 - Samples lose their running totals of calories, cycles and power, which would restart at the join,
   and any app field that their file didn't describe.
 - If a file declares one app number or app field twice, the last declaration is used throughout.

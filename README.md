@@ -74,10 +74,11 @@ read, and 3 if the output can't be written.
   can be out by a multiple of 256 m.
 - Apart from samples that are out of order and silences of over five minutes, a clock is believed.
 - Distance that was covered in such a silence is left out, unless the other file recorded it.
-- A joined file doesn't show where an overlap changed from one recording to the other. If it's
-  joined again, a step between their altimeters there counts as climb.
+- A joined file is one recording if it's joined again. It doesn't show where an overlap changed from
+  one recording to another, so a step between their altimeters there then counts as climb.
 - A speed of 65.535 m/s or more, or an ascent or descent of 65,535 m or more, is missing, since FIT
-  can't hold it. There are no calories.
+  can't hold it. Such a climb is `-` in the table too, so the laps that are left may not add up to
+  the total. There are no calories.
 
 ## What's proved
 The proofs cover every input, but they don't rule out a panic.
