@@ -1,20 +1,19 @@
 // Fills in the distances of a recording that has none, from a later one that overlaps it.
-import ./fit/timestamps { Time }
 import ./odometer { Odometer, shown_at }
 import ./track { Centimeters, Sample, TooFar, Track }
 
-pub fn is_unmeasured_from(run: Track, time: Time) -> Bool {
-  run.last_reading is not some(reading) or reading.time < time
-}
-
-// Gives the run's samples distances by `later`'s odometer, from its first reading to its last.
+// Gives the run's samples distances by `later`'s odometer, from its first reading to its last. A
+// third piece may have measured some of that time, so this starts after the run's last reading.
 pub fn fill_in(take run: Track, later: Track) -> Track fails TooFar {
-  // The pieces of one file never overlap, so no third piece has measured any of this time.
-  require is_unmeasured_from(run, later.start())
-
   spec earlier = old run
-  spec so_far = earlier.samples.last_where(sample => sample.distance is not none)?.distance else 0
-  spec origin = earlier.samples.first_where(sample => measures(later, sample.time))?.time else 0
+  spec latest = earlier.samples.last_where(sample => sample.distance is not none)
+  spec so_far = latest?.distance else 0
+  spec origin = if latest is some(sample) and measures(later, sample.time) {
+    sample.time
+  } else {
+    earlier.samples.first_where(sample => fills(later, latest?.time, sample.time))?.time else 0
+  }
+
   claim if succeeds {
     result.pauses == earlier.pauses and result.samples.size == earlier.samples.size
   }
@@ -23,11 +22,12 @@ pub fn fill_in(take run: Track, later: Track) -> Track fails TooFar {
     result.marks == earlier.marks and result.seams == earlier.seams
   }
 
-  // The first that's filled in has the distance so far, and the rest add what was counted since.
+  // Each has the distance so far, plus what was counted since the run's last reading. If `later`
+  // wasn't measuring yet at that reading, it's what was counted since the first that's filled in.
   claim if succeeds {
     every i, sample in earlier.samples {
       is_same_but_for_distance(result.samples[i], sample)
-        and if measures(later, sample.time) {
+        and if fills(later, latest?.time, sample.time) {
           result.samples[i].distance is some(total)
             and total - so_far == shown_at(later, sample.time) - shown_at(later, origin)
         } else {
@@ -44,18 +44,32 @@ pub fn fill_in(take run: Track, later: Track) -> Track fails TooFar {
   odometer = Odometer.new(later)
   first = odometer.readings.first() else return run
   last = odometer.readings[odometer.readings.size - 1]
-  from = run.samples.partition_point(sample => sample.time < first.time)
-  to = run.samples.partition_point(sample => sample.time <= last.time)
-  if from == to { return run }
+  reached = run.last_reading
+  from = run.samples.partition_point(sample => {
+    sample.time < first.time or (reached is some(reading) and sample.time <= reading.time)
+  })
 
-  shift = (run.last_reading?.distance else 0) - odometer.at(run.samples[from].time)
-  prove every i, sample in earlier.samples { measures(later, sample.time) == (from <= i < to) }
-  prove origin == earlier.samples[from].time and shift == so_far - odometer.shown(origin)
+  to = run.samples.partition_point(sample => sample.time <= last.time)
+  if from >= to { return run }
+
+  since = if reached is some(reading) and reading.time >= first.time {
+    reading.time
+  } else {
+    run.samples[from].time
+  }
+
+  shift = (reached?.distance else 0) - odometer.at(since)
+  prove reached?.time == latest?.time
+  prove every i, sample in earlier.samples {
+    fills(later, latest?.time, sample.time) == (from <= i < to)
+  }
+
+  prove origin == since and shift == so_far - odometer.shown(origin)
   prove last.distance == later.last_reading?.distance
   for at in from..to {
     invariant run.pauses == earlier.pauses and run.samples.size == earlier.samples.size
     invariant (run.last_reading?.distance else 0)
-      == odometer.shown(earlier.samples[max(at - 1, from)].time) + shift
+      == odometer.shown(if at == from { since } else { earlier.samples[at - 1].time }) + shift
     invariant every i, sample in earlier.samples {
       is_same_but_for_distance(run.samples[i], sample)
         and if from <= i < at {
@@ -66,13 +80,18 @@ pub fn fill_in(take run: Track, later: Track) -> Track fails TooFar {
     }
 
     time = run.samples[at].time
-    proof odometer.never_falls(earlier.samples[max(at - 1, from)].time, time)
+    proof odometer.never_falls(if at == from { since } else { earlier.samples[at - 1].time }, time)
     proof odometer.is_between_readings(time)
     prove odometer.shown(time) <= last.distance and shift <= so_far
     run.set_distance(at, Centimeters.of(odometer.at(time) + shift) else fail TooFar {})
   }
 
   run
+}
+
+// `latest` is the time of the run's last reading.
+spec fn fills(later: Track, latest: Int?, time: Int) -> Bool {
+  measures(later, time) and if latest is some(known) { time > known }
 }
 
 // Whether `time` is from a track's first reading to its last.

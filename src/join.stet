@@ -73,8 +73,7 @@ spec fn one_by_one(pieces: [Track]) -> Track? {
 spec fn next_step(so_far: Track, later: Track, needs_distances: Bool) -> Track? {
   earlier = try if not needs_distances {
     some(so_far)
-  } else if filling.is_unmeasured_from(so_far, later.start())
-      and filling.fill_in(so_far, later) returns filled {
+  } else if filling.fill_in(so_far, later) returns filled {
     some(filled)
   } else {
     none

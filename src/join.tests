@@ -108,6 +108,33 @@ test "each piece within a track that has no distances counts on from the run so 
     == [some(0), 3000, 3000, 33_000, none, none, none, 33_000, 63_000, 93_000]
 }
 
+fn unmeasured(seconds: [Int]) -> Track { track_of(seconds.map(second => sample(second, none))) }
+
+test "two pieces that overlap each other, within one that has no distances, count once" {
+  joined = all([
+    unmeasured([0, 10, 20, 30, 40, 50]),
+    track_of([sample(10, 0), sample(35, 75)]),
+    track_of([sample(each(15, 30), 500), sample(30, 530), sample(50, 610)]),
+  ])
+  expect centimeters(joined) == [none, some(0), 3000, 6000, 10_000, 14_000]
+}
+
+test "a track with no distances carries on from the one before it, by a third that spans both" {
+  joined = all([
+    track_of([sample(0, 0), sample(20, 60)]),
+    unmeasured([10, 20, 30, 40]),
+    track_of([sample(15, 0), sample(55, 160)]),
+  ])
+  expect centimeters(joined) == [some(0), 6000, 10_000, 14_000, 20_000]
+}
+
+test "a piece fills in nothing up to the run's last reading" {
+  outer = unmeasured([0, 10, 20, 30, 40])
+  inner = track_of([sample(5, none), sample(20, 0), sample(30, 30)])
+  expect all([outer, inner, track_of([sample(10, 0), sample(each(15, 25, 30, 39), 900)])])
+    == all([outer, inner])
+}
+
 test "a track that has a distance of its own isn't filled in" {
   earlier = track_of([sample(0, 0), sample(10, none), sample(20, none)])
   expect all([earlier, track_of([sample(10, 0), sample(20, 30)])]) == earlier
