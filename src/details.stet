@@ -16,8 +16,8 @@ pub fn find(messages: [Message]) -> Details {
   }
 }
 
-// A recording that was interrupted lacks whatever its watch writes last, so the other fills in.
-pub fn Details.filled_from(self, other: Details) -> Details {
+// A recording that was interrupted lacks whatever its watch writes last, so another fills in.
+pub fn Details.filled_from(take self, other: Details) -> Details {
   Details {
     file_id: @file_id else other.file_id,
     sport: @sport else other.sport,

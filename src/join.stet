@@ -9,12 +9,8 @@ import ./track {
   Cause, Centimeters, Pause, Reading, Sample, TooFar, Track, differs_only_in_distance, is_paused,
 }
 
-// Whether `a` should be the earlier track of a join. Of two that start together, it's the longer.
-pub fn goes_first(a: Track, b: Track) -> Bool {
-  claim result == if a.start() == b.start() { a.end() >= b.end() } else { a.start() < b.start() }
-
-  (a.start(), -a.end()) <= (b.start(), -b.end())
-}
+// Pieces are joined from the lowest rank up. Of two that start together, the longer is the earlier.
+pub fn rank(piece: Track) -> (Int, Int) { (piece.start(), -piece.end()) }
 
 // Joins the pieces in order of start. Of two with just the same time, the first given is kept.
 pub fn all(take pieces: List<Track>) -> Track fails TooFar {
@@ -26,7 +22,7 @@ pub fn all(take pieces: List<Track>) -> Track fails TooFar {
     has_no_silence(result)
   }
 
-  pieces.sort_by(piece => (piece.start(), -piece.end()))
+  pieces.sort_by(rank)
   prove identical(pieces, in_order)
 
   // The run needs distances while it ends with a piece that had none, even once that's partly

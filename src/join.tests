@@ -157,8 +157,7 @@ test "a total that FIT can't hold is refused" {
 
 test "of two tracks that start together, the longer goes first" {
   (short, long) = (track_of([sample(0, 0)]), track_of([sample(0, 0), sample(1, 3)]))
-  expect goes_first(long, short) and not goes_first(short, long)
-  expect goes_first(short, track_of([sample(1, 0), sample(9, 3)]))
+  expect rank(long) < rank(short) < rank(track_of([sample(1, 0), sample(9, 3)]))
 }
 
 // One real run is recorded in two pieces, the second with its odometer back at zero.

@@ -1,4 +1,4 @@
-// Joins two recordings, and makes the file that holds the result.
+// Joins recordings, and makes the file that holds the result.
 import ./activity
 import ./apps { Apps }
 import ./details { Details }
@@ -20,90 +20,93 @@ WouldBeLost is Shown {
   }
 }
 
-// The recordings may be in either order.
-pub fn of(a: Recording, b: Recording) -> Joined {
+// The recordings may be in any order.
+pub fn of(files: [Recording]) -> Joined {
+  require files.size > 0
+
   // The track is `join.all`'s, so all that's claimed of that holds here too.
   claim if succeeds {
-    pool(a, b) returns pooled and join.all(pooled.pieces) returns run and result.track == run
+    pool(files) returns pooled and join.all(pooled.pieces) returns run and result.track == run
   }
 
   claim if succeeds {
-    result.overlap == sample_count(a) + sample_count(b) - result.track.samples.size
+    result.overlap == files.sum(sample_count) - result.track.samples.size
   }
 
-  claim if succeeds {
-    if starts_first(a, b) { has_details_of(result, a, b) } else { has_details_of(result, b, a) }
-  }
+  claim if succeeds { has_details_of(result.details, files) }
 
   // Over five minutes without a sample never count as moving.
   claim if succeeds { has_no_silence(result.track) }
 
-  // Neither file is lost whole: the joined run has a sample from the time of each.
+  // No file is lost whole: the joined run has a sample from the time of each.
   claim if succeeds {
-    has_sample_during(result.track, a) and has_sample_during(result.track, b)
+    every file in files { has_sample_during(result.track, file) }
   }
 
   claim if fails {
     fails apps.TooManyApps
-      or (pool(a, b) returns pooled
+      or (pool(files) returns pooled
         and (join.all(pooled.pieces) fails
           or (join.all(pooled.pieces) returns run
-            and not (has_sample_during(run, a) and has_sample_during(run, b)))))
+            and any file in files { not has_sample_during(run, file) })))
   }
 
-  Pool { pieces, apps: all_apps } = take pool(a, b)
+  Pool { pieces, apps: all_apps } = take pool(files)
   run = join.all(pieces)
-  if is_lost(a, run) or is_lost(b, run) { fail WouldBeLost {} }
+  if files.any(file => is_lost(file, run)) { fail WouldBeLost {} }
 
-  (earlier, later) = if starts_first(a, b) {
-    (a.details, b.details)
-  } else {
-    (b.details, a.details)
-  }
+  var found = Details {}
+  for at in ranking(files) { found = found.filled_from(files[at].details) }
 
   Joined {
-    overlap: sample_count(a) + sample_count(b) - run.samples.size,
+    overlap: files.sum(sample_count) - run.samples.size,
     track: run,
-    details: earlier.filled_from(later),
+    details: found,
     apps: all_apps,
   }
 }
 
-fn starts_first(a: Recording, b: Recording) -> Bool { join.goes_first(a.pieces[0], b.pieces[0]) }
+// Returns the files' positions, from the earliest on. They rank as their first pieces do.
+fn ranking(files: [Recording]) -> List<Int> {
+  List.filled_by(files.size, at => at).sorted_by(at => join.rank(files[at].pieces[0]))
+}
 
 fn sample_count(file: Recording) -> Int { file.pieces.sum(piece => piece.samples.size) }
 
 fn is_lost(file: Recording, run: Track) -> Bool {
-  not run.samples.any(sample => file.start() <= sample.time <= file.end())
+  next = run.samples.partition_point(sample => sample.time < file.start())
+  run.samples.get(next) is not some(sample) or sample.time > file.end()
 }
 
-// The pieces of both files, with one numbering of their apps.
+// The pieces of all the files, with one numbering of their apps.
 data Pool { pieces: List<Track>, apps: Apps }
 
-// The file that starts first keeps its numbers. The pieces stay as they were named, to settle ties.
-fn pool(a: Recording, b: Recording) -> Pool fails apps.TooManyApps {
-  spec given = a.pieces + b.pieces
+// The earliest file keeps its numbers, and the rest take theirs by rank, so that they don't depend
+// on how the files were named. The pieces stay as they were named, to settle ties.
+fn pool(files: [Recording]) -> Pool fails apps.TooManyApps {
+  require files.size > 0
+
+  spec given = files.flat_map(file => file.pieces)
   claim if succeeds {
-    result.pieces.size == given.size and every i, piece in result.pieces {
-      if (i < a.pieces.size) == starts_first(a, b) {
-        piece == given[i]
-      } else {
-        is_renumbered(piece, given[i])
-      }
-    }
+    result.pieces.size == given.size
+      and every i, piece in result.pieces { is_renumbered(piece, given[i]) }
   }
 
   claim if succeeds {
     every piece in result.pieces { has_no_silence(piece) }
   }
 
-  var all_apps = if starts_first(a, b) { a.apps } else { b.apps }
-  pieces = if starts_first(a, b) {
-    numbers = all_apps.merge(b.apps)
-    a.pieces + b.pieces.map(piece => renumbered(piece, numbers))
-  } else {
-    numbers = all_apps.merge(a.apps)
-    a.pieces.map(piece => renumbered(piece, numbers)) + b.pieces
+  order = ranking(files)
+  var all_apps = files[order[0]].apps, new_numbers = Map<Int, Map<u8, u8>>()
+  for at in order[1..] { new_numbers[at] = all_apps.merge(files[at].apps) }
+
+  var pieces = List<Track>()
+  for at, file in files {
+    for piece in file.pieces {
+      pieces.push(
+        if new_numbers.get(at) is some(numbers) { renumbered(piece, numbers) } else { piece }
+      )
+    }
   }
 
   Pool { pieces, apps: all_apps }
@@ -127,10 +130,32 @@ spec fn is_renumbered(piece: Track, plain: Track) -> Bool {
     and every i, sample in piece.samples { differs_only_in_app_fields(sample, plain.samples[i]) }
 }
 
-spec fn has_details_of(whole: Joined, earlier: Recording, later: Recording) -> Bool {
-  whole.details.file_id == (earlier.details.file_id else later.details.file_id)
-    and whole.details.sport == (earlier.details.sport else later.details.sport)
-    and whole.details.utc_offset == (earlier.details.utc_offset else later.details.utc_offset)
+spec fn has_details_of(found: Details, files: [Recording]) -> Bool {
+  is_from_earliest(found.file_id, files, file => file.details.file_id)
+    and is_from_earliest(found.sport, files, file => file.details.sport)
+    and is_from_earliest(found.utc_offset, files, file => file.details.utc_offset)
+}
+
+// Whether `found` is the detail of the earliest file that has it, or none if no file has.
+spec fn is_from_earliest<T: Exact>(
+  found: T?,
+  files: [Recording],
+  detail: fn(Recording) -> T?,
+) -> Bool {
+  if found is none {
+    return every file in files { detail(file) is none }
+  }
+
+  any i, file in files {
+    identical(detail(file), found) and every j, other in files {
+      if is_earlier(other.pieces[0], file.pieces[0], j < i) { detail(other) is none }
+    }
+  }
+}
+
+spec fn is_earlier(a: Track, b: Track, is_named_first: Bool) -> Bool {
+  if a.start() != b.start() { return a.start() < b.start() }
+  if a.end() != b.end() { a.end() > b.end() } else { is_named_first }
 }
 
 spec fn has_sample_during(run: Track, file: Recording) -> Bool {

@@ -29,7 +29,7 @@ fn sample_with(second: Int, values: [(u8, u8)]) -> List<Message> {
 test "each app's values stay with that app, though its number changed in the restart" {
   before = app_messages(0, 100) + sample_with(0, [(0, 11), (9, 99)])
   after = app_messages(0, 200) + app_messages(1, 100) + sample_with(60, [(0, 22), (1, 12)])
-  file = of(recording.from_messages(after), recording.from_messages(before)).to_file()
+  file = of([recording.from_messages(after), recording.from_messages(before)]).to_file()
 
   var makers = Map<u32, u32>(), found = List<(u32, u8)>()
   for each in reader.read(file).messages {
@@ -50,47 +50,77 @@ test "each app's values stay with that app, though its number changed in the res
 test "only the later recording's app fields are renumbered, after an overlap too" {
   before = app_messages(0, 100) + sample_with(0, [(0, 11)]) + sample_with(10, [(0, 12)])
   after = app_messages(0, 200) + sample_with(10, [(0, 21)]) + sample_with(20, [(0, 22)])
-  whole = of(recording.from_messages(before), recording.from_messages(after))
+  whole = of([recording.from_messages(before), recording.from_messages(after)])
   expect whole.track.samples.map(each => {
     (each.extras.layout.app_fields[0].app, each.extras.app_values[0])
   }) == [(0, 11), (0, 12), (1, 22)]
 }
 
 // Each of the details is `mark`, so that it shows which recording it came from.
-fn recording_with_details(second: Int, mark: Int) -> Recording {
+fn recording_with_details(second: Int, mark: Int, more: [Message] = []) -> Recording {
   var watch = Message.new(0), sport = Message.new(12), summary = Message.new(34, zero)
   watch.set(0, :choice, 4)
   watch.set(1, :uint16, mark)
   sport.set(0, :choice, mark)
   summary.set(5, :uint32, zero + mark)
-  recording.from_messages([watch, sport, sample_message(second, 0), summary])
+  recording.from_messages([watch, sport, sample_message(second, 0)] + more + [summary])
 }
 
 test "the file has the earlier recording's watch, sport and time zone, or else the later one's" {
   (earlier, mark) =
     each((recording_with_details(0, 11), 11), (recording.from_messages([sample_message(0, 0)]), 22))
   later = recording_with_details(60, 22)
-  found = recording.from_file(each(of(earlier, later), of(later, earlier)).to_file()).details
+  found = recording.from_file(each(of([earlier, later]), of([later, earlier])).to_file()).details
   watch = found.file_id else panic("every joined file names a watch")
   expect watch.get(1) == u32(mark) and found.sport?.code == mark and found.utc_offset == mark
 }
 
 test "of two recordings of just the same time, the first named is kept" {
   (a, b) = (recording_with_details(0, 11), recording_with_details(0, 22))
-  expect of(a, b).details == a.details and of(b, a).details == b.details
+  expect of([a, b]).details == a.details and of([b, a]).details == b.details
+}
+
+// Gives the three in each of their six orders.
+fn in_any_order(a: Recording, b: Recording, c: Recording) -> List<Recording> {
+  order = each([0, 1, 2], [0, 2, 1], [1, 0, 2], [1, 2, 0], [2, 0, 1], [2, 1, 0])
+  files = [a, b, c]
+  order.map(at => files[at])
+}
+
+test "files rank as their first pieces do, however long the rest are" {
+  bare = recording.from_messages([sample_message(0, 0)])
+  short = recording_with_details(60, 11, [sample_message(5000, 0)])
+  long = recording_with_details(60, 22, [sample_message(61, 0)])
+  expect of(in_any_order(bare, short, long)).details == long.details
+}
+
+test "apps are numbered from the earliest file on, in whichever order the files are given" {
+  whole = of(
+    in_any_order(
+      recording.from_messages(app_messages(1, 100) + sample_with(0, [(1, 11)])),
+      recording.from_messages(app_messages(1, 200) + sample_with(60, [(1, 21)])),
+      recording.from_messages(
+        app_messages(0, 300) + app_messages(1, 200) + sample_with(120, [(0, 31), (1, 22)])
+      ),
+    )
+  )
+  expect whole.track.samples.map(each => each.extras.layout.app_fields.map(field => field.app))
+    == [[1], [0], [2, 0]]
+  expect whole.apps == apps.find(app_messages(1, 100) + app_messages(0, 200) + app_messages(2, 300))
 }
 
 test "of two pieces of just the same time, the first named is kept, whichever file starts first" {
   a = recording.from_messages([sample_message(1000, 0, 111)])
   b = recording.from_messages([sample_message(0, 0), sample_message(1000, 0, 122)])
-  expect of(a, b).track.samples[1].heart_rate == 111 and of(b, a).track.samples[1].heart_rate == 122
+  expect of([a, b]).track.samples[1].heart_rate == 111
+    and of([b, a]).track.samples[1].heart_rate == 122
 }
 
 test "each piece's app values stay with that file's app" {
   before = app_messages(0, 100) + sample_with(0, [(0, 11)]) + sample_with(1000, [(0, 12)])
   after = app_messages(0, 200) + sample_with(500, [(0, 21)]) + sample_with(1500, [(0, 22)])
   (a, b) = (recording.from_messages(before), recording.from_messages(after))
-  expect each(of(a, b), of(b, a)).track.samples.map(each => {
+  expect each(of([a, b]), of([b, a])).track.samples.map(each => {
     (each.extras.layout.app_fields[0].app, each.extras.app_values[0])
   }) == [(0, 11), (1, 21), (0, 12), (1, 22)]
 }
@@ -103,14 +133,14 @@ test "a file in pieces is refused just if the run has no sample from the time of
     sample_message(1000, 0),
     sample_message(1200, 600),
   ])
-  expect of(outer, recording.from_messages([
-    sample_message(100, 0),
-    sample_message(999, 0),
-  ])) fails WouldBeLost {}
-  expect of(outer, recording.from_messages([
-    sample_message(100, 0),
-    sample_message(1001, 0),
-  ])).overlap == 2
+  expect of([
+    outer,
+    recording.from_messages([sample_message(100, 0), sample_message(999, 0)]),
+  ]) fails WouldBeLost {}
+  expect of([
+    outer,
+    recording.from_messages([sample_message(100, 0), sample_message(1001, 0)]),
+  ]).overlap == 2
 }
 
 test "a recording within the other is refused just if the other has no sample from its time" {
@@ -118,19 +148,19 @@ test "a recording within the other is refused just if the other has no sample fr
   outer = recording.from_messages([sample_message(0, 0), sample_message(4, 9)])
   inner = recording.from_messages([sample_message(from, 0), sample_message(from + length, 3)])
   if 0 < from and from + length < 4 {
-    expect of(outer, inner) fails WouldBeLost {}
+    expect of([outer, inner]) fails WouldBeLost {}
   } else {
-    expect of(outer, inner) succeeds
+    expect of([outer, inner]) succeeds
   }
 }
 
 test "more apps than FIT can number are refused" {
   before = List.filled_by(255, i => app_messages(i, i)).flatten() + sample_with(0, [])
   after = app_messages(0, 1000) + sample_with(60, [])
-  expect of(
+  expect of([
     recording.from_messages(before),
     recording.from_messages(after),
-  ) fails apps.TooManyApps {}
+  ]) fails apps.TooManyApps {}
 }
 
 test "a sample with as many fields as FIT allows still has room for its own" {
@@ -140,7 +170,7 @@ test "a sample with as many fields as FIT allows still has room for its own" {
   }
 
   found = recording.from_file(writer.write([crowded]))
-  expect recording.from_file(of(found, found).to_file()).pieces
+  expect recording.from_file(of([found, found]).to_file()).pieces
     == [sketch.with_marks(found.pieces[0], [0])]
 }
 
@@ -219,7 +249,9 @@ fn scribbled(scribbles: [Scribble], order: ByteOrder) -> Recording {
 
 test "any two files that can be read make a file that reads back" (a: [Scribble], b: [Scribble]) {
   (first, second) = (scribbled(a, :little), scribbled(b, :big))
-  whole = of(first, second) catch WouldBeLost(_) { return }  // `of` claims just when that happens.
+
+  // `of` claims just when that happens.
+  whole = of([first, second]) catch WouldBeLost(_) { return }
   expect recording.from_file(whole.to_file()).pieces.map(each => each.samples)
     == [whole.track.samples]
 }
@@ -246,10 +278,10 @@ fn is_watched(second: Int, times: [Int]) -> Bool {
 // The runner does 3 m every second, and both odometers count all of it, even in a silence.
 test "the run is just the seconds that either file watched" (a: Waits, b: Waits, delay: u8) {
   (first, second) = (times_after(0, a), times_after(5 * Int(delay), b))
-  whole = of(
+  whole = of([
     recording.from_messages(first.map(time => sample_message(time, 3 * time))),
     recording.from_messages(second.map(time => sample_message(time, 3 * time))),
-  ) catch WouldBeLost(_) {
+  ]) catch WouldBeLost(_) {
     return
   }  // `of` claims just when that happens.
 
@@ -290,10 +322,17 @@ fn recorded_in(stretches: [Stretch]) -> (Recording, Set<Int>) {
   (recording.from_messages(messages), measured)
 }
 
-test "each minute that either file measured counts once" (a: Stretches, b: Stretches) {
-  ((first, in_first), (second, in_second)) = (recorded_in(a), recorded_in(b))
-  measured = in_first.union(in_second)
-  run = of(first, second).track
+type Files = List<Stretches> where 2 <= it.size <= 5
+
+test "each minute that any file measured counts once" (files: Files) {
+  var recordings = List<Recording>(), measured = Set<Int>()
+  for stretches in files {
+    (found, minutes) = recorded_in(stretches)
+    recordings.push(found)
+    measured.add_all(minutes)
+  }
+
+  run = of(recordings).track
   expect splits.whole_run(run).distance() == 18_000 * measured.size
   for reading in run.readings() {
     expect reading.distance == 18_000 * measured.count(minute => zero + 60 * minute <= reading.time)

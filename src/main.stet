@@ -54,10 +54,13 @@ fn run(options: Options) {
   claim before io.save(_, _, _) { is_an_input returned false }
 
   // What's saved and printed is the join of the two recordings that were named.
-  claim before joined.of(a, b) {
-    (any load(file, _) returned found { identical(file, options.first) and identical(found, a) })
+  claim before joined.of(both) {
+    both.size == 2
+      and (any load(file, _) returned found {
+        identical(file, options.first) and identical(found, both[0])
+      })
       and any load(file, _) returned found {
-        identical(file, options.second) and identical(found, b)
+        identical(file, options.second) and identical(found, both[1])
       }
   }
 
@@ -87,7 +90,7 @@ fn run(options: Options) {
     fail Failure { trouble: :bad_argument, message: "--out names one of the recordings to join" }
   }
 
-  whole = joined.of(first, second) catch e {
+  whole = joined.of([first, second]) catch e {
     fail Failure { trouble: :bad_recording, message: "{e}" }
   }
 
