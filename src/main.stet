@@ -1,4 +1,4 @@
-// runjoin FIRST SECOND -o OUT [--laps km|watch]
+// runjoin FIRST SECOND [MORE...] -o OUT [--laps km|watch]
 //
 // This is the only module that touches files or the terminal.
 import cli
@@ -9,17 +9,20 @@ import ./laps { LapKind }
 import ./recording { Recording }
 import ./report
 
-// Joins two FIT recordings of one run, and prints its kilometer splits and pauses.
+// Joins two or more FIT recordings of one run, in any order, and prints its splits and pauses.
 data Options {
   first: cli.File,
   second: cli.File,
-  out: cli.File,        // where to save the joined recording
-  laps: LapKind = :km,  // write a lap for each kilometer, or the watch's own laps
+  more: List<cli.File>,  // any further recordings of the run
+  out: cli.File,         // where to save the joined recording
+  laps: LapKind = :km,   // write a lap for each kilometer, or the watch's own laps
 }
 
 Options is cli.Cli {
-  first as "FIRST", second as "SECOND", out as "-o --out FILE", laps as "--laps"
+  first as "FIRST", second as "SECOND", more as "MORE", out as "-o --out FILE", laps as "--laps"
 }
+
+fn Options.files(self) -> List<cli.File> { [@first, @second] + @more }
 
 table Trouble   | exit_code: u8 {
   bad_recording | 1
@@ -43,8 +46,7 @@ fn load(file: cli.File, kind: LapKind) -> Recording {
 }
 
 fn is_an_input(options: Options) -> Bool {
-  io.is_same_file(options.out.path(), options.first.path())
-    or io.is_same_file(options.out.path(), options.second.path())
+  options.files().any(file => io.is_same_file(options.out.path(), file.path()))
 }
 
 fn run(options: Options) {
@@ -53,15 +55,11 @@ fn run(options: Options) {
   claim io.save.calls.size <= 1
   claim before io.save(_, _, _) { is_an_input returned false }
 
-  // What's saved and printed is the join of the two recordings that were named.
-  claim before joined.of(both) {
-    both.size == 2
-      and (any load(file, _) returned found {
-        identical(file, options.first) and identical(found, both[0])
-      })
-      and any load(file, _) returned found {
-        identical(file, options.second) and identical(found, both[1])
-      }
+  // What's saved and printed is the join of all the recordings that were named, in that order.
+  claim before joined.of(given) {
+    given.size == options.files().size and every i, named in options.files() {
+      any load(file, _) returned found { identical(file, named) and identical(found, given[i]) }
+    }
   }
 
   claim before joined.Joined.to_file(whole, kind) {
@@ -81,7 +79,7 @@ fn run(options: Options) {
 
   claim if succeeds { io.save returned _ }
 
-  (first, second) = (load(options.first, options.laps), load(options.second, options.laps))
+  recordings = options.files().map(file => load(file, options.laps))
   overwrites = is_an_input(options) catch e {
     fail Failure { trouble: :bad_argument, message: "{e}" }
   }
@@ -90,9 +88,7 @@ fn run(options: Options) {
     fail Failure { trouble: :bad_argument, message: "--out names one of the recordings to join" }
   }
 
-  whole = joined.of([first, second]) catch e {
-    fail Failure { trouble: :bad_recording, message: "{e}" }
-  }
+  whole = joined.of(recordings) catch e { fail Failure { trouble: :bad_recording, message: "{e}" } }
 
   file = whole.to_file(options.laps) catch e {
     fail Failure { trouble: :bad_recording, message: "{e}" }

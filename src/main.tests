@@ -168,8 +168,10 @@ fn file_of_type(code: u8) -> List<u8> {
   concat([[12, 0x10, 0x34, 8, 0, 0, 0, 0], ".FIT", [0x40, 0, 0, 0, 0, 1, 0, 1, 0, 0, code]])
 }
 
+// Three samples that have no time.
+const undated: List<u8> = [0x41, 0, 0, 20, 0, 1, 3, 1, 2, 1, 120, 1, 120, 1, 120]
+
 test "a file with no run in it is refused, with the reason" with scenarios {
-  undated: List<u8> = [0x41, 0, 0, 20, 0, 1, 3, 1, 2, 1, 120, 1, 120, 1, 120]
   (file, reason) = each(
     (file_of_type(4), "samples"),
     (file_of_type(4) + undated, "date"),
@@ -235,12 +237,16 @@ fn running(from: Int, to: Int) -> List<Message> {
 fn first_hour() -> List<Message> { running(0, 3600) }
 fn second_hour() -> List<Message> { running(3720, 7320) }
 
-// Joins two files into out.fit. Returns the warnings, and then all that's printed from the total
-// on, with single spaces and without the blank lines or the headings.
 fn summary(a: [Message], b: [Message]) -> List<Text> {
   write_file("a.fit", writer.write(a))
   write_file("b.fit", writer.write(b))
-  result = run_command("a.fit b.fit -o out.fit")
+  summary_of("a.fit b.fit")
+}
+
+// Joins the files into out.fit. Returns the warnings, and then all that's printed from the total
+// on, with single spaces and without the blank lines or the headings.
+fn summary_of(names: Str) -> List<Text> {
+  result = run_command("{names} -o out.fit")
   expect result.exit_code == 0
 
   printed = result.stdout.lines()
@@ -391,7 +397,6 @@ test "--laps takes only km or watch" with scenarios {
 }
 
 test "laps don't make a run of a file that has none" with scenarios {
-  undated: List<u8> = [0x41, 0, 0, 20, 0, 1, 3, 1, 2, 1, 120, 1, 120, 1, 120]
   lap: List<u8> = [0x42, 0, 0, 19, 0, 1, 24, 1, 0, 2, 7]
   (file, command, reason) = each(
     (file_of_type(4) + lap, "--laps watch a.fit b.fit -o out.fit", "samples"),
@@ -557,5 +562,169 @@ test "height that's gained while the timer is stopped isn't climb" with scenario
         hour_from(3720, _ => none),
       )
     ) == ["1 21.600 1:59:00 5:31 3:00 150 0 0", "Total 21.600 1:59:00 5:31 3:00 150 0 0"]
+  })
+}
+
+fn level_hour_from(start: Int, meters: Int? = none) -> List<Message> {
+  hour_from(start, _ => meters.map(known => 5 * known))
+}
+
+fn write_three(a: [Message], b: [Message], c: [Message]) {
+  for (name, messages) in [("a.fit", a), ("b.fit", b), ("c.fit", c)] {
+    write_file(name, writer.write(messages))
+  }
+}
+
+const six_orders: List<Text> = [
+  "a.fit b.fit c.fit", "a.fit c.fit b.fit", "b.fit a.fit c.fit",
+  "b.fit c.fit a.fit", "c.fit a.fit b.fit", "c.fit b.fit a.fit",
+]
+
+test "three recordings become the same one in any order, and each gap is a restart" with scenarios {
+  with_recordings(() => {
+    write_three(level_hour_from(0), level_hour_from(3720), level_hour_from(7500))
+    var files = Set<List<u8>>()
+    for names in six_orders {
+      expect summary_of(names) == [
+        "Total 32.400 3:00:00 5:33 5:00 150",
+        "2027-01-05 09:00:00 10.800 2:00 not recorded",
+        "2027-01-05 10:02:00 21.600 3:00 not recorded",
+      ]
+      files.add(saved("out.fit"))
+    }
+
+    expect files.size == 1
+  })
+}
+
+test "two overlaps get one note, and neither step between altimeters is climb" with scenarios {
+  with_recordings(() => {
+    write_three(level_hour_from(0, 100), level_hour_from(3000, 140), level_hour_from(6000, 180))
+    expect summary_of("b.fit c.fit a.fit") == [
+      "Total 28.800 2:40:00 5:33 0:00 150",
+      "No pauses.",
+      "The recordings overlap, so 1,202 samples of the later one went unused.",
+    ]
+    expect written(18, 22) == [some(0)] and written(18, 23) == [some(0)]
+  })
+}
+
+fn hour_with_laps(start: Int, laps: [Int]) -> List<Message> {
+  level_hour_from(start) + manual_laps(laps) + [lap_message(eight + start + 3600, 7)]
+}
+
+test "a lap goes on across two restarts" with scenarios {
+  with_recordings(() => {
+    write_three(hour_with_laps(0, [600]), hour_with_laps(3720, []), hour_with_laps(7500, [8100]))
+    expect lap_rows(run_command("c.fit a.fit b.fit -o out.fit --laps watch")) == [
+      "1 1.800 10:00 5:33 0:00 150 - -",
+      "2 21.600 2:00:00 5:33 5:00 150 - -",
+      "3 9.000 50:00 5:33 0:00 150 - -",
+      "Total 32.400 3:00:00 5:33 5:00 150 - -",
+    ]
+  })
+}
+
+fn with_fields(kind: u16, fields: [(u8, Int)]) -> List<Message> {
+  var built = Message.new(kind, sketch.zero)
+  for (number, value) in fields { built.set(number, :uint32, value) }
+  [built]
+}
+
+fn watch_made_by(maker: Int) -> List<Message> { with_fields(0, [(0, 4), (1, maker)]) }
+fn zone_of(hours: Int) -> List<Message> { with_fields(34, [(5, sketch.zero + 3600 * hours)]) }
+
+test "the watch, sport and time zone are each the earliest that a file has" with scenarios {
+  walking = with_fields(12, [(0, 11)])
+  with_recordings(() => {
+    write_three(
+      watch_made_by(1) + level_hour_from(0),
+      watch_made_by(2) + level_hour_from(3720) + zone_of(1),
+      watch_made_by(3) + walking + level_hour_from(7500) + zone_of(2),
+    )
+    expect run_command("c.fit b.fit a.fit -o out.fit").exit_code == 0
+    expect written(0, 1) == [some(1)] and written(18, 5) == [some(11)]
+    expect written(34, 5) == [some(u32(sketch.zero + eight + 11_100 + 3600))]
+  })
+}
+
+test "a hundred recordings become one" with scenarios {
+  with_recordings(() => {
+    var names = List<Text>()
+    for i in 0..100 {
+      names.push("{i}.fit")
+      write_file("{i}.fit", writer.write(level_hour_from(70 * i)[..61]))
+    }
+
+    lines = summary_of(names.join(" "))
+    expect lines[0] == "Total 18.000 1:40:00 5:33 16:30 150"
+    expect lines[1..].size == 99 and lines[1..].all(line => line.ends_with(" 0:10 not recorded"))
+  })
+}
+
+test "two overlapping recordings within one that has no distances count once" with scenarios {
+  with_recordings(() => {
+    write_three(unmeasured(0, 900), running(100, 500), running(400, 800))
+    expect summary_of(each(six_orders)) == [
+      "a.fit: it has no distances, so it adds only time",
+      "Total 2.100 15:00 7:09 0:00 140",
+      "No pauses.",
+      "The recordings overlap, so 802 samples of the later one went unused.",
+    ]
+  })
+}
+
+test "the first file that can't be used ends the command, unless too few are named" with scenarios {
+  too_few =
+    refusal(2, "too few arguments for FIRST SECOND [MORE...]: expected at least 2 (see --help)")
+  (command, expected) = each(
+    ("a.fit b.fit c.fit -o out.fit", refusal(1, "a.fit: it has no samples")),
+    (
+      "c.fit a.fit b.fit -o out.fit",
+      refusal(1, "c.fit: none of its samples has a date, so the watch's clock wasn't set"),
+    ),
+    (
+      "b.fit -o out.fit c.fit --laps watch a.fit",
+      refusal(1, "b.fit: it isn't a FIT file (at byte 0)"),
+    ),
+    ("gone.fit a.fit b.fit c.fit -o out.fit", refusal(2, `"gone.fit": no such file or folder`)),
+    ("a.fit -o out.fit", too_few),
+    ("-o out.fit", too_few),
+  )
+  with_recordings(() => {
+    write_file("a.fit", file_of_type(4))
+    write_file("b.fit", "")
+    write_file("c.fit", file_of_type(4) + undated)
+    expect run_command(command) == expected
+    expect read_file_bytes("out.fit") is none
+  })
+}
+
+test "warnings come in the order named, up to a file that's refused" with scenarios {
+  with_recordings(() => {
+    write_three(unmeasured(0, 9), unmeasured(20, 29), unmeasured(40, 49))
+    write_file("empty.fit", writer.write([]))
+    expect run_command("c.fit a.fit empty.fit b.fit -o out.fit") == CommandResult {
+      exit_code: 1,
+      stderr: """
+        runjoin: warning: c.fit: it has no distances, so it adds only time
+        runjoin: warning: a.fit: it has no distances, so it adds only time
+        runjoin: empty.fit: it has no samples
+
+        """,
+    }
+
+    expect read_file_bytes("out.fit") is none
+  })
+}
+
+test "none of three originals is overwritten" with scenarios {
+  with_recordings(() => {
+    write_file("c.fit", after_restart())
+    name = each("a.fit", "b.fit", "c.fit")
+    original = saved(name)
+    expect run_command("a.fit b.fit c.fit -o ./{name}")
+      == refusal(2, "--out names one of the recordings to join")
+    expect saved(name) == original
   })
 }
