@@ -12,11 +12,12 @@ import ./track { Sample, Track }
 // `overlap` is how many samples were left out, because an earlier piece covers their time.
 pub data Joined { track: Track, details: Details, apps: Apps, overlap: Int }
 
-pub data WouldBeLost {}
+// `file` is the position of the first recording that would be lost, among those that were given.
+pub data WouldBeLost { file: Size }
 
 WouldBeLost is Shown {
   fn text(self) -> LogLine {
-    "one recording falls between two samples of the other, and would be lost: a clock was wrong, or pieces were joined out of order"
+    "it falls between two samples of another recording, and would be lost: a clock was wrong, or pieces were joined out of order"
   }
 }
 
@@ -51,9 +52,15 @@ pub fn of(files: [Recording]) -> Joined {
             and any file in files { not has_sample_during(run, file) })))
   }
 
+  claim if fails WouldBeLost(lost) {
+    pool(files) returns pooled
+      and join.all(pooled.pieces) returns run
+      and files.find_where(file => not has_sample_during(run, file)) == lost.file
+  }
+
   Pool { pieces, apps: all_apps } = take pool(files)
   run = join.all(pieces)
-  if files.any(file => is_lost(file, run)) { fail WouldBeLost {} }
+  if files.find_where(file => is_lost(file, run)) is some(file) { fail WouldBeLost { file } }
 
   var found = Details {}
   for at in ranking(files) { found = found.filled_from(files[at].details) }

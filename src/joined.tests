@@ -136,7 +136,7 @@ test "a file in pieces is refused just if the run has no sample from the time of
   expect of([
     outer,
     recording.from_messages([sample_message(100, 0), sample_message(999, 0)]),
-  ]) fails WouldBeLost {}
+  ]) fails WouldBeLost { file: 1 }
   expect of([
     outer,
     recording.from_messages([sample_message(100, 0), sample_message(1001, 0)]),
@@ -148,7 +148,7 @@ test "a recording within the other is refused just if the other has no sample fr
   outer = recording.from_messages([sample_message(0, 0), sample_message(4, 9)])
   inner = recording.from_messages([sample_message(from, 0), sample_message(from + length, 3)])
   if 0 < from and from + length < 4 {
-    expect of([outer, inner]) fails WouldBeLost {}
+    expect of([outer, inner]) fails WouldBeLost { file: 1 }
   } else {
     expect of([outer, inner]) succeeds
   }

@@ -88,7 +88,14 @@ fn run(options: Options) {
     fail Failure { trouble: :bad_argument, message: "--out names one of the recordings to join" }
   }
 
-  whole = joined.of(recordings) catch e { fail Failure { trouble: :bad_recording, message: "{e}" } }
+  whole = joined.of(recordings) catch e {
+    message = match e {
+      joined.WouldBeLost(lost) => "{options.files()[lost.file].text()}: {lost}"
+      else => "{e}"
+    }
+
+    fail Failure { trouble: :bad_recording, message }
+  }
 
   file = whole.to_file(options.laps) catch e {
     fail Failure { trouble: :bad_recording, message: "{e}" }

@@ -186,10 +186,10 @@ test "a file with no run in it is refused, with the reason" with scenarios {
   })
 }
 
-fn refusal_to_lose_a_recording() -> CommandResult {
+fn refusal_to_lose(name: Str) -> CommandResult {
   refusal(
     1,
-    "one recording falls between two samples of the other, and would be lost: "
+    "{name}: it falls between two samples of another recording, and would be lost: "
       + "a clock was wrong, or pieces were joined out of order",
   )
 }
@@ -209,7 +209,7 @@ test "a middle piece that's joined last isn't lost" with scenarios {
   with_recordings(() => {
     write_file("middle.fit", writer.write([sample_message(500, 0), sample_message(580, 240)]))
     expect run_command("a.fit b.fit -o ab.fit").exit_code == 0
-    expect run_command("ab.fit middle.fit -o out.fit") == refusal_to_lose_a_recording()
+    expect run_command("ab.fit middle.fit -o out.fit") == refusal_to_lose("middle.fit")
     expect read_file_bytes("out.fit") is none
   })
 }
@@ -726,5 +726,21 @@ test "none of three originals is overwritten" with scenarios {
     expect run_command("a.fit b.fit c.fit -o ./{name}")
       == refusal(2, "--out names one of the recordings to join")
     expect saved(name) == original
+  })
+}
+
+test "a file that would be lost is named, wherever it's given" with scenarios {
+  with_recordings(() => {
+    write_three(first_hour_with_rest(600), second_hour(), running(1320, 1680))
+    expect run_command("{each(six_orders)} -o out.fit") == refusal_to_lose("c.fit")
+    expect read_file_bytes("out.fit") is none
+  })
+}
+
+test "of two files that would be lost, the first that's given is named" with scenarios {
+  with_recordings(() => {
+    write_three(first_hour_with_rest(600), running(1210, 1220), running(1320, 1680))
+    expect run_command("a.fit b.fit c.fit -o out.fit") == refusal_to_lose("b.fit")
+    expect run_command("c.fit a.fit b.fit -o out.fit") == refusal_to_lose("c.fit")
   })
 }
