@@ -1,7 +1,8 @@
 #!/usr/bin/env python3
-"""Joins awkward pairs of recordings with $PROGRAM, and compares the file and the printed tables
-with a slow model of NOTES.md. They have pauses, silences, dips, false and missing readings, ties,
-every overlap, and laps and heights that are as awkward. Each is joined with both kinds of lap."""
+"""Joins awkward sets of two to five recordings with $PROGRAM, and compares the file and the printed
+tables with a slow model of NOTES.md. They have pauses, silences, dips, false and missing readings,
+ties, every overlap, and laps and heights that are as awkward. Each set is joined with both kinds of
+lap, and again in another order."""
 import os
 import random
 import subprocess
@@ -139,13 +140,21 @@ def join(earlier, later):
 
 
 def filled(run, later):
-    known = readings(later.samples)
-    so_far = max((each.distance for each in readings(run.samples)), default=0)
-    times = [each.time for each in run.samples if known and known[0].time <= each.time <= known[-1].time]
+    known, reached = readings(later.samples), (readings(run.samples) or [Sample(0, 0, None)])[-1]
+    times = [
+        each.time for each in run.samples
+        if known and known[0].time <= each.time <= known[-1].time and each.time > reached.time]
+    if not times:
+        return run
+    origin = odometer_at(later, reached.time if reached.time >= known[0].time else times[0])
     return run._replace(samples=[
-        each._replace(distance=so_far + odometer_at(later, each.time) - odometer_at(later, times[0]))
+        each._replace(distance=reached.distance + odometer_at(later, each.time) - origin)
         if each.time in times else each
         for each in run.samples])
+
+
+def pieces_of(files):
+    return [piece for file in files for piece in file.pieces]
 
 
 def in_joining_order(pieces):
@@ -172,7 +181,7 @@ def piece_of(mark, file):
 
 def lap_ends(run, files):
     start, end, used = run.samples[0].time, run.samples[-1].time, {}
-    order = in_joining_order(files[0].pieces + files[1].pieces)
+    order = in_joining_order(pieces_of(files))
     for file in files:
         for mark in file.marks:
             piece = piece_of(mark, file)
@@ -312,31 +321,53 @@ def printed_lines(run, splits, laps, total, unused):
     return lines
 
 
-for seed in range(int(os.environ.get("PAIRS", 700))):
-    print("seed", seed)
+def run_program(names, options):
+    Path("out.fit").unlink(missing_ok=True)
+    return subprocess.run([os.environ["PROGRAM"], *names, "-o", "out.fit", *options], capture_output=True, text=True)
+
+
+def try_files(seed, count):
+    print("seed", seed, "with", count, "files")
     rng = random.Random(seed)
     extra_rng = random.Random(-1 - seed)
-    files = [record(rng, extra_rng, "a.fit", 1), record(rng, extra_rng, "b.fit", 2)]
-    pair = [each.pieces for each in files]
-    run = join_all(pair[0] + pair[1])
+    names = [f"{letter}.fit" for letter in "abcde"[:count]]
+    files = [record(rng, extra_rng, name, number) for number, name in enumerate(names, 1)]
+    pieces = pieces_of(files)
+    run = join_all(pieces)
     ends = lap_ends(run, files)
     splits, laps, total = splits_laps_and_total(run, ends)
-    unused = sum(len(each.samples) for each in pair[0] + pair[1]) - len(run.samples)
+    unused = sum(len(each.samples) for each in pieces) - len(run.samples)
+    lost = [name for name, file in zip(names, files) if not has_sample_during(run, file.pieces)]
+    has_tie = len({(each.samples[0].time, each.samples[-1].time) for each in pieces}) < len(pieces)
 
     for options in [], ["--laps", "watch"]:
-        result = subprocess.run(
-            [os.environ["PROGRAM"], "a.fit", "b.fit", "-o", "out.fit", *options], capture_output=True, text=True)
+        result = run_program(names, options)
 
-        assert result.stderr.count("restart") == sum(len(pieces) > 1 for pieces in pair), result.stderr
-        assert [line.split(": ")[2] for line in result.stderr.splitlines() if "lap" in line] == [
-            name for name, file in zip(["a.fit", "b.fit"], files)
+        def warned_of(word):
+            return [line.split(": ")[2] for line in result.stderr.splitlines() if word in line]
+
+        assert warned_of("restart") == [name for name, file in zip(names, files) if len(file.pieces) > 1], result.stderr
+        assert warned_of("lap") == [
+            name for name, file in zip(names, files)
             if options and not all(piece_of(mark, file) for mark in file.marks)], result.stderr
-        if not all(has_sample_during(run, each) for each in pair):
-            assert result.returncode == 1 and "would be lost" in result.stderr, result
+        if lost:
+            refusal = result.stderr.splitlines()[-1]
+            assert result.returncode == 1 and not Path("out.fit").exists(), result
+            assert refusal.startswith(f"runjoin: {lost[0]}: ") and "would be lost" in refusal, result
             continue
 
         assert result.returncode == 0, result.stderr
+        saved = Path("out.fit").read_bytes()
         written = (laps, ends) if options else (splits, [Mark(None, None, None)] * len(splits))
-        check_file(Path("out.fit").read_bytes(), run, *written, total)
+        check_file(saved, run, *written, total)
         printed = [" ".join(line.split()) for line in result.stdout.splitlines()]
         assert printed == printed_lines(run, splits, laps if options else None, total, unused), result.stdout
+
+        if not has_tie:
+            reordered = run_program(rng.sample(names[1:], count - 1) + names[:1], options)
+            assert reordered.stdout == result.stdout and Path("out.fit").read_bytes() == saved, reordered
+
+
+for seed in range(int(os.environ.get("SEEDS", 700))):
+    try_files(seed, 2)
+    try_files(seed, 3 + seed % 3)

@@ -38,8 +38,8 @@ def record(name, piece, order, is_saved):
     Path(name).write_bytes(watch.saved() if is_saved else watch.interrupted())
 
 
-def join(first, second, out, *options):
-    result = subprocess.run([os.environ["PROGRAM"], first, second, "-o", out, *options], capture_output=True)
+def join(names, out, *options):
+    result = subprocess.run([os.environ["PROGRAM"], *names, "-o", out, *options], capture_output=True)
     assert result.returncode == 0, result.stderr
 
 
@@ -78,14 +78,17 @@ def check(name, run, pieces):
 
 
 def try_pieces(rng, run, pieces):
-    """Joins the pieces one after another, so any third is joined to the program's own output."""
+    """Joins the pieces all at once, and then in stages, where any third is joined to the program's own output."""
     names = [f"piece{i}.fit" for i in range(len(pieces))]
     for name, piece in zip(names, pieces):
         record(name, run[piece.start:piece.stop], rng.choice("<>"), rng.random() < 0.5)
 
+    join(rng.sample(names, len(names)), "at-once.fit")
+    check("at-once.fit", run, pieces)
+
     so_far = names[0]
     for name in names[1:]:
-        join(*rng.sample([so_far, name], 2), f"up-to-{name}")
+        join(rng.sample([so_far, name], 2), f"up-to-{name}")
         so_far = f"up-to-{name}"
     check(so_far, run, pieces)
 
@@ -112,8 +115,15 @@ print("as many restarts as fit in 49 days")
 run = [Moment(START + 310 * (i // 10) + i % 10, 300 * i, None, 0) for i in range(138_000)]
 record("first.fit", run[:69_000], "<", True)
 record("second.fit", run[69_000:], "<", True)
-join("first.fit", "second.fit", "restarts.fit")
+join(["first.fit", "second.fit"], "restarts.fit")
 check("restarts.fit", run, [range(at, at + 10) for at in range(0, len(run), 10)])
+
+print("each of those pieces in a file of its own")
+names = [f"{at}.fit" for at in range(0, len(run), 10)]
+for at, name in zip(range(0, len(run), 10), names):
+    record(name, run[at:at + 10], "<", True)
+join(rng.sample(names, len(names)), "many.fit")
+assert Path("many.fit").read_bytes() == Path("restarts.fit").read_bytes()
 
 print("all of those pieces within one recording that has no distances")
 record("pieces.fit", run, "<", True)
@@ -122,7 +132,7 @@ watch = fit.Watch()
 for time in sorted({*times, *(moment.time for moment in run[9::10])}):
     watch.add(fit.SAMPLE, time, [(fit.HEART_RATE, fit.UINT8, 140)])
 Path("unmeasured.fit").write_bytes(watch.saved())
-join("unmeasured.fit", "pieces.fit", "filled.fit")
+join(["unmeasured.fit", "pieces.fit"], "filled.fit")
 [session] = [values for kind, values in fit.read(Path("filled.fit").read_bytes()) if kind == fit.SESSION]
 assert session[9] == 9 * 300 * 13_800 and session[8] == (run[-1].time - times[0]) * 1000, session
 
@@ -135,7 +145,7 @@ for name, start, height in ("low.fit", START, 0), ("high.fit", START + 30_000, 1
     for i in reversed(range(40_001)):
         watch.add(fit.LAP, start + i, [(24, fit.ENUM, 0)])
     Path(name).write_bytes(watch.saved())
-join("low.fit", "high.fit", "laps.fit", "--laps", "watch")
+join(["low.fit", "high.fit"], "laps.fit", "--laps", "watch")
 messages = fit.read(Path("laps.fit").read_bytes())
 laps, [session] = ([values for each, values in messages if each == kind] for kind in (fit.LAP, fit.SESSION))
 assert [(lap[fit.TIME], lap[9], lap[13]) for lap in laps] == [(START + i, 300, 3000) for i in range(1, 70_001)]
