@@ -10,13 +10,17 @@ import ./track {
 }
 
 // Pieces are joined from the lowest rank up. Of two that start together, the longer is the earlier.
-pub fn rank(piece: Track) -> (Int, Int) { (piece.start(), -piece.end()) }
+pub fn rank(piece: Track) -> (Int, Int) {
+  claim result.0 == piece.start() and result.1 == -piece.end()
+
+  (piece.start(), -piece.end())
+}
 
 // Joins the pieces in order of start. Of two with just the same time, the first given is kept.
 pub fn all(take pieces: List<Track>) -> Track fails TooFar {
   require pieces.size > 0
 
-  spec in_order = (old pieces).sorted_by(piece => (piece.start(), -piece.end()))
+  spec in_order = (old pieces).sorted_by(rank)
   claim if succeeds { one_by_one(in_order) == result } else { one_by_one(in_order) is none }
   claim if succeeds and every piece in old pieces { has_no_silence(piece) } {
     has_no_silence(result)

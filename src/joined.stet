@@ -62,20 +62,57 @@ pub fn of(files: [Recording]) -> Joined {
   run = join.all(pieces)
   if files.find_where(file => is_lost(file, run)) is some(file) { fail WouldBeLost { file } }
 
-  var found = Details {}
-  for at in ranking(files) { found = found.filled_from(files[at].details) }
-
   Joined {
     overlap: files.sum(sample_count) - run.samples.size,
     track: run,
-    details: found,
+    details: details_of(files),
     apps: all_apps,
   }
 }
 
 // Returns the files' positions, from the earliest on. They rank as their first pieces do.
 fn ranking(files: [Recording]) -> List<Int> {
+  claim result.size == files.size and every at in result { 0 <= at < files.size }
+  claim every at in 0..files.size { result.has(at) }
+  claim every j in 0..result.size {
+    every i in 0..j {
+      is_earlier(files[result[i]].pieces[0], files[result[j]].pieces[0], result[i] < result[j])
+    }
+  }
+
   List.filled_by(files.size, at => at).sorted_by(at => join.rank(files[at].pieces[0]))
+}
+
+fn details_of(files: [Recording]) -> Details {
+  claim has_details_of(result, files)
+
+  ranked = ranking(files)
+  var found = Details {}
+  for done, at in ranked {
+    invariant is_first_of(found.file_id, ranked[..done], files, file => file.details.file_id)
+    invariant is_first_of(found.sport, ranked[..done], files, file => file.details.sport)
+    invariant is_first_of(found.utc_offset, ranked[..done], files, file => file.details.utc_offset)
+
+    found = found.filled_from(files[at].details)
+  }
+
+  found
+}
+
+spec fn is_first_of<T: Exact>(
+  found: T?,
+  order: [Int],
+  files: [Recording],
+  detail: fn(Recording) -> T?,
+) -> Bool {
+  if not every at in order { 0 <= at < files.size } { return false }
+  if found is none {
+    return every at in order { detail(files[at]) is none }
+  }
+
+  any i, at in order {
+    identical(detail(files[at]), found) and every j in 0..i { detail(files[order[j]]) is none }
+  }
 }
 
 fn sample_count(file: Recording) -> Int { file.pieces.sum(piece => piece.samples.size) }
