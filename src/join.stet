@@ -59,6 +59,24 @@ pub fn all(take pieces: List<Track>) -> Track fails TooFar {
   run
 }
 
+// Unless pieces tie, the order in which they're given doesn't change the run.
+pub proof fn order_is_ignored(a: List<Track>, b: List<Track>) {
+  require a.size > 0, is_permutation(a, b), has_no_ties(a)
+  claim if all(a) returns one and all(b) returns other { one == other }
+
+  (first, second) = (a.sorted_by(rank), b.sorted_by(rank))
+  prove has_no_ties(first)
+  permutation_sorted(second, first, (x, y) => rank(x) < rank(y))
+}
+
+pub spec fn has_no_ties(pieces: [Track]) -> Bool {
+  every j in 0..pieces.size {
+    every i in 0..j {
+      pieces[i].start() != pieces[j].start() or pieces[i].end() != pieces[j].end()
+    }
+  }
+}
+
 // Each piece is joined to the run so far, so what's claimed of `fill_in` and `join` holds at each
 // step.
 spec fn one_by_one(pieces: [Track]) -> Track? {

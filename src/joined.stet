@@ -99,6 +99,12 @@ fn details_of(files: [Recording]) -> Details {
   found
 }
 
+// Unless two files' first pieces tie, the order in which the files are given changes no detail.
+pub proof fn details_ignore_order(a: [Recording], b: [Recording]) {
+  require is_permutation(a, b), join.has_no_ties(a.map(file => file.pieces[0]))
+  claim details_of(a) == details_of(b)
+}
+
 spec fn is_first_of<T: Exact>(
   found: T?,
   order: [Int],
@@ -136,6 +142,12 @@ fn pool(files: [Recording]) -> Pool fails apps.TooManyApps {
       and every i, piece in result.pieces { is_renumbered(piece, given[i]) }
   }
 
+  spec earliest = ranking(files)[0]
+  spec skipped = files[..earliest].flat_map(file => file.pieces).size
+  claim if succeeds {
+    every i, piece in files[earliest].pieces { result.pieces[skipped + i] == piece }
+  }
+
   claim if succeeds {
     every piece in result.pieces { has_no_silence(piece) }
   }
@@ -144,9 +156,24 @@ fn pool(files: [Recording]) -> Pool fails apps.TooManyApps {
   var all_apps = files[order[0]].apps, new_numbers = Map<Int, Map<u8, u8>>()
   for at in order[1..] { new_numbers[at] = all_apps.merge(files[at].apps) }
 
+  prove every i in 1..order.size { order[i] != earliest }
+  prove not new_numbers.has(earliest)
+
   var pieces = List<Track>()
   for at, file in files {
-    for piece in file.pieces {
+    invariant pieces.size == files[..at].flat_map(each => each.pieces).size
+    invariant if at > earliest {
+      skipped + files[earliest].pieces.size <= pieces.size
+        and every i, piece in files[earliest].pieces { pieces[skipped + i] == piece }
+    }
+
+    spec before = pieces
+    for done, piece in file.pieces {
+      invariant pieces.size == before.size + done and pieces[..before.size] == before
+      invariant if at == earliest {
+        every i in 0..done { pieces[skipped + i] == file.pieces[i] }
+      }
+
       pieces.push(
         if new_numbers.get(at) is some(numbers) { renumbered(piece, numbers) } else { piece }
       )

@@ -57,7 +57,8 @@ fn run(options: Options) {
 
   // What's saved and printed is the join of all the recordings that were named, in that order.
   claim before joined.of(given) {
-    given.size == options.files().size and every i, named in options.files() {
+    names = [options.first, options.second] + options.more
+    given.size == names.size and every i, named in names {
       any load(file, _) returned found { identical(file, named) and identical(found, given[i]) }
     }
   }
