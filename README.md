@@ -1,10 +1,10 @@
 # runjoin
 
-Your watch restarted in the middle of a run and left two FIT files. `runjoin` makes them one, with
-the distance carried across the break and the break itself marked as a pause. It also prints your
-kilometer splits and pauses.
+Your watch restarted in the middle of a run and left two or more FIT files. `runjoin` makes them
+one, with the distance carried across each break and the break itself marked as a pause. It also
+prints your kilometer splits and pauses.
 
-Build it with `stet build -o tmp/runjoin`, and name the two recordings in either order:
+Build it with `stet build -o tmp/runjoin`, and name the recordings in any order:
 
     $ tmp/runjoin examples/before.fit examples/after.fit -o tmp/joined.fit
     runjoin: warning: examples/before.fit: it was cut off, so it has no checksum to verify it by
@@ -22,9 +22,18 @@ Build it with `stet build -o tmp/runjoin`, and name the two recordings in either
     2027-01-03 08:07:00  1.357    0:45  timer stopped
     2027-01-03 08:14:45  2.709    2:14  not recorded
 
-A `-` means that nothing was measured. If the watch restarted twice, join the first two recordings,
-and then join the result to the third. A join that would lose a whole file, because it falls between
-two samples of the other, is refused.
+A `-` means that nothing was measured. If the watch restarted more than once, name all the files:
+
+    $ tmp/runjoin a.fit b.fit c.fit -o tmp/joined.fit
+    ...
+    Total  32.400  3:00:00     5:33    5:00         150
+
+    Paused at (UTC)          Km  Length  Cause
+    2027-01-05 09:00:00  10.800    2:00  not recorded
+    2027-01-05 10:02:00  21.600    3:00  not recorded
+
+A join that would lose a whole file, because it falls between two samples of another, is refused.
+The message names that file, so that you can leave it out.
 
 If the timer ran for over five minutes without a sample, the watch froze or its clock was wrong.
 That's taken as a restart, with a warning, and the pieces are joined like separate recordings.
@@ -39,8 +48,7 @@ in their place, and they're printed between the splits and the pauses, like this
     4       9.000    50:00     5:33    0:00         150    0   120
     Total  21.600  2:00:00     5:33    2:00         150  144   144
 
-The lap that a restart interrupted goes on across the gap. If you join in stages, give
-`--laps watch` each time, or the first join's kilometers will be taken for your laps.
+The lap that a restart interrupted goes on across the gap.
 
 Every lap of either kind, and the whole run, has an average speed, an ascent and a descent. `Up` and
 `Down` are in meters. A change of height counts once it reaches 3 m, and never in a pause or across
@@ -62,6 +70,8 @@ read, and 3 if the output can't be written.
 - A recording that takes distances from the other starts them at the distance so far. So if it has
   no sample at the other's first or last reading, up to one wait between its samples goes uncounted
   at that end.
+- If it takes them from several that overlap each other, each carries on from the last distance that
+  was taken. What one measured before that isn't counted, even if no other had a reading there.
 - A later odometer counts only from its first reading. If that's 360 m, those are left out.
 - There's no speed limit. A reading is only left out as false if the next is over 100 m lower, and
   no lower than the one before. A packed distance always counts forward, so a small dip in one adds
@@ -73,9 +83,11 @@ read, and 3 if the output can't be written.
   hide it. And if a piece begins with packed ones and has a plain one later, the step to that one
   can be out by a multiple of 256 m.
 - Apart from samples that are out of order and silences of over five minutes, a clock is believed.
-- Distance that was covered in such a silence is left out, unless the other file recorded it.
+- Distance that was covered in such a silence is left out, unless another file recorded it.
 - A joined file is one recording if it's joined again. It doesn't show where an overlap changed from
   one recording to another, so a step between their altimeters there then counts as climb.
+  Its gaps are then listed as "timer stopped", and its laps are taken for yours, even if they're
+  kilometers.
 - A speed of 65.535 m/s or more, or an ascent or descent of 65,535 m or more, is missing, since FIT
   can't hold it. Such a climb is `-` in the table too, so the laps that are left may not add up to
   the total. There are no calories.
@@ -102,14 +114,15 @@ The proofs cover every input, but they don't rule out a panic.
   the warnings are only tested.
 
 **Joining**
-- The pieces of both files are joined one at a time, in order of start. What follows holds at each
-  join, where the earlier recording is the run so far.
+- The pieces of all the files are joined one at a time, in order of start. What follows holds at
+  each join, where the earlier recording is the run so far.
 - Joining keeps all of the earlier recording's samples, and all of the later one's that come after
   them. It changes none of their times, heart rates or other fields of the watch's own, and a
   missing heart rate stays missing. That apps' fields are kept is only tested.
 - The earlier distances change only if the piece that the run ends with had none. Then just the
-  samples from the later one's first reading to its last get one: the distance so far, plus what
-  the later odometer counted since the first of them.
+  samples from the later one's first reading to its last get one, if they're after the run's last
+  reading. It's the distance so far, plus what the later odometer counted since that reading, or
+  since the first of those samples if it wasn't measuring yet.
 - The joined distance never falls, and is the same on both sides of a gap. After a gap or an
   overlap, it's the earlier recording's last distance plus what the later odometer counted since.
   Whatever that odometer showed at its first reading isn't counted.
@@ -121,8 +134,13 @@ The proofs cover every input, but they don't rule out a panic.
 - The finished run never has over five minutes of moving time between one sample and the next.
 - It has at least one sample from the time of each file. The rest of an overlap is left out even
   where the earlier recording has no samples for it, and the count of unused samples is exact.
-- The watch, sport and time zone are those of the file with the first piece, or the other's where
-  that has none. Finding and writing them is only tested.
+- A join that's refused for losing a file picks out the first such file that was given. Putting its
+  name in the message is only tested.
+- The watch, sport and time zone are each those of the earliest file that has one, where files rank
+  as their first pieces do. Finding and writing them is only tested.
+- Unless pieces tie, joining the same pieces in another order gives the same run, and naming the
+  files in another order gives the same watch, sport and time zone. That the saved file and the
+  tables then come out the same, with their apps' numbers, is only tested.
 
 **Splits**
 - The splits run from the first sample to the last, each beginning where the one before it ends and
@@ -162,7 +180,7 @@ The proofs cover every input, but they don't rule out a panic.
 - The command changes files only by a single save, to the file that `--out` names, and only after
   its check against overwriting an original has passed. That the check recognizes an original is
   only tested, through links too.
-- The file and the tables are made from the join of the two recordings that were loaded, with the
+- The file and the tables are made from the join of all the recordings that were named, with the
   kind of lap that was asked for, and the command doesn't succeed without saving the file.
 
 ## What's checked on every run
@@ -177,11 +195,12 @@ Besides what's named above:
 - Encoding the file, so that the check passes, and its checksums, laps and totals.
 - Reading a file that was cut off, unpacking packed distances, and dropping running totals.
 - That the fewest samples are left out when the clock jumps, and which ones if there's a choice.
+- That files are read and warned of in the order named, up to the first that's refused.
 - That a crash or a failing disk never leaves part of a file.
 
 Two scripts check whole joins with a separate FIT reader in Python. One has runs of up to 48 hours,
-one of 13,800 pieces and one of 70,000 laps. The other compares the file and the tables with a slow
-model of NOTES.md, on 700 awkward pairs, with each kind of lap.
+one of 13,800 files and one of 70,000 laps. The other compares the file and the tables with a slow
+model of NOTES.md, on 700 awkward pairs and 700 sets of three to five files, with each kind of lap.
 
 Every test file is made up. No file from a real watch has been tried, and the output hasn't been
 given to Garmin's own tools.
