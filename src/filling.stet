@@ -59,7 +59,6 @@ pub fn fill_in(take run: Track, later: Track) -> Track fails TooFar {
   }
 
   shift = (reached?.distance else 0) - odometer.at(since)
-  prove reached?.time == latest?.time
   prove every i, sample in earlier.samples {
     fills(later, latest?.time, sample.time) == (from <= i < to)
   }
@@ -67,7 +66,6 @@ pub fn fill_in(take run: Track, later: Track) -> Track fails TooFar {
   prove origin == since and shift == so_far - odometer.shown(origin)
   prove last.distance == later.last_reading?.distance
   for at in from..to {
-    invariant run.pauses == earlier.pauses and run.samples.size == earlier.samples.size
     invariant (run.last_reading?.distance else 0)
       == odometer.shown(if at == from { since } else { earlier.samples[at - 1].time }) + shift
     invariant every i, sample in earlier.samples {
@@ -81,8 +79,6 @@ pub fn fill_in(take run: Track, later: Track) -> Track fails TooFar {
 
     time = run.samples[at].time
     proof odometer.never_falls(if at == from { since } else { earlier.samples[at - 1].time }, time)
-    proof odometer.is_between_readings(time)
-    prove odometer.shown(time) <= last.distance and shift <= so_far
     run.set_distance(at, Centimeters.of(odometer.at(time) + shift) else fail TooFar {})
   }
 

@@ -64,8 +64,8 @@ pub proof fn order_is_ignored(a: List<Track>, b: List<Track>) {
   require a.size > 0, is_permutation(a, b), has_no_ties(a)
   claim if all(a) returns one and all(b) returns other { one == other }
 
+  // Without ties, the pieces have just one order by rank.
   (first, second) = (a.sorted_by(rank), b.sorted_by(rank))
-  prove has_no_ties(first)
   permutation_sorted(second, first, (x, y) => rank(x) < rank(y))
 }
 

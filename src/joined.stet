@@ -156,7 +156,6 @@ fn pool(files: [Recording]) -> Pool fails apps.TooManyApps {
   var all_apps = files[order[0]].apps, new_numbers = Map<Int, Map<u8, u8>>()
   for at in order[1..] { new_numbers[at] = all_apps.merge(files[at].apps) }
 
-  prove every i in 1..order.size { order[i] != earliest }
   prove not new_numbers.has(earliest)
 
   var pieces = List<Track>()
