@@ -93,95 +93,93 @@ read, and 3 if the output can't be written.
   the total. There are no calories.
 
 ## What's proved
-The proofs cover every input, but they don't rule out a panic.
+The proofs cover every input, but they don't rule out a panic. They start from a file's decoded
+messages and stop at the numbers. Decoding a file and accepting a sound one are only tested. So is
+putting the numbers in the joined file, the tables and the warnings.
 
-**Reading**
-- The rule that shortens a time does so exactly when a reader at the previous time would get the
-  same time back. In a message with no time field, the reader takes a short time for the first with
-  those bits from the latest time on.
-- Each sample has the time and heart rate of a message in its file, where a heart rate of zero or
-  over 254 is missing. It has that message's distance too, unless some distance is counted as held
-  or as too high.
-- The step that cuts a file into pieces does so at every silence of over five minutes of running
-  timer, and nowhere else. Each piece has the file's pauses for its time.
-- The step that leaves out false readings takes the distance from just those samples, and changes
-  nothing else. It takes none from an odometer that never fell.
-- The step that holds a dipping distance keeps it at its highest so far, and changes nothing else.
+A *reading* is a sample's distance. A *piece* is a whole file, or the part of one between restarts.
+A *mark* is where one of the watch's laps ended.
+
+**Reading a file**
+- Each sample has the time and heart rate that the watch wrote, where a heart rate of zero or over
+  254 is missing. It has the watch's distance too, unless some distance in the file had to be
+  mended.
 - Every sample that's left out is counted. Unless the clock went back, every sample with a date is
   kept, in its order.
-- These start from decoded messages, in a file that's accepted. Decoding, accepting a sound file,
-  keeping a sample's other fields, mending each piece's distances by those steps in that order, and
-  the warnings are only tested.
+- A short time is read as the first time that fits it, from the latest time on. The rule for writing
+  shortens a time just when it would be read back the same.
+- A file is cut into pieces wherever the timer ran for over five minutes without a sample, and
+  nowhere else. Each piece keeps the pauses that were found in its time. Finding them from the
+  timer's events, and mending their dates, is only tested.
+- Leaving out false readings removes just those, and none from an odometer that never fell. Holding
+  a distance that dips keeps it at its highest so far. Neither step changes anything else. That each
+  piece goes through both, in that order, is only tested.
 
 **Joining**
-- The pieces of all the files are joined one at a time, in order of start. What follows holds at
-  each join, where the earlier recording is the run so far.
-- Joining keeps all of the earlier recording's samples, and all of the later one's that come after
-  them. It changes none of their times, heart rates or other fields of the watch's own, and a
-  missing heart rate stays missing. That apps' fields are kept is only tested.
-- The earlier distances change only if the piece that the run ends with had none. Then just the
-  samples from the later one's first reading to its last get one, if they're after the run's last
-  reading. It's the distance so far, plus what the later odometer counted since that reading, or
-  since the first of those samples if it wasn't measuring yet.
-- The joined distance never falls, and is the same on both sides of a gap. After a gap or an
-  overlap, it's the earlier recording's last distance plus what the later odometer counted since.
-  Whatever that odometer showed at its first reading isn't counted.
-- Between its readings, the later odometer goes by its own moving time, or by the clock if there's
-  none. That these rules lose no stretch of a true run, and count none twice, is only tested.
-- A gap is a pause, from the last sample before it to the first one after it. Every other second is
-  paused just if it was in the recording that supplies it, so no pause is lost or made up. Finding
-  the timer pauses in a recording, and mending their dates, is only tested.
-- The finished run never has over five minutes of moving time between one sample and the next.
-- It has at least one sample from the time of each file. The rest of an overlap is left out even
-  where the earlier recording has no samples for it, and the count of unused samples is exact.
-- A join that's refused for losing a file picks out the first such file that was given. Putting its
-  name in the message is only tested.
-- The watch, sport and time zone are each those of the earliest file that has one, where files rank
-  as their first pieces do. Finding and writing them is only tested.
-- Unless pieces tie, joining the same pieces in another order gives the same run, and naming the
-  files in another order gives the same watch, sport and time zone. That the saved file and the
-  tables then come out the same, with their apps' numbers, is only tested.
+
+The pieces of all the files are joined one at a time, in order of start. At each join, the earlier
+recording is the run so far, and the later one is the next piece.
+- All of the earlier recording's samples are kept, and all of the later one's that come after them.
+  The rest of an overlap is left out, even where the earlier recording has no samples for it.
+- A join changes no sample's time, heart rate or other field of the watch's own, apart from its
+  distance. A missing heart rate stays missing.
+- The distance never falls, and is the same on both sides of a gap. After a gap or an overlap, it's
+  the earlier recording's last distance plus what the later odometer counted since. Whatever that
+  odometer showed at its first reading isn't counted.
+- The earlier recording's distances stay as they are, unless it ends with a piece that had none.
+  Then its samples after its last reading are filled in, wherever the later odometer was measuring.
+  They carry on from the distance so far.
+- Between two readings, an odometer goes evenly by its own moving time, or by the clock if there's
+  none.
+- A gap is a pause, from the last sample before it to the first one after it. Any other second is
+  paused just if it was in the recording that supplies it.
+
+And of the finished run:
+- It never has over five minutes of moving time between one sample and the next.
+- It has a sample from the time of each file, or else the join is refused for the first file given
+  that has none. Working out when a file starts and ends is only tested.
+- The watch, sport and time zone each come from the earliest file that has one. Finding them in a
+  file is only tested.
+- Unless two pieces both start and end together, the order of the pieces doesn't change the run, and
+  the order of the files doesn't change the watch, sport or time zone. That the saved file and the
+  tables then come out the same is only tested.
 
 **Splits**
-- The splits run from the first sample to the last, each beginning where the one before it ends and
-  ending at the odometer's next whole kilometer, or at the finish. So all are a kilometer long but
-  the last, and the first if the odometer didn't start on a whole kilometer.
+- The splits run from the first sample to the last, with nothing between them. Each ends at the
+  odometer's next whole kilometer, or at the finish. So all are a kilometer long but the last, and
+  the first if the odometer didn't start on a whole kilometer.
 - A kilometer ends within half a second of an even pace between the readings on either side of it.
 - A split's paused time is the part of the pauses that falls within it, and the rest is moving. No
   time or distance is negative, and the distances and both kinds of time add up to the run's.
-- A split's heart rate, and the run's, is the rounded mean of the readings that exist among its
-  samples, without those inside a pause. There's none if there are no such readings.
-- These stop at the numbers. Putting them in the laps and the tables is only tested.
+- A split's heart rate, and the run's, is the rounded mean of its samples' heart rates, without
+  those that are missing or inside a pause. If that leaves none, it's missing.
 
 **Laps, speed and climb**
-- The step that places a mark gives it to the latest piece that has started, no later than that
-  piece's last sample, and leaves it out just if it has no time or no such piece. Reading a lap's
-  time, trigger and intensity, taking that step for each lap, and the warning are only tested.
+- A mark goes to the latest piece of its file that has started, no later than that piece's last
+  sample. It's left out just if it has no time or no such piece. Reading the marks from a file, and
+  placing every one of them, is only tested.
 - Each join keeps the earlier recording's marks, and just those of the later one that come after
   the earlier one's last sample.
-- The watch's laps end at the marks that are kept, other than at the run's first second or at a
-  "session end" before its last. Each has the trigger and intensity of the first such mark in its
-  second, and the last has "session end" if there's none. The distance there is the joined
-  odometer's.
+- The watch's laps end at the marks that are kept, at the joined odometer's distance. But none ends
+  at the run's first second, or at a "session end" before the finish.
+- Each of those laps has the trigger and intensity of the mark that ends it, or of the first if
+  several do. If no mark ends the last lap, its trigger is "session end".
 - Laps of either kind run from the first sample to the last, with times and heart rates by the
-  splits' rules. Their distances, times, ascents and descents add up to the run's.
+  splits' rules. Their distances, times, ascents and descents add up to the run's, and the run's
+  totals are the same with either kind.
 - A speed is the distance over the moving time, rounded down, and there's none without moving time.
-- The climb follows the 3 m rule over just the heights that aren't inside a pause, and starts from a
-  new reference after each pause or change of piece. The ascent is never more than the heights rose
-  while the timer ran within one piece, and likewise the descent. Reading a sample's height is only
-  tested.
-- A lap's climb is the run's at its end less that at its start, each rounded down, and it has none
-  just if it has no heights.
-- The run's totals are the same with either kind of lap.
-- These stop at the numbers too. Writing and printing them, leaving out those that FIT can't hold,
-  and that the samples, splits and pauses come out the same with either kind, are only tested.
+- Climb follows the 3 m rule. It skips heights inside a pause, and starts afresh after each pause or
+  change of piece. So the ascent is never more than the heights rose while the timer ran within one
+  piece, and likewise the descent. Reading a sample's height is only tested.
+- A lap's climb is the run's at its end less that at its start, each rounded down. It's missing just
+  if the lap has no heights that count.
 
 **Saving**
 - The command changes files only by a single save, to the file that `--out` names, and only after
-  its check against overwriting an original has passed. That the check recognizes an original is
-  only tested, through links too.
+  its check against overwriting an original has passed. An original is a file that's named to be
+  joined. That the check recognizes one is only tested, through links too.
 - The file and the tables are made from the join of all the recordings that were named, with the
-  kind of lap that was asked for, and the command doesn't succeed without saving the file.
+  kind of lap that was asked for. The command doesn't succeed without saving the file.
 
 ## What's checked on every run
 Before it's saved, the joined file is decoded again, and must give the same samples and the same
@@ -192,7 +190,13 @@ those.
 
 ## What's only tested
 Besides what's named above:
-- Encoding the file, so that the check passes, and its checksums, laps and totals.
+- That the rules for joining lose no stretch of a true run and count none twice, within the limits
+  above.
+- The count of unused samples in the overlap note.
+- Keeping a sample's other fields as it's read, and keeping apps' fields through a join.
+- That the samples, splits and pauses are the same with either kind of lap.
+- Encoding the file, so that the check passes, and its checksums, laps and totals. That includes
+  leaving out the figures that FIT can't hold.
 - Reading a file that was cut off, unpacking packed distances, and dropping running totals.
 - That the fewest samples are left out when the clock jumps, and which ones if there's a choice.
 - That files are read and warned of in the order named, up to the first that's refused.
