@@ -76,3 +76,76 @@ README.md or NOTES.md allows each of these, and each was seen. Any of them could
   a restart was saved as the later app's temperature, with no warning about it.
 - **Joining a joined file again can make up climb.** A flat run got 40 m from the step between two
   altimeters.
+
+## 2027-01-07, a second look, at 68fa9b3
+The code is the same as in the review above, so its four bugs still stand.
+
+### What was tried
+All of it was on the built program, with made-up files.
+- 5,207 pairs against the program as it was when it took only two files (09fb6ac). The exit code,
+  joined file and tables were always the same.
+- 3,000 sets of two to six files with mixed byte orders, reused slots, short times, unknown messages
+  and renumbered apps. In the 2,865 that were joined, a separate reader found each kept sample's
+  time, other fields and app values intact. Without ties, another order changed nothing.
+- Blank storage and leftover data within a cut-off file, wrong sizes in a header, timers that are
+  listed apart from the samples, and clocks that go back within a file or between two.
+- Odd forms of `-o`, a failing save, a full or closed standard output, and 40 runs saving to one
+  name at once. The output was always whole, and a private one stayed private.
+- 100 hours with 37 fields a sample took 2.4 seconds and 579 MB. 200,000 samples whose clock ran
+  backward, looped or stood still took under a second.
+
+### Bugs
+Both need an unusual file. As above, times are on 2027-01-05, A runs 08:00:00–08:16:40 and is joined
+with a plain B of 08:33:20–08:50:00, and each has a sample a second and gains 3 m a second from
+zero. Here A has no size or checksum.
+
+**5. Blank storage is read as samples if anything comes after it.** Unlike bug 2, it needn't end at
+any special place.
+- Input: each of A's samples is a time, a distance and a heart rate, in little-endian order. The
+  last lacks its final two bytes. Then come 512 bytes of `ff`, and one `01`.
+- Right: 5.997 km, as it gives without the `01`. NOTES.md reads such a file only up to the first
+  message that runs into blank storage.
+- Seen: 42787.900 km is printed and saved, with exit 0. The warnings say only that it was cut off,
+  and that bytes at its end were left out.
+- It also makes up samples, against rule 1. Let A's samples be whole, with short times in slot 3,
+  and add the same 513 bytes. The joined file has 85 samples at 08:17:03 that the watch never took,
+  and 33:43 moving in place of 33:20.
+- A lost sector does it too. With that A, and its bytes 2,048 to 2,559 set to `00`, the total was
+  41205.483 km, with exit 0. That figure depends on how the file is laid out.
+
+**6. A timer start with no date is ignored, and a whole recording becomes a pause.**
+- Input: before A's first sample come a stop that's dated 07:59:50, and then a start with no date,
+  or one from before the clock was set. A was cut off, so it has no other timer event.
+- Right: 33:20 moving, at 5:33 a kilometer. By NOTES.md a start with no date counts from the sample
+  after it. And if this timer is believed, as one that's listed before the samples, it was started.
+- Seen: all of A is "timer stopped", and its three kilometers take 0:00 each. The total is 16:40
+  moving at 2:47, with exit 0 and no warning about the timer. With a stop after A's last sample as
+  well, it's right.
+
+### For the owner to decide
+README.md or NOTES.md allows each of these, or doesn't say. Each was seen, and none is listed above.
+- **An odometer that's restored after the restart counts the first half twice.** B's first reading
+  is 0, and from its second it carries on from A's 3 km. A 6 km run became 9 km, with no warning.
+- **A crash that leaves a size in the header makes the file unusable.** If that size is out of date,
+  or the checksum's place is still `ff ff`, the file is refused as damaged, though every sample is
+  sound. Should there be a way to read it as cut off?
+- **A clock that's set back makes a run shorter.**
+  - Back by 58 minutes at the restart, two separate hours look like an overlap. 21.6 km became
+    11.2 km, with only the overlap note.
+  - Back by ten minutes within a file, those minutes are lost but their distance stays. One
+    kilometer took 0:00, with a warning about the samples.
+- **An older run's leftover samples can replace today's.** A cut-off A was followed by 2,000 of
+  yesterday's, in the same layout. All 1,001 of its own were left out "where the clock jumped".
+- **One stray date on a file's last sample is believed.** A day ahead, it adds a pause of 23:10:00.
+  Sixty days ahead, the whole join is refused as too long. Each is warned of only as a restart.
+- **One timer event can pause a recording while its distance grows, with no warning.** A stop whose
+  start is missing made 2.7 km take no time. If a file's only timer event is its last stop, and
+  that's dated the day before, the whole file is paused.
+- **A piece with no distances gets no warning of that,** if another piece of its file has some. Its
+  8:20 added only time, and the pace went from 5:33 to 6:57.
+- **One false height is believed.** A single altitude field of 0, which is -500 m, gave a flat run
+  at 100 m an ascent and a descent of 600 m.
+- **A local time of zero is taken for a time zone.** From A, it won over B's UTC+1, and the joined
+  file's local time was on 1989-12-31.
+- **One app can become two.** If B describes one more field for it than A does, the joined file
+  declares its id twice, and its values change app number at the gap.
