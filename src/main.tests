@@ -744,3 +744,16 @@ test "of two files that would be lost, the first that's given is named" with sce
     expect run_command("c.fit a.fit b.fit -o out.fit") == refusal_to_lose("c.fit")
   })
 }
+
+fn refusal_to_replace(name: Str) -> CommandResult {
+  refusal(2, "{name} is already a file: name another output, or give --replace to replace it")
+}
+
+test "a recording that's named as the output by a slip is left alone" with scenarios {
+  with_recordings(() => {
+    write_three(running(0, 1000), running(2000, 3000), running(4000, 5000))
+    original = saved("a.fit")
+    expect run_command("-o a.fit b.fit c.fit") == refusal_to_replace("a.fit")
+    expect saved("a.fit") == original
+  })
+}
