@@ -55,6 +55,11 @@ fn run(options: Options) {
   claim io.save.calls.size <= 1
   claim before io.save(_, _, _) { is_an_input returned false }
 
+  // A save that can replace a file is only made to what was just seen to be something else.
+  claim before io.save(path, _, _) {
+    last io.stat(seen) returned some(found) and identical(seen, path) and found.kind is not :file
+  }
+
   // What's saved and printed is the join of all the recordings that were named, in that order.
   claim before joined.of(given) {
     names = [options.first, options.second] + options.more
