@@ -21,6 +21,7 @@
 12. Unless pieces tie, the order in which I name the files changes neither the joined file nor the
     tables.
 13. Two files give the same joined file and tables as when only two could be named.
+14. No file of mine is replaced unless I ask for that.
 
 ## Other rules
 Reading
@@ -107,7 +108,8 @@ Speed and climb, of either kind of lap and of the session
 
 The joined file
 - A speed, ascent, descent, trigger, intensity or count of laps that FIT can't hold is missing.
-- It replaces any file of that name, other than the originals.
+- Without `--replace`, a file that takes the output's name during the join is left alone too, with
+  the same message and exit code. A device, or a link that leads to nothing yet, needs no option.
 - The watch, the sport and the time zone each come from the earliest file that has one. Files rank
   as their first pieces do. The sport is running unless a recording says otherwise.
 - Samples lose their running totals of calories, cycles and power, which would restart at the join,

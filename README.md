@@ -32,6 +32,9 @@ A `-` means that nothing was measured. If the watch restarted more than once, na
     2027-01-05 09:00:00  10.800    2:00  not recorded
     2027-01-05 10:02:00  21.600    3:00  not recorded
 
+If the output is already a file, or a link to one, nothing is read or saved unless you add
+`--replace`. Even that never replaces a file that you named to be joined.
+
 A join that would lose a whole file, because it falls between two samples of another, is refused.
 The message names that file, so that you can leave it out.
 
@@ -59,8 +62,8 @@ add-on apps. Its timer events and totals are new. Of the watch's laps, at most t
 and intensities are kept, and its other messages aren't copied, so keep the originals.
 [NOTES.md](NOTES.md) has the finer rules.
 
-It exits with 1 if the recordings can't be joined, 2 for a wrong argument or a file that can't be
-read, and 3 if the output can't be written.
+It exits with 1 if the recordings can't be joined, 2 for a wrong argument, a file that can't be read
+or an output that mustn't be replaced, and 3 if the output can't be written.
 
 ## Limits
 - It reads and writes only FIT.
@@ -178,6 +181,9 @@ And of the finished run:
 - The command changes files only by a single save, to the file that `--out` names, and only after
   its check against overwriting an original has passed. An original is a file that's named to be
   joined. That the check recognizes one is only tested, through links too.
+- Without `--replace`, the save is of a kind that fails if the name is taken, unless the output was
+  just seen to be something other than a file, such as a device. That an existing file is refused
+  before any recording is read is only tested.
 - The file and the tables are made from the join of all the recordings that were named, with the
   kind of lap that was asked for. The command doesn't succeed without saving the file.
 

@@ -1,7 +1,8 @@
-// runjoin FIRST SECOND [MORE...] -o OUT [--laps km|watch]
+// runjoin FIRST SECOND [MORE...] -o OUT [--laps km|watch] [--replace]
 //
 // This is the only module that touches files or the terminal.
 import cli
+import file_details
 import io
 import system
 import ./joined
@@ -14,8 +15,9 @@ data Options {
   first: cli.File,
   second: cli.File,
   more: List<cli.File>,  // any further recordings of the run
-  out: cli.File,         // where to save the joined recording
-  laps: LapKind = :km,   // write a lap for each kilometer, or the watch's own laps
+  out: cli.File,  // where to save the joined recording
+  laps: LapKind = :km,  // write a lap for each kilometer, or the watch's own laps
+  replace: Bool,  // replace the output if it's already a file, but never one of those to join
 }
 
 Options is cli.Cli {
@@ -49,15 +51,36 @@ fn is_an_input(options: Options) -> Bool {
   options.files().any(file => io.is_same_file(options.out.path(), file.path()))
 }
 
+fn already_a_file(options: Options) -> Failure {
+  advice = "name another output, or give --replace to replace it"
+  Failure { trouble: :bad_argument, message: "{options.out.text()} is already a file: {advice}" }
+}
+
+// A file may have taken the name while the recordings were joined, so the name is looked at again,
+// and is only given to the new file if it's still free. A folder or a device isn't replaced.
+fn save(options: Options, file: [u8]) {
+  path = options.out.path()
+  if options.replace or (io.stat(path) is some(found) and found.kind is not :file) {
+    io.save(path, file)
+  } else {
+    io.save_new(file_details.resolve_link(path), file)
+  }
+}
+
 fn run(options: Options) {
   // The only change to any file is one save, once its name is known not to be an original's.
-  claim never uses files except [files.read, io.save]
-  claim io.save.calls.size <= 1
+  claim never uses files except [files.read, io.save, io.save_new]
+  claim io.save.calls.size + io.save_new.calls.size <= 1
   claim before io.save(_, _, _) { is_an_input returned false }
+  claim before io.save_new(_, _, _) { is_an_input returned false }
 
-  // A save that can replace a file is only made to what was just seen to be something else.
+  // Unless it's asked for, a save that can replace a file is only made to what was just seen to be
+  // something else.
   claim before io.save(path, _, _) {
-    last io.stat(seen) returned some(found) and identical(seen, path) and found.kind is not :file
+    options.replace
+      or (last io.stat(seen) returned some(found)
+        and identical(seen, path)
+        and found.kind is not :file)
   }
 
   // What's saved and printed is the join of all the recordings that were named, in that order.
@@ -83,7 +106,23 @@ fn run(options: Options) {
       and file == bytes
   }
 
-  claim if succeeds { io.save returned _ }
+  claim before io.save_new(path, bytes, _) {
+    last file_details.resolve_link(named) returned target
+      and identical(named, options.out.path())
+      and identical(path, target)
+      and last joined.Joined.to_file returned file
+      and file == bytes
+  }
+
+  claim if succeeds { io.save returned _ or io.save_new returned _ }
+
+  if not options.replace {
+    found = io.stat(options.out.path()) catch e {
+      fail Failure { trouble: :bad_argument, message: "{e}" }
+    }
+
+    if found?.kind == :file { fail already_a_file(options) }
+  }
 
   recordings = options.files().map(file => load(file, options.laps))
   overwrites = is_an_input(options) catch e {
@@ -107,7 +146,8 @@ fn run(options: Options) {
     fail Failure { trouble: :bad_recording, message: "{e}" }
   }
 
-  io.save(options.out.path(), file) catch e {
+  save(options, file) catch e {
+    if e.reason is :exists and not options.replace { fail already_a_file(options) }
     fail Failure { trouble: :lost_output, message: "{e}" }
   }
 

@@ -135,7 +135,7 @@ test "a recording that was cut off is joined from its last whole sample" with sc
 
 test "an original is never overwritten" with scenarios {
   with_recordings(() => {
-    expect run_command("a.fit b.fit -o {each("a.fit", "./b.fit")}")
+    expect run_command("a.fit b.fit -o {each("a.fit", "./b.fit")} --replace")
       == refusal(2, "--out names one of the recordings to join")
     expect saved("a.fit") == before_restart() and saved("b.fit") == after_restart()
   })
@@ -217,12 +217,29 @@ test "a middle piece that's joined last isn't lost" with scenarios {
 test "whatever fails, the joined file is whole or as it was" with scenarios {
   with_recordings(() => {
     write_file("out.fit", "an older file")
-    check_all_or_nothing("a.fit b.fit -o out.fit")
+    check_all_or_nothing("a.fit b.fit -o out.fit --replace")
   })
 }
 
+test "whatever fails, a new joined file is whole or isn't there" with scenarios {
+  with_recordings(() => check_all_or_nothing("a.fit b.fit -o out.fit"))
+}
+
 test "two joins into one file act as if one ran after the other" with scenarios {
-  with_recordings(() => check_concurrent("a.fit b.fit -o out.fit", "a.fit a.fit -o out.fit"))
+  option = each("", " --replace")
+  with_recordings(() => {
+    check_concurrent("a.fit b.fit -o out.fit{option}", "a.fit a.fit -o out.fit{option}")
+  })
+}
+
+// `io.save` gives way, and changes nothing, if it meets an `io.save_new` of the same name.
+test "if just one of two joins may replace the file, it may find the file busy" with scenarios {
+  (first, second) = each(("", " --replace"), (" --replace", ""))
+  with_recordings(() => {
+    check_concurrent("a.fit b.fit -o out.fit{first}", "a.fit a.fit -o out.fit{second}", busy: [
+      "busy",
+    ])
+  })
 }
 
 // Tests of long runs count their seconds from 08:00:00 on 2027-01-05.
@@ -246,7 +263,7 @@ fn summary(a: [Message], b: [Message]) -> List<Text> {
 // Joins the files into out.fit. Returns the warnings, and then all that's printed from the total
 // on, with single spaces and without the blank lines or the headings.
 fn summary_of(names: Str) -> List<Text> {
-  result = run_command("{names} -o out.fit")
+  result = run_command("{names} -o out.fit --replace")
   expect result.exit_code == 0
 
   printed = result.stdout.lines()
@@ -452,7 +469,7 @@ test "the file has the watch's laps if they're asked for, and else kilometers" w
     expect written(19, 21) == [some(24), 96, 24, 0] and written(19, 22) == [some(0), 0, 24, 120]
     expect written(19, 24) == [some(0), 0, 0, 7] and written(18, 26) == [some(4)]
 
-    expect run_command("a.fit b.fit -o out.fit{each("", " --laps km")}").exit_code == 0
+    expect run_command("a.fit b.fit -o out.fit --replace{each("", " --laps km")}").exit_code == 0
     expect written(19, 21).size == 22 and written(19, 21)[..3] == [some(12), 12, 15]
     expect written(19, 24).all(trigger => trigger is none)
     expect [14, 22, 23].flat_map(field => written(18, u8(field))) == [some(3000), 144, 144]
@@ -470,14 +487,14 @@ test "a lap from before the run gets a warning, if the watch's laps are asked fo
     expect lap_rows(result)[..2]
       == ["1 10.800 1:00:00 5:33 0:00 150 - -", "2 10.800 1:00:00 5:33 2:00 150 - -"]
     expect written(19, 21) == [none, none]
-    expect run_command("a.fit b.fit -o out.fit").stderr == ""
+    expect run_command("a.fit b.fit -o km.fit").stderr == ""
   })
 }
 
 test "the laps are printed between the splits and the pauses, which don't change" with scenarios {
   with_recordings(() => {
     with_laps = join_over_a_hill().stdout
-    (splits, some(pauses)) = run_command("a.fit b.fit -o out.fit").stdout.cut_text("\n\n")
+    (splits, some(pauses)) = run_command("a.fit b.fit -o km.fit").stdout.cut_text("\n\n")
       else panic("there are two tables")
     expect pauses.starts_with("Paused at")
     expect with_laps == """
@@ -723,7 +740,7 @@ test "none of three originals is overwritten" with scenarios {
     write_file("c.fit", after_restart())
     name = each("a.fit", "b.fit", "c.fit")
     original = saved(name)
-    expect run_command("a.fit b.fit c.fit -o ./{name}")
+    expect run_command("a.fit b.fit c.fit -o ./{name} --replace")
       == refusal(2, "--out names one of the recordings to join")
     expect saved(name) == original
   })
@@ -755,5 +772,29 @@ test "a recording that's named as the output by a slip is left alone" with scena
     original = saved("a.fit")
     expect run_command("-o a.fit b.fit c.fit") == refusal_to_replace("a.fit")
     expect saved("a.fit") == original
+
+    expect run_command("-o a.fit b.fit c.fit --replace").exit_code == 0
+    expect run_command("-o bc.fit b.fit c.fit").exit_code == 0
+    expect saved("a.fit") == saved("bc.fit")
+  })
+}
+
+test "an output that's a file is refused before anything is read, unless --replace" with scenarios {
+  undated_refusal =
+    refusal(1, "c.fit: none of its samples has a date, so the watch's clock wasn't set")
+  (command, expected) = each(
+    ("-o a.fit b.fit c.fit", refusal_to_replace("a.fit")),
+    ("a.fit b.fit -o a.fit", refusal_to_replace("a.fit")),
+    ("gone.fit c.fit -o b.fit", refusal_to_replace("b.fit")),
+    ("--replace -o a.fit c.fit b.fit", undated_refusal),
+    ("b.fit c.fit -o out.fit --replace", refusal(1, "b.fit: it isn't a FIT file (at byte 0)")),
+  )
+  with_recordings(() => {
+    write_file("a.fit", file_of_type(4))
+    write_file("b.fit", "")
+    write_file("c.fit", file_of_type(4) + undated)
+    expect run_command(command) == expected
+    expect saved("a.fit") == file_of_type(4) and saved("b.fit").is_empty()
+    expect read_file_bytes("out.fit") is none
   })
 }

@@ -17,6 +17,7 @@ expect() {
 
 echo '<gpx/>' > run.gpx
 expect 0 'usage: runjoin [options] FIRST SECOND [MORE...]' --help
+expect 0 '--replace' --help
 expect 1 "isn't a FIT file" run.gpx run.gpx -o out.fit
 expect 2 'no such file or folder' missing run.gpx -o out.fit
 [ ! -e out.fit ]

@@ -39,7 +39,7 @@ def record(name, piece, order, is_saved):
 
 
 def join(names, out, *options):
-    result = subprocess.run([os.environ["PROGRAM"], *names, "-o", out, *options], capture_output=True)
+    result = subprocess.run([os.environ["PROGRAM"], *names, "-o", out, "--replace", *options], capture_output=True)
     assert result.returncode == 0, result.stderr
 
 
