@@ -338,3 +338,42 @@ test "each minute that any file measured counts once" (files: Files) {
     expect reading.distance == 18_000 * measured.count(minute => zero + 60 * minute <= reading.time)
   }
 }
+
+type Mishap = restart(wait: Second) | dip(samples: Second) | nothing
+
+// The runner does 60 m from one sample to the next, apart from across a restart, and has at least
+// three such steps before each mishap. A dip is left out while the odometer is below the level of a
+// restart, since that looks just like one long dip.
+test "all that's run counts once, however the odometer restarts or dips" (mishaps: List<Mishap>) {
+  var messages: List<Message> = [sample_message(0, 0)], gaps = List<(Int, Int)>()
+  var now = 0, odometer = 0, old_level = 0, total = 0
+  for mishap in mishaps + [:nothing] {
+    for _ in 0..3 {
+      now += 20
+      odometer += 60
+      total += 60
+      messages.push(sample_message(now, odometer))
+    }
+
+    match mishap {
+      :restart(wait) => {
+        gaps.push((now, now + 1 + wait))
+        now += 1 + wait
+        old_level = max(old_level, odometer)
+        odometer = 0
+        messages.push(sample_message(now, 0))
+      }
+      :dip(samples) if odometer >= old_level => for _ in 0..samples {
+        now += 20
+        odometer += 60
+        total += 60
+        messages.push(sample_message(now, 0))
+      }
+      else => {}
+    }
+  }
+
+  run = of([recording.from_messages(messages)]).track
+  expect splits.whole_run(run).distance() == 100 * total
+  expect sketch.pause_seconds(run) == gaps and run.samples.size == messages.size
+}

@@ -1,8 +1,8 @@
 #!/usr/bin/env python3
 """Joins awkward sets of two to five recordings with $PROGRAM, and compares the file and the printed
-tables with a slow model of NOTES.md. They have pauses, silences, dips, false and missing readings,
-ties, every overlap, and laps and heights that are as awkward. Each set is joined with both kinds of
-lap, and again in another order."""
+tables with a slow model of NOTES.md. They have pauses, silences, odometers that restart or dip, false
+and missing readings, ties, every overlap, and laps and heights that are as awkward. Each set is
+joined with both kinds of lap, and again in another order."""
 import os
 import random
 import subprocess
@@ -15,9 +15,9 @@ import plain_fit as fit
 
 Sample = namedtuple("Sample", "time distance heart_rate height piece", defaults=[None, None])
 Pause = namedtuple("Pause", "start end cause")
-Run = namedtuple("Run", "samples pauses watch")
+Run = namedtuple("Run", "samples pauses")
 Mark = namedtuple("Mark", "time trigger intensity")
-File = namedtuple("File", "pieces marks")
+File = namedtuple("File", "pieces marks watch has_silence has_fall")
 Split = namedtuple("Split", "start end origin distance moving rates up down")
 START, KILOMETER, SESSION_END = 1_168_070_400, 100_000, 7
 
@@ -54,6 +54,8 @@ def record(rng, extra_rng, name, watch_number):
     has_height, has_lap, marks = extra_rng.choice([0, 0.6, 1, 1]), extra_rng.choice([0, 0.3, 0.6]), []
     for _ in range(rng.choice([1, 2, 8, 30])):
         error = rng.choice([0] * 24 + [-900, -900, -900, 10_000, 10_001, 300_000])
+        if extra_rng.random() < 0.03:
+            odometer, error = extra_rng.choice([(0, 0), (odometer, -odometer)])
         shown = max(odometer + error, 0) if rng.random() < has_distance else None
         rate = rng.choice([None, 0, 1, 254, rng.randrange(90, 190), rng.randrange(90, 190)])
         fields, height = make_up_height(extra_rng) if extra_rng.random() < has_height else ([], None)
@@ -77,15 +79,16 @@ def record(rng, extra_rng, name, watch_number):
         stops.append((stopped_at, last))
     pauses = [Pause(start, end, "timer stopped") for start, end in stops]
 
-    pieces = [samples[:1]]
+    stretches = [samples[:1]]
     for before, sample in zip(samples, samples[1:]):
         if moving_time(pauses, before.time, sample.time) > 300:
-            pieces.append([])
-        pieces[-1].append(sample)
+            stretches.append([])
+        stretches[-1].append(sample)
+    pieces = [piece for stretch in stretches for piece in cut_at_falls(without_false_readings(stretch))]
     pieces = [[each._replace(piece=(watch_number, at)) for each in piece] for at, piece in enumerate(pieces)]
     return File(
-        [Run(mended(piece), within(pauses, piece[0].time, piece[-1].time), watch_number) for piece in pieces],
-        marks)
+        [Run(held_level(piece), within(pauses, piece[0].time, piece[-1].time)) for piece in pieces],
+        marks, watch_number, len(stretches) > 1, len(pieces) > len(stretches))
 
 
 def within(pauses, start, end):
@@ -97,18 +100,33 @@ def readings(samples):
     return [sample for sample in samples if sample.distance is not None]
 
 
-def mended(samples):
-    """Leaves out the false readings, and then holds the rest at their highest so far."""
+def without_false_readings(samples):
     believed = []
     for at, sample in enumerate(samples):
         before, after = readings(believed), readings(samples[at + 1:])
         is_false = (before and after and sample.distance is not None
                     and before[-1].distance <= after[0].distance < sample.distance - 10_000)
         believed.append(sample._replace(distance=None) if is_false else sample)
+    return believed
+
+
+def cut_at_falls(samples):
+    pieces = [[]]
+    for at, sample in enumerate(samples):
+        before, after = readings(samples[:at]), readings(samples[at:])
+        if before and sample.distance is not None and before[-1].distance - sample.distance > 10_000:
+            rises = [b.distance - a.distance for a, b in zip(after, after[1:]) if b.distance >= before[-1].distance]
+            if not rises or rises[0] <= 10_000:
+                pieces.append([])
+        pieces[-1].append(sample)
+    return pieces
+
+
+def held_level(samples):
     return [
         sample if sample.distance is None
-        else sample._replace(distance=max(each.distance for each in readings(believed[:at + 1])))
-        for at, sample in enumerate(believed)]
+        else sample._replace(distance=max(each.distance for each in readings(samples[:at + 1])))
+        for at, sample in enumerate(samples)]
 
 
 def moving_time(pauses, start, end):
@@ -136,7 +154,7 @@ def join(earlier, later):
     after = [Pause(seam, later.samples[0].time, "not recorded")]
     after += [pause._replace(start=max(pause.start, seam)) for pause in later.pauses]
     pauses = earlier.pauses + [pause for pause in after if pause.start < pause.end]
-    return Run(earlier.samples + added, pauses, earlier.watch)
+    return Run(earlier.samples + added, pauses)
 
 
 def filled(run, later):
@@ -157,8 +175,12 @@ def pieces_of(files):
     return [piece for file in files for piece in file.pieces]
 
 
+def rank(piece):
+    return piece.samples[0].time, -piece.samples[-1].time
+
+
 def in_joining_order(pieces):
-    return sorted(pieces, key=lambda each: (each.samples[0].time, -each.samples[-1].time))
+    return sorted(pieces, key=rank)
 
 
 def join_all(pieces):
@@ -259,12 +281,12 @@ def average(rates):
     return int(Fraction(sum(rates), len(rates)) + Fraction(1, 2)) if rates else None
 
 
-def check_file(file, run, splits, ends, total):
+def check_file(file, first_watch, run, splits, ends, total):
     messages = fit.read(file)
     [watch], samples, events, laps, [session] = (
         [values for each, values in messages if each == kind]
         for kind in (fit.FILE_ID, fit.SAMPLE, fit.EVENT, fit.LAP, fit.SESSION))
-    assert watch[1] == run.watch
+    assert watch[1] == first_watch
     assert [each[:3] for each in run.samples] == [
         (each[fit.TIME], each[fit.DISTANCE], each[fit.HEART_RATE]) for each in samples]
 
@@ -346,7 +368,8 @@ def try_files(seed, count):
         def warned_of(word):
             return [line.split(": ")[2] for line in result.stderr.splitlines() if word in line]
 
-        assert warned_of("restart") == [name for name, file in zip(names, files) if len(file.pieces) > 1], result.stderr
+        assert warned_of("5 minutes") == [name for name, file in zip(names, files) if file.has_silence], result.stderr
+        assert warned_of("odometer") == [name for name, file in zip(names, files) if file.has_fall], result.stderr
         assert warned_of("lap") == [
             name for name, file in zip(names, files)
             if options and not all(piece_of(mark, file) for mark in file.marks)], result.stderr
@@ -359,7 +382,7 @@ def try_files(seed, count):
         assert result.returncode == 0, result.stderr
         saved = Path("out.fit").read_bytes()
         written = (laps, ends) if options else (splits, [Mark(None, None, None)] * len(splits))
-        check_file(saved, run, *written, total)
+        check_file(saved, min(files, key=lambda file: rank(file.pieces[0])).watch, run, *written, total)
         printed = [" ".join(line.split()) for line in result.stdout.splitlines()]
         assert printed == printed_lines(run, splits, laps if options else None, total, unused), result.stdout
 
