@@ -1,10 +1,10 @@
 # Notes
 
 ## Open questions
-- **Whose distances count where two recordings overlap each other, within a third that has none?**
-  The ticket doesn't say, and two files can't do it. The one that started first is used up to its
-  last reading, and the other carries on from there. So what the other measured before the first
-  one's first reading isn't counted, as it wouldn't be if just those two were joined.
+- **Is a fall within a dip judged by itself?** I took it that it is: its "old level" is the reading
+  just before it, and "the piece" runs on to the next silence. So of 900, 200, 0, 100, 200 and
+  903 m, the fall to 200 is a dip, but the fall to 0 is a restart, and the run is 1,803 m. Holding
+  the whole dip would give 903 m, but would also hide true restarts within what only looks like one.
 
 ## Rules that must always hold
 1. Every sample that's kept has exactly the time at which my watch took it.
@@ -20,7 +20,8 @@
 11. The choice of laps changes no sample, split, pause or total.
 12. Unless pieces tie, the order in which I name the files changes neither the joined file nor the
     tables.
-13. Two files give the same joined file and tables as when only two could be named.
+13. Two files give the same joined file and tables as when only two could be named, unless one has
+    an odometer that restarts.
 14. No file of mine is replaced unless I ask for that.
 
 ## Other rules
@@ -48,7 +49,10 @@ Reading
   None of the time between two of them is recorded, even if the timer was stopped for part of it.
 - A reading is false if it's more than 100 m above its recording's next, and the previous one is no
   higher than that next one. Its sample stays, without a distance, with a warning. This is judged
-  before any is held, and a recording's first and last readings are never false.
+  between silences, before any is held, and the first and last readings there are never false.
+- Then a fall of over 100 m from one reading to the next is a restart too, with one warning for the
+  file. The new piece begins at the lower reading's sample. But it's only a dip if the first later
+  reading at or above the higher one, before any silence, is over 100 m above the reading before it.
 - A distance that still falls is held at its highest value until it recovers, with a warning.
 - A heart rate of zero, or of over 254, counts as missing.
 

@@ -39,7 +39,8 @@ A join that would lose a whole file, because it falls between two samples of ano
 The message names that file, so that you can leave it out.
 
 If the timer ran for over five minutes without a sample, the watch froze or its clock was wrong.
-That's taken as a restart, with a warning, and the pieces are joined like separate recordings.
+That's taken as a restart, with a warning, and the pieces are joined like separate recordings. So is
+an odometer that falls by over 100 m, unless it later jumps back to where it was.
 
 The joined file has a lap for each kilometer (`--laps km`). With `--laps watch` it has your own laps
 in their place, and they're printed between the splits and the pauses, like this:
@@ -75,12 +76,25 @@ or an output that mustn't be replaced, and 3 if the output can't be written.
   at that end.
 - If it takes them from several that overlap each other, each carries on from the last distance that
   was taken. What one measured before that isn't counted, even if no other had a reading there.
+  So if one measured only the end, and another that started just after it measured the rest, only
+  the end counts.
 - A later odometer counts only from its first reading. If that's 360 m, those are left out.
 - There's no speed limit. A reading is only left out as false if the next is over 100 m lower, and
   no lower than the one before. A packed distance always counts forward, so a small dip in one adds
   nearly 256 m.
 - A false reading isn't "the one before" for the reading after it. So of 0, 20,000, 10,000 and 9 m,
   both in the middle are left out.
+- Whether a fall is a restart or a dip is a guess, from how the odometer gets back to its old level.
+  - A restart is held as a dip, and loses distance, if the odometer had counted 100 m or less, or if
+    it later passes its old level in one step of over 100 m, as it may with sparse samples.
+  - A dip is taken for a restart if it never ends, or if it jumps back to just below its old level.
+    Such a jump then counts as running, so that distance is counted twice. Each fall is judged by
+    itself, so this can also happen to a second fall within a dip.
+  - Too high a reading that isn't found to be false, such as two in a row, counts as running, and
+    the fall after it is a restart.
+  - What was run between the two readings of a restart isn't counted. If they share a second, the
+    pieces overlap, and one of them loses its samples from that second.
+  - A packed distance never falls, so its restart isn't seen.
 - In a file that mixes packed and plain distances, the packed ones are unpacked first, counting
   forward through the whole file. So those just after a false plain reading inherit its error, and
   hide it. And if a piece begins with packed ones and has a plain one later, the step to that one

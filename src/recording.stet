@@ -1,6 +1,7 @@
 // Finds the run in one file's messages, and counts what had to be mended on the way.
 import ./apps { Apps }
 import ./details { Details }
+import ./falls
 import ./fit/message { Message }
 import ./fit/packed
 import ./fit/profile { EventType }
@@ -44,6 +45,9 @@ pub data Repairs {
   out_of_order: Int = 0,
   distance_too_high: Int = 0,
   distance_held: Int = 0,
+
+  // How many pieces begin at a fall of the odometer. The others that follow one begin at a silence.
+  odometer_restarts: Int = 0,
 
   // How many presses of the timer had a wrong date, or none.
   presses_retimed: Int = 0,
@@ -134,10 +138,11 @@ fn cut_at_silences(samples: [Sample], timeline: Track, edit repairs: Repairs) ->
 
   claim every piece in result { piece.seams.is_empty() }
 
-  // It's cut at every silence, and nowhere else.
+  // It's cut at every silence, and otherwise only where the odometer fell.
   claim every piece in result { is_paused_like(piece, timeline) and has_no_silence(piece) }
   claim every i in 1..result.size {
     moving_between(timeline.pauses, result[i - 1].end(), result[i].start()) > 5 * 60
+      or falls_between(result[i - 1], result[i])
   }
 
   stopwatch = Stopwatch.new(timeline)
@@ -160,11 +165,53 @@ fn cut_at_silences(samples: [Sample], timeline: Track, edit repairs: Repairs) ->
       continue
     }
 
-    pieces.push(to_piece(samples[from..at + 1], timeline, edit repairs))
+    pieces.append(cut_at_falls(samples[from..at + 1], timeline, edit repairs))
     from = at + 1
   }
 
   pieces
+}
+
+fn cut_at_falls(recorded: [Sample], timeline: Track, edit repairs: Repairs) -> List<Track> {
+  proved require recorded.size > 0 and is_in_time_order(recorded)
+  proved require repairs.distance_too_high >= 0 and repairs.distance_held >= 0
+  proved require every i in 1..recorded.size {
+    moving_between(timeline.pauses, recorded[i - 1].time, recorded[i].time) <= 300
+  }
+
+  claim result.size > 0 and are_mended_from(samples_of(result), recorded, repairs)
+  claim result[0].start() == recorded[0].time
+  claim result[result.size - 1].end() == recorded[recorded.size - 1].time
+  claim every piece in result {
+    is_paused_like(piece, timeline) and has_no_silence(piece) and piece.seams.is_empty()
+  }
+
+  claim every i in 1..result.size { falls_between(result[i - 1], result[i]) }
+  claim repairs.untimed == old repairs.untimed and repairs.out_of_order == old repairs.out_of_order
+  claim repairs.distance_too_high >= old repairs.distance_too_high
+  claim repairs.distance_held >= old repairs.distance_held
+
+  var samples = copy recorded
+  repairs.distance_too_high += drop_false_readings(edit samples)
+
+  restarts = falls.find_restarts(samples)
+  var pieces = List<Track>(), from = 0
+  for to in 1..samples.size + 1 {
+    if to < samples.size and not restarts[to] { continue }
+
+    pieces.push(to_piece(samples[from..to], timeline, edit repairs))
+    from = to
+  }
+
+  repairs.odometer_restarts += pieces.size - 1
+  pieces
+}
+
+// Whether a piece begins with a reading that's over 100 m below the last of the piece before it.
+spec fn falls_between(earlier: Track, later: Track) -> Bool {
+  earlier.last_reading is some(last)
+    and later.samples[0].distance is some(first)
+    and last.distance - first > 100 * 100
 }
 
 fn to_piece(recorded: [Sample], timeline: Track, edit repairs: Repairs) -> Track {
@@ -181,7 +228,6 @@ fn to_piece(recorded: [Sample], timeline: Track, edit repairs: Repairs) -> Track
   claim repairs.distance_held >= old repairs.distance_held
 
   var samples = copy recorded
-  repairs.distance_too_high += drop_false_readings(edit samples)
   repairs.distance_held += hold_distance(edit samples)
 
   var piece = Track.new(samples)

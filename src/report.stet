@@ -44,8 +44,12 @@ pub fn warnings(found: Recording, kind: LapKind) -> List<Text> {
     lines.push("left out {samples(repairs.out_of_order)} where the clock jumped")
   }
 
-  if found.pieces.size > 1 {
+  if found.pieces.size > 1 + repairs.odometer_restarts {
     lines.push("over 5 minutes passed with no sample, so that's taken as a restart")
+  }
+
+  if repairs.odometer_restarts > 0 {
+    lines.push("its odometer restarted, so it's joined in pieces")
   }
 
   if repairs.distance_too_high > 0 {

@@ -150,3 +150,12 @@ messages = fit.read(Path("laps.fit").read_bytes())
 laps, [session] = ([values for each, values in messages if each == kind] for kind in (fit.LAP, fit.SESSION))
 assert [(lap[fit.TIME], lap[9], lap[13]) for lap in laps] == [(START + i, 300, 3000) for i in range(1, 70_001)]
 assert sum(lap[21] for lap in laps) == session[22] == 3 * (40_000 // 15 + 29_999 // 15) and session[26] is None
+
+print("an odometer that restarts 100,000 times, and never gets back to its old level")
+watch = fit.Watch()
+for i in range(200_000):
+    watch.add(fit.SAMPLE, START + i, [(fit.DISTANCE, fit.UINT32, 20_000 * (100_000 - i // 2) + 300 * (i % 2))])
+Path("falls.fit").write_bytes(watch.saved())
+join(["falls.fit", "falls.fit"], "fallen.fit")
+[session] = [values for kind, values in fit.read(Path("fallen.fit").read_bytes()) if kind == fit.SESSION]
+assert session[9] == 300 * 100_000 and session[8] == 1000 * 100_000, session
