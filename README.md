@@ -126,11 +126,13 @@ A *mark* is where one of the watch's laps ended.
 - A short time is read as the first time that fits it, from the latest time on. The rule for writing
   shortens a time just when it would be read back the same.
 - A file is cut into pieces wherever the timer ran for over five minutes without a sample, and
-  nowhere else. Each piece keeps the pauses that were found in its time. Finding them from the
-  timer's events, and mending their dates, is only tested.
+  otherwise only where the odometer fell by over 100 m. Each piece keeps the pauses that were found
+  in its time. Finding them from the timer's events, and mending their dates, is only tested.
+- A fall of over 100 m is found to be a restart just if it isn't a dip. That the file is then cut at
+  just those falls is only tested.
 - Leaving out false readings removes just those, and none from an odometer that never fell. Holding
-  a distance that dips keeps it at its highest so far. Neither step changes anything else. That each
-  piece goes through both, in that order, is only tested.
+  a distance that dips keeps it at its highest so far. Neither step changes anything else. That false
+  readings are left out before restarts are looked for, and dips held after, is only tested.
 
 **Joining**
 

@@ -16,9 +16,26 @@ pub fn find_restarts(samples: [Sample]) -> List<Bool> {
   var restarts = List.filled(samples.size, false), open = List<Fall>()
   var previous: Centimeters? = none
   for at, sample in samples {
+    invariant previous == reading_before(samples, at)
+    invariant are_open(open, samples, at) and restarts.size == samples.size
+    invariant every fall in open { restarts[fall.at] and fall.level > (previous else 0) }
+    invariant every i in at..samples.size { not restarts[i] }
+    invariant every i in 0..at {
+      restarts[i] == is_restart(samples, i) or any fall in open { fall.at == i }
+    }
+
     reading = sample.distance else continue
     if previous is some(before) {
       while open.last() is some(fall) and fall.level <= reading {
+        invariant are_open(open, samples, at) and restarts.size == samples.size
+        invariant every each in open { restarts[each.at] and each.level > before }
+        invariant every i in at..samples.size { not restarts[i] }
+        invariant every i in 0..at {
+          restarts[i] == is_restart(samples, i) or any each in open { each.at == i }
+        }
+
+        prove is_first_to_reach(samples, fall.level, fall.at, at)
+        prove is_restart(samples, fall.at) == (reading - before <= max_step)
         if reading - before > max_step { restarts[fall.at] = false }
         _ = open.pop()
       }
@@ -33,6 +50,19 @@ pub fn find_restarts(samples: [Sample]) -> List<Bool> {
   }
 
   restarts
+}
+
+// Each of these fell before `until`, and hasn't got back by then. The later ones have lower levels.
+spec fn are_open(open: [Fall], samples: [Sample], until: Int) -> Bool {
+  (every fall in open {
+    fall.at < until
+      and reading_before(samples, fall.at) == fall.level
+      and step_to(samples, fall.at) < -max_step
+      and every i in fall.at..until { not reaches(samples, i, fall.level) }
+  })
+    and every j in 0..open.size {
+      every i in 0..j { open[i].at < open[j].at and open[i].level > open[j].level }
+    }
 }
 
 // It fell by over 100 m, and didn't get back to its old level by a jump of over 100 m.
@@ -58,6 +88,10 @@ spec fn step_to(samples: [Sample], at: Int) -> Int {
 }
 
 pub spec fn reading_before(samples: [Sample], at: Int) -> Int? {
+  claim if 0 <= at <= samples.size {
+    result == samples[..at].last_where(each => each.distance is not none)?.distance
+  }
+
   if not 0 < at <= samples.size { return none }
   if samples[at - 1].distance is some(reading) { reading } else { reading_before(samples, at - 1) }
 }

@@ -197,6 +197,21 @@ fn cut_at_falls(recorded: [Sample], timeline: Track, edit repairs: Repairs) -> L
   restarts = falls.find_restarts(samples)
   var pieces = List<Track>(), from = 0
   for to in 1..samples.size + 1 {
+    invariant from < to and (from == samples.size) == (to == samples.size + 1)
+    invariant (from == 0) == pieces.is_empty()
+    invariant are_mended_from(samples_of(pieces), recorded[..from], repairs)
+    invariant if pieces.last() is some(last) {
+      pieces[0].start() == recorded[0].time and last.end() == recorded[from - 1].time
+    }
+
+    invariant if pieces.last() is some(last) and from < samples.size {
+      last.last_reading is some(reached)
+        and samples[from].distance is some(low)
+        and reached.distance - low > 10_000
+    }
+
+    invariant every i in 1..pieces.size { falls_between(pieces[i - 1], pieces[i]) }
+
     if to < samples.size and not restarts[to] { continue }
 
     pieces.push(to_piece(samples[from..to], timeline, edit repairs))
@@ -222,6 +237,13 @@ fn to_piece(recorded: [Sample], timeline: Track, edit repairs: Repairs) -> Track
   }
 
   claim are_mended_from(result.samples, recorded, repairs)
+  claim result.samples[0].distance == recorded[0].distance
+  claim every sample in recorded {
+    if sample.distance is some(distance) {
+      result.last_reading is some(last) and last.distance >= distance
+    }
+  }
+
   claim is_paused_like(result, timeline) and has_no_silence(result) and result.seams.is_empty()
   claim repairs.untimed == old repairs.untimed and repairs.out_of_order == old repairs.out_of_order
   claim repairs.distance_too_high >= old repairs.distance_too_high
