@@ -175,7 +175,7 @@ test "a torn sample isn't read when one kind of blank storage follows the other"
 // Storage is blank a page at a time, and a page is longer than a message.
 data Page { is_erased: Bool, extra_size: u8 }
 
-test "wherever a file stops, blank storage after it adds no message" (cut: u8, pages: List<Page>) {
+fn stopped_at(cut: u8) -> List<u8> {
   // Slots 0 and 3 are the ones that 0x00 and 0xff would name.
   written = concat([
     [0x40] + define_full[1..],
@@ -185,13 +185,54 @@ test "wherever a file stops, blank storage after it adds no message" (cut: u8, p
     [0xfe, 151],
     [0x00, 0x40, 1, 0, 0, 152],
   ])
-  stopped = written[..Int(cut) % (written.size + 1)]
+  written[..Int(cut) % (written.size + 1)].list()
+}
+
+test "wherever a file stops, blank storage after it adds no message" (cut: u8, pages: List<Page>) {
+  stopped = stopped_at(cut)
   blank = pages.flat_map(page => {
     List.filled(16 + Int(page.extra_size), if page.is_erased { u8(0xff) } else { 0x00 })
   })
 
-  expect read(unsaved([concat([stopped, blank])])).messages
-    == read(unsaved([stopped.list()])).messages
+  expect read(unsaved([concat([stopped, blank])])).messages == read(unsaved([stopped])).messages
+}
+
+test "nothing after 512 blank bytes is read" (cut: u8, page: Page, leftovers: List<u8>) {
+  blank = List.filled(512 + Int(page.extra_size), if page.is_erased { u8(0xff) } else { 0x00 })
+  after = leftovers + sample_at_0x13d
+  (whole, stopped) =
+    (read(unsaved([stopped_at(cut), blank, after])), read(unsaved([stopped_at(cut)])))
+  expect whole.messages == stopped.messages
+  expect whole.unread == stopped.unread + blank.size + after.size
+}
+
+type FieldSize = u8 where 1 <= it <= 5
+type FieldSizes = List<FieldSize> where it.size <= 4
+
+// The sample has some fields, a time, a field that's skipped, and an app's fields. From some byte
+// on it was never written, and the file ends where it would have.
+test "a last sample is kept just if no field of it is half erased" (
+  own: FieldSizes,
+  app: FieldSizes,
+  is_short: Bool,
+) {
+  var definition: List<u8> = [0x62, 0, 0, 20, 0, u8(own.size + 2)]
+  for number, size in own { definition.extend([u8(number), size, 0x0d]) }
+  definition.extend([253, 4, 0x86, 255, 2, 0x0d, u8(app.size)])
+  for number, size in app { definition.extend([u8(number), size, 0]) }
+
+  sizes = own.map(size => Int(size)) + [4, 2] + app.map(size => Int(size))
+  edges = List.filled_by(sizes.size + 1, count => sizes[..count].sum())
+  for written in 0..=sizes.sum() {
+    sample = concat([
+      [if is_short { 0xc0 } else { 0x02 }],
+      List.filled(written, u8(7)),
+      List.filled(sizes.sum() - written, u8(0xff)),
+    ])
+    contents = read(unsaved([define_full, sample_at_0x13d, definition, sample]))
+    expect (contents.messages.size, contents.unread)
+      == if edges.has(written) { (2, 0) } else { (1, sample.size) }
+  }
 }
 
 test "an unfinished file keeps a last message that ends with a missing value" {
