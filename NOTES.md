@@ -21,8 +21,9 @@
 12. Unless pieces tie, the order in which I name the files changes neither the joined file nor the
     tables.
 13. Two files give the same joined file and tables as when only two could be named, unless one has
-    an odometer that restarts.
+    an odometer that restarts, or blank storage that was then read as samples.
 14. No file of mine is replaced unless I ask for that.
+15. Nothing that comes after blank storage changes my run.
 
 ## Other rules
 Reading
@@ -31,6 +32,9 @@ Reading
   read or is refused ends the command, and nothing is saved.
 - A file with no size in its header, or that ends before its checksum, is unfinished. It's read up
   to the first message that's incomplete, makes no sense or runs into blank storage (0x00 or 0xff).
+  - Blank storage is any mix of those at the end, or 512 of one of them in a row anywhere. The file
+    is read as though it ended with the first such stretch, and the rest counts as bytes left out.
+  - Its last message is also left out if the 0xff bytes that end the file begin within a field.
 - A finished file is refused if its checksum is wrong or a message makes no sense. Anything after
   the checksum, even a chained FIT file, is left out with a warning.
 - A file is refused if it isn't an activity, has no sample with a date, or has something other than

@@ -101,6 +101,15 @@ or an output that mustn't be replaced, and 3 if the output can't be written.
   can be out by a multiple of 256 m.
 - Apart from samples that are out of order and silences of over five minutes, a clock is believed.
 - Distance that was covered in such a silence is left out, unless another file recorded it.
+- What's blank storage in a cut-off file is a guess too: 512 bytes in a row that are all `00` or all
+  `ff`, or any of those at its end.
+  - Sound samples after such a stretch are left out, even if it was really part of a long message.
+    A shorter stretch with other bytes after it is read as data, and can make up samples or distance.
+  - The last message is left out if the `ff` bytes that end the file begin partway through a field,
+    even if that was its true value. One that's half written is still believed if it was filled with
+    `00` just to its end, or with `ff` just to its end and `00` after that.
+  - A file that has a size in its header, and is long enough to hold its checksum, isn't cut off. If
+    blank storage spoils that checksum, it's refused.
 - A joined file is one recording if it's joined again. It doesn't show where an overlap changed from
   one recording to another, so a step between their altimeters there then counts as climb.
   Its gaps are then listed as "timer stopped", and its laps are taken for yours, even if they're

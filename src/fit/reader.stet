@@ -6,6 +6,9 @@ import ./framing
 import ./message { AppField, Field, Layout, Message }
 import ./timestamps { ShortTime, Time }
 
+// This many bytes in a row that are all 0x00, or all 0xff, are blank storage wherever they are.
+const sector_size = 512
+
 pub table Fault  | message: LogLine {
   not_fit        | "it isn't a FIT file"
   bad_checksum   | "its checksum is wrong, so it's damaged"
@@ -26,6 +29,13 @@ Damaged is Shown {
 // What to do with the next bytes of a data message.
 type Step = keep(u8) | keep_for_app(u8) | skip(u8) | read_time
 
+fn Step.size(self) -> Int {
+  match self {
+    :keep(size) | :keep_for_app(size) | :skip(size) => size
+    :read_time => 4
+  }
+}
+
 data Definition { layout: Layout, steps: List<Step> = [] }
 
 // All that a message's meaning depends on, apart from its own bytes.
@@ -37,8 +47,8 @@ pub data Contents { messages: List<Message>, is_finished: Bool, unread: Int }
 
 pub fn read(file: [u8]) -> Contents fails Damaged {
   (start, end) = data_range(file)
-  if end == start { return read_unfinished(file[start..]) }
-  stated = file.le16(end) else return read_unfinished(file[start..min(end, file.size)])
+  if end == start { return read_unfinished(file[start..], file.size - start) }
+  stated = file.le16(end) else return read_unfinished(file[start..], min(end, file.size) - start)
   if stated != framing.checksum(file[..end]) { fail Damaged { fault: :bad_checksum, offset: end } }
 
   var decoder = Decoder.new(), messages = List<Message>(), input = cursor.new(file[start..end])
@@ -57,8 +67,42 @@ pub fn read(file: [u8]) -> Contents fails Damaged {
   Contents { messages, is_finished: true, unread: file.size - end - framing.checksum_size }
 }
 
-// Reads as far as the last message that's whole and makes sense.
-fn read_unfinished(body: [u8]) -> Contents {
+// `rest` is all that follows the header. After its first `size` bytes may come half a checksum.
+fn read_unfinished(rest: [u8], size: Size) -> Contents {
+  require size <= rest.size
+
+  (messages, used) = if find_blank_sector(rest) is some(at) {
+    whole_messages(rest[..min(at, size)], erased: none)
+  } else {
+    whole_messages(rest[..size], erased: (rest.find_last_where(byte => byte != 0xff) else -1) + 1)
+  }
+
+  Contents { messages, is_finished: false, unread: size - used }
+}
+
+// Returns where the first sector's worth of blank storage begins.
+fn find_blank_sector(bytes: [u8]) -> Size? {
+  claim if result is some(at) { is_blank_sector(bytes, at) }
+  claim every at in 0..(result else bytes.size) { not is_blank_sector(bytes, at) }
+
+  var from: Size = 0
+  for at, byte in bytes {
+    if byte != bytes[from] { from = at }
+    if byte is 0x00 | 0xff and at + 1 - from == sector_size { return from }
+  }
+
+  none
+}
+
+spec fn is_blank_sector(bytes: [u8], at: Int) -> Bool {
+  0 <= at <= bytes.size - 512
+    and bytes[at] is 0x00 | 0xff
+    and every i in at..at + 512 { bytes[i] == bytes[at] }
+}
+
+// Reads as far as the last message that's whole and makes sense, and says how many bytes that took.
+// `erased` is where the 0xff bytes that end the file begin, unless it ends at a blank sector.
+fn whole_messages(body: [u8], erased: Size?) -> (List<Message>, Size) {
   blank = blank_start(body)
   var decoder = Decoder.new(), messages = List<Message>(), input = cursor.new(body), good: Size = 0
   while good < blank {
@@ -69,11 +113,19 @@ fn read_unfinished(body: [u8]) -> Contents {
     end = input.position()
     if end > blank and body.get(end) == body[end - 1] { break }
 
+    if take next is some(message) {
+      // A missing value is 0xff from its first byte on, so this one was only half written.
+      if erased is some(at) and at < end and decoder.is_within_field(body[good], at - good) {
+        break
+      }
+
+      messages.push(message)
+    }
+
     good = end
-    if take next is some(message) { messages.push(message) }
   }
 
-  Contents { messages, is_finished: false, unread: body.size - good }
+  (messages, good)
 }
 
 // Returns where the 0x00 and 0xff bytes at the end begin. Storage that was never written looks like
@@ -99,15 +151,32 @@ fn Decoder.new() -> Decoder { Decoder { slots: [none; framing.slot_count] } }
 // Reads one message. Returns none for a definition, which only changes a slot.
 fn Decoder.next(edit self, edit input: Cursor) -> Message? {
   header = input.u8()
+  slot = slot_named_by(header)
   if header & framing.short_time_flag != 0 {
-    return @read_data((header >> 5) & 0x03, Int(header & 0x1f), edit input)
+    return @read_data(slot, Int(header & 0x1f), edit input)
   }
 
-  slot = header & 0x0f
   if header & framing.definition_flag == 0 { return @read_data(slot, none, edit input) }
 
   @slots[slot] = read_definition(header & framing.app_fields_flag != 0, edit input)
   none
+}
+
+fn slot_named_by(header: u8) -> u8 {
+  if header & framing.short_time_flag != 0 { (header >> 5) & 0x03 } else { header & 0x0f }
+}
+
+// Whether the byte that's `offset` after a data message's header is in a field, and isn't its
+// first.
+fn Decoder.is_within_field(self, header: u8, offset: Int) -> Bool {
+  definition = @slots[slot_named_by(header)] else panic("the message has just been read")
+  var left = offset - 1
+  for step in definition.steps {
+    if left < step.size() { return left > 0 }
+    left -= step.size()
+  }
+
+  false
 }
 
 fn read_definition(has_app_fields: Bool, edit input: Cursor) -> Definition {

@@ -240,6 +240,22 @@ test "an unfinished file keeps a last message that ends with a missing value" {
   expect read(unsaved([define_full, [0x05, 0x3d, 1, 0, 0, 0xff], zeros])).messages.size == 1
 }
 
+test "it takes 512 bytes of one kind to hide the messages after them" {
+  blank: u8 = each(0x00, 0xff)
+  define_long: List<u8> = [0x42, 0, 0, 23, 0, 3, 0, 255, 0x0d, 1, 255, 0x0d, 2, 2, 0x0d]
+  for (last, count) in [(blank, 0), (~blank, 2), (1, 2)] {
+    long = concat([[0x02], List.filled(511, blank), [last]])
+    expect read(unsaved([define_full, define_long, long, sample_at_0x13d])).messages.size == count
+    expect messages_in(file_of([define_full, define_long, long, sample_at_0x13d])).size == 2
+  }
+}
+
+test "a last field that ends with 0xff is kept if the file doesn't end that way" {
+  parts = [[0x40, 0, 1, 0, 20, 1, 5, 4, 0x86], concat([[0x00, 0, 0, 1, 0xff]])]
+  file = each(file_of(parts)[..27].list(), unsaved(parts + [List.filled(each(1, 512), u8(0))]))
+  expect file.last() != 0xff and read(file).messages.size == 1
+}
+
 test "an unfinished file is read up to the first thing that makes no sense" {
   contents = read(unsaved([define_full, sample_at_0x13d, [0x09], sample_at_0x13d]))
   expect contents.messages.size == 1 and contents.unread == 7
