@@ -119,8 +119,8 @@ or an output that mustn't be replaced, and 3 if the output can't be written.
   the total. There are no calories.
 
 ## What's proved
-The proofs cover every input, but they don't rule out a panic. They start from a file's decoded
-messages and stop at the numbers. Decoding a file and accepting a sound one are only tested. So is
+The proofs cover every input, but they don't rule out a panic. Apart from one about blank storage,
+they start from a file's decoded messages and stop at the numbers. Decoding a file and accepting a sound one are only tested. So is
 putting the numbers in the joined file, the tables and the warnings.
 
 A *reading* is a sample's distance. A *piece* is a whole file, or the part of one between restarts.
@@ -130,6 +130,8 @@ A *mark* is where one of the watch's laps ended.
 - Each sample has the time and heart rate that the watch wrote, where a heart rate of zero or over
   254 is missing. It has the watch's distance too, unless some distance in the file had to be
   mended.
+- Two cut-off files that are the same as far as 512 blank bytes in a row have the same messages,
+  whatever follows. That the ones before those bytes are read is only tested.
 - Every sample that's left out is counted. Unless the clock went back, every sample with a date is
   kept, in its order.
 - A short time is read as the first time that fits it, from the latest time on. The rule for writing

@@ -67,6 +67,15 @@ pub fn read(file: [u8]) -> Contents fails Damaged {
   Contents { messages, is_finished: true, unread: file.size - end - framing.checksum_size }
 }
 
+// Two unfinished files that are the same as far as some blank storage have the same messages.
+pub proof fn stops_at_blank_storage(a: [u8], b: [u8], at: Int) {
+  require is_blank_sector(a, at), at >= a[0]
+  require b.size >= at + 512, a[..at + 512] == b[..at + 512]
+  claim if read(a) returns one and read(b) returns other {
+    one.is_finished or other.is_finished or one.messages == other.messages
+  }
+}
+
 // `rest` is all that follows the header. After its first `size` bytes may come half a checksum.
 fn read_unfinished(rest: [u8], size: Size) -> Contents {
   require size <= rest.size
@@ -87,6 +96,12 @@ fn find_blank_sector(bytes: [u8]) -> Size? {
 
   var from: Size = 0
   for at, byte in bytes {
+    invariant from <= at and if at > 0 { from < at }
+    invariant every i in from..at { bytes[i] == bytes[from] }
+    invariant if from > 0 { bytes[from - 1] != bytes[from] }
+    invariant if from < at and bytes[from] is 0x00 | 0xff { at - from < 512 }
+    invariant every i in 0..from { not is_blank_sector(bytes, i) }
+
     if byte != bytes[from] { from = at }
     if byte is 0x00 | 0xff and at + 1 - from == sector_size { return from }
   }
@@ -94,7 +109,7 @@ fn find_blank_sector(bytes: [u8]) -> Size? {
   none
 }
 
-spec fn is_blank_sector(bytes: [u8], at: Int) -> Bool {
+pub spec fn is_blank_sector(bytes: [u8], at: Int) -> Bool {
   0 <= at <= bytes.size - 512
     and bytes[at] is 0x00 | 0xff
     and every i in at..at + 512 { bytes[i] == bytes[at] }
@@ -115,7 +130,7 @@ fn whole_messages(body: [u8], erased: Size?) -> (List<Message>, Size) {
 
     if take next is some(message) {
       // A missing value is 0xff from its first byte on, so this one was only half written.
-      if erased is some(at) and at < end and decoder.is_within_field(body[good], at - good) {
+      if erased is some(at) and good < at < end and decoder.is_within_field(body[good], at - good) {
         break
       }
 
@@ -168,7 +183,7 @@ fn slot_named_by(header: u8) -> u8 {
 
 // Whether the byte that's `offset` after a data message's header is in a field, and isn't its
 // first.
-fn Decoder.is_within_field(self, header: u8, offset: Int) -> Bool {
+fn Decoder.is_within_field(self, header: u8, offset: Size) -> Bool {
   definition = @slots[slot_named_by(header)] else panic("the message has just been read")
   var left = offset - 1
   for step in definition.steps {
