@@ -948,3 +948,16 @@ test "512 zeros in a row hide the samples after them, and 510 don't" with scenar
     expect result.exit_code == 1 and result.stdout == "" and result.stderr.contains(reason)
   })
 }
+
+test "a timer that's started with no date, before the first sample, is running" with scenarios {
+  var start = timer_message(0, 0)
+  start.time = each(none, some(45))
+  whole = writer.write([timer_message(eight - 10, 4), start] + first_part())
+  with_recordings(() => {
+    expect summary_with_cut_off(whole[..whole.size - 2]) == [
+      "a.fit: timed 1 timer event by the nearest samples, since the clock was wrong",
+      "Total 6.000 33:20 5:33 16:40 -",
+      "2027-01-05 08:16:40 3.000 16:40 not recorded",
+    ]
+  })
+}
