@@ -313,6 +313,50 @@ test "whatever a press is dated, running isn't a pause" (rests: List<Bool>, slip
   }
 }
 
+type Listing = in_place | before_samples | after_samples
+data Rest { has_stop_date: Bool, has_start_date: Bool }
+
+fn press_at(second: Int, event_type: Int, has_date: Bool) -> List<Message> {
+  [
+    Message {
+      ..timer_message(second, event_type),
+      time: if has_date { zero + second } else { none },
+    },
+  ]
+}
+
+// As above, but the first of these rests is before the first sample, and there's no other press.
+test "wherever presses with no date are listed, running isn't a pause" (
+  rests: List<Rest?>,
+  listing: Listing,
+) {
+  var messages = List<Message>(), apart = List<Message>()
+  for i, slot in rests + [none] {
+    if slot is some(rest) {
+      edit list = if listing is :in_place { messages } else { apart }
+      list.append(press_at(10 * i - 7, 4, rest.has_stop_date))
+      list.append(press_at(10 * i - 3, 0, rest.has_start_date))
+    }
+
+    messages.push(sample_message(10 * i, 30 * i))
+  }
+
+  found =
+    from_messages(if listing is :before_samples { apart + messages } else { messages + apart })
+  pauses = pause_seconds(found.track())
+  for i, slot in rests + [none] {
+    (from, to) = (10 * i - 10, 10 * i)
+    match slot {
+      none => expect not pauses.any(((start, end)) => start < to and from < end)
+      some(rest) => if rest.has_stop_date and not rest.has_start_date {
+        expect found.repairs.presses_retimed > 0
+      } else if rest.has_stop_date and i > 0 {
+        expect pauses.has((from + 3, from + 7))
+      }
+    }
+  }
+}
+
 test "each piece has its own odometer, and the pauses of its own time" {
   found = from_messages([
     sample_message(0, 0),
