@@ -21,7 +21,7 @@
 12. Unless pieces tie, the order in which I name the files changes neither the joined file nor the
     tables.
 13. Two files give the same joined file and tables as when only two could be named, unless one has
-    an odometer that restarts, or blank storage that was then read as samples.
+    an odometer that restarts, or blank storage or a timer that was then misread.
 14. No file of mine is replaced unless I ask for that.
 15. Nothing that comes after blank storage changes my run.
 
@@ -47,7 +47,8 @@ Reading
 - If a timer event has no date, or one that's out of order with the samples around it in the file, a
   stop counts from the sample before it and a start from the one after it, with a warning. But a
   pause with no sample inside it is believed, and so is a timer that's listed wholly before or after
-  the samples. A stop with no date, before the first sample, is ignored.
+  the samples. There, a start with no date still ends a stop, which leaves no pause and a warning.
+  A stop with no date is ignored there, and before the first sample.
 - After those steps, over 300 seconds of running timer between neighboring samples is a restart,
   with one warning for the file. The pieces are separate recordings, each with its own odometer.
   None of the time between two of them is recorded, even if the timer was stopped for part of it.

@@ -29,16 +29,15 @@ pub fn add_pauses(edit run: Track, presses: [Press]) -> Int {
   retimed
 }
 
-// Pairs each first stop with the next start, or else with the end of the run. A stop from before
-// the clock was set, and so before the run, is ignored.
+// Pairs each first stop with the next start, or else with the end of the run. A stop with no date
+// is ignored if it's from before the run, or if its place says nothing. A start always counts.
 fn rests(run: Track, presses: [Press], is_listed_apart: Bool) -> List<(Press, Press)> {
   var pairs = List<(Press, Press)>(), stopped: Press? = none
   for press in presses {
-    if press.date is none and is_listed_apart { continue }
-
     if press.starts {
       if stopped.take() is some(stop) { pairs.push((stop, press)) }
-    } else if stopped is none and (press.date is not none or press.samples_before > 0) {
+    } else if stopped is none
+        and (press.date is not none or (press.samples_before > 0 and not is_listed_apart)) {
       stopped = press
     }
   }
