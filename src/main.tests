@@ -961,3 +961,55 @@ test "a timer that's started with no date, before the first sample, is running" 
     ]
   })
 }
+
+// The timer is stopped at `from` and started at `to`.
+fn rest(from: Int, to: Int) -> List<Message> {
+  [timer_message(eight + from, 4), timer_message(eight + to, 0)]
+}
+
+test "pauses that are listed out of order all count" with scenarios {
+  with_recordings(() => {
+    expect summary(first_part() + rest(700, 800) + rest(300, 400), second_part()) == [
+      "Total 6.000 30:00 5:00 20:00 -",
+      "2027-01-05 08:05:00 0.900 1:40 timer stopped",
+      "2027-01-05 08:11:40 2.100 1:40 timer stopped",
+      "2027-01-05 08:16:40 3.000 16:40 not recorded",
+    ]
+  })
+}
+
+// Like `running`, but the odometer starts at `meters`.
+fn running_on(from: Int, to: Int, meters: Int) -> List<Message> {
+  List.filled_by(to - from + 1, i => sample_message(eight + from + i, meters + 3 * i))
+}
+
+test "a pause with wrong dates takes nothing from the others" with scenarios {
+  first = [
+    running_on(0, 100, 0),
+    rest(1210, 1230),
+    running_on(120, 300, 300),
+    rest(300, 400),
+    running_on(400, 1200, 840),
+    rest(1200, 1300),
+    running_on(1300, 1500, 3240),
+  ].flatten()
+  with_recordings(() => {
+    expect summary(first, second_part()) == [
+      "Total 6.840 38:20 5:36 11:40 -",
+      "2027-01-05 08:05:00 0.840 1:40 timer stopped",
+      "2027-01-05 08:20:00 3.240 1:40 timer stopped",
+      "2027-01-05 08:25:00 3.840 8:20 not recorded",
+    ]
+  })
+}
+
+test "a pause that's listed after the timer's last stop still counts" with scenarios {
+  with_recordings(() => {
+    expect summary(first_part() + [timer_message(eight + 1000, 4)] + rest(300, 400), second_part())
+      == [
+        "Total 6.000 31:40 5:17 18:20 -",
+        "2027-01-05 08:05:00 0.900 1:40 timer stopped",
+        "2027-01-05 08:16:40 3.000 16:40 not recorded",
+      ]
+  })
+}
