@@ -357,6 +357,27 @@ test "wherever presses with no date are listed, running isn't a pause" (
   }
 }
 
+type Moment = Int where -2 <= it <= 22
+
+// Pauses that only touch stay apart, so the break between two is a moment that neither has inside.
+test "pauses in any order all count whole, and are one if they overlap" (
+  listed: List<(Moment, Moment)>,
+  is_after: Bool,
+) {
+  samples = List.filled_by(21, second => sample_message(second, 0))
+  presses = listed.flat_map(((from, to)) => [timer_message(from, 4), timer_message(to, 0)])
+  found = from_messages(if is_after { samples + presses } else { presses + samples })
+  expect found.repairs == Repairs {}
+
+  pauses = pause_seconds(found.track())
+  for second in 0..20 {
+    expect pauses.any(((from, to)) => from <= second < to)
+      == listed.any(((from, to)) => from <= second < to)
+    expect pauses.any(((from, to)) => from < second < to)
+      == (second > 0 and listed.any(((from, to)) => from < second < to))
+  }
+}
+
 test "each piece has its own odometer, and the pauses of its own time" {
   found = from_messages([
     sample_message(0, 0),

@@ -1,13 +1,27 @@
 // Finds a recording's pauses from the presses of its timer, whose dates may be wrong.
 import ./fit/timestamps { Time }
-import ./track { Track }
+import ./track { Pause, Track }
 
 // `samples_before` is how many of the run's samples come before this press in the file.
 pub data Press { starts: Bool, date: Time?, samples_before: Size }
 
 // Returns how many presses were timed by the samples around them, in place of their own dates.
 pub fn add_pauses(edit run: Track, presses: [Press]) -> Int {
+  proved require run.pauses.is_empty()
   claim run.samples == old run.samples
+
+  // A stop and the next start, if their dates are believed, are paused whole and without a break,
+  // whatever the other presses are.
+  claim every i, stop in presses {
+    every j, start in presses {
+      if is_next_start(presses, i, j)
+          and stop.date is some(from)
+          and start.date is some(to)
+          and is_credible(from, to, presses, old run) {
+        covers(run.pauses, max(from, run.start()), min(to, run.end()))
+      }
+    }
+  }
 
   // Some programs list the timer apart from the samples, and then its place says nothing.
   is_listed_apart = presses.all(press => press.samples_before == 0)
@@ -27,6 +41,25 @@ pub fn add_pauses(edit run: Track, presses: [Press]) -> Int {
   }
 
   retimed
+}
+
+spec fn is_next_start(presses: [Press], stop: Int, start: Int) -> Bool {
+  0 <= stop < start < presses.size
+    and presses[start].starts
+    and every i in stop..start { not presses[i].starts }
+}
+
+// Whether the timer is listed apart, or the pause is within the run and has no sample inside it.
+spec fn is_credible(from: Int, to: Int, presses: [Press], run: Track) -> Bool {
+  (every press in presses { press.samples_before == 0 })
+    or (every press in presses { press.samples_before == run.samples.size })
+    or (run.start() <= from
+      and to <= run.end()
+      and every sample in run.samples { not from < sample.time < to })
+}
+
+spec fn covers(pauses: [Pause], from: Int, to: Int) -> Bool {
+  from >= to or any pause in pauses { pause.start <= from and to <= pause.end }
 }
 
 // Pairs each first stop with the next start, or else with the end of the run. A stop with no date
