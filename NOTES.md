@@ -24,6 +24,7 @@
     an odometer that restarts, or blank storage or a timer that was then misread.
 14. No file of mine is replaced unless I ask for that.
 15. Nothing that comes after blank storage changes my run.
+16. A pause with the right dates is never lost or shortened because of another pause.
 
 ## Other rules
 Reading
@@ -49,6 +50,9 @@ Reading
   pause with no sample inside it is believed, and so is a timer that's listed wholly before or after
   the samples. There, a start with no date still ends a stop, which leaves no pause and a warning.
   A stop with no date is ignored there, and before the first sample.
+- Pauses may be listed in any order. Those that overlap are listed as one, but not those that only
+  touch. A stop while the timer is already stopped also begins a pause, up to the next start, if
+  those two dates are believed.
 - After those steps, over 300 seconds of running timer between neighboring samples is a restart,
   with one warning for the file. The pieces are separate recordings, each with its own odometer.
   None of the time between two of them is recorded, even if the timer was stopped for part of it.

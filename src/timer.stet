@@ -5,6 +5,9 @@ import ./track { Pause, Track }
 // `samples_before` is how many of the run's samples come before this press in the file.
 pub data Press { starts: Bool, date: Time?, samples_before: Size }
 
+// It's empty unless `from` is before `to`.
+data Span { from: Time, to: Time }
+
 // Returns how many presses were timed by the samples around them, in place of their own dates.
 pub fn add_pauses(edit run: Track, presses: [Press]) -> Int {
   proved require run.pauses.is_empty()
@@ -27,20 +30,55 @@ pub fn add_pauses(edit run: Track, presses: [Press]) -> Int {
   is_listed_apart = presses.all(press => press.samples_before == 0)
     or presses.all(press => press.samples_before == run.samples.size)
 
-  var retimed = 0
+  var spans = believed_spans(run, presses, is_listed_apart), retimed = 0
   for (stop, start) in rests(run, presses, is_listed_apart) {
-    if stop.date is some(from)
-        and start.date is some(to)
-        and (is_listed_apart or is_between_samples(run, from, to)) {
-      run.add_pause(from, to, :timer_stopped)
+    if by_dates(run, stop, start, is_listed_apart) is some(span) {
+      spans.push(span)
     } else {
       (from, to) = (time_in_place(run, stop), time_in_place(run, start))
-      run.add_pause(from, to, :timer_stopped)
+      spans.push(Span { from, to })
       retimed += [stop.date != from, start.date != to].count(is_moved => is_moved)
     }
   }
 
+  for span in merged(spans) { run.add_pause(span.from, span.to, :timer_stopped) }
   retimed
+}
+
+// Tries every stop with the next start, so that a stray stop can't hide the pause after it.
+fn believed_spans(run: Track, presses: [Press], is_listed_apart: Bool) -> List<Span> {
+  var spans = List<Span>(), next_start: Press? = none
+  for press in reverse presses {
+    if press.starts {
+      next_start = press
+    } else if next_start is some(start)
+        and by_dates(run, press, start, is_listed_apart) is some(span) {
+      spans.push(span)
+    }
+  }
+
+  spans
+}
+
+// Returns none unless the dates of both presses are believed.
+fn by_dates(run: Track, stop: Press, start: Press, is_listed_apart: Bool) -> Span? {
+  (from, to) = (try stop.date, try start.date)
+  if is_listed_apart or is_between_samples(run, from, to) { Span { from, to } } else { none }
+}
+
+// Puts the spans in order, and makes one of those that overlap. Two that only touch stay apart, as
+// a stopped timer and the gap after it do in a joined file.
+fn merged(spans: [Span]) -> List<Span> {
+  var apart = List<Span>()
+  for span in spans.sorted_by(each => each.from) {
+    if edit apart.last() is some(last) and span.from < last.to {
+      last.to = max(last.to, span.to)
+    } else {
+      apart.push(span)
+    }
+  }
+
+  apart
 }
 
 spec fn is_next_start(presses: [Press], stop: Int, start: Int) -> Bool {

@@ -159,3 +159,15 @@ Path("falls.fit").write_bytes(watch.saved())
 join(["falls.fit", "falls.fit"], "fallen.fit")
 [session] = [values for kind, values in fit.read(Path("fallen.fit").read_bytes()) if kind == fit.SESSION]
 assert session[9] == 300 * 100_000 and session[8] == 1000 * 100_000, session
+
+print("100,000 pauses, listed from the last to the first")
+watch = fit.Watch()
+for i in range(100_001):
+    watch.add(fit.SAMPLE, START + 3 * i, [(fit.DISTANCE, fit.UINT32, 300 * i)])
+for i in reversed(range(100_000)):
+    watch.timer(START + 3 * i + 1, False)
+    watch.timer(START + 3 * i + 3, True)
+Path("rests.fit").write_bytes(watch.interrupted())
+join(["rests.fit", "rests.fit"], "rested.fit")
+[session] = [values for kind, values in fit.read(Path("rested.fit").read_bytes()) if kind == fit.SESSION]
+assert session[9] == 300 * 100_000 and session[8] == 1000 * 100_000, session
