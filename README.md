@@ -100,6 +100,9 @@ or an output that mustn't be replaced, and 3 if the output can't be written.
   hide it. And if a piece begins with packed ones and has a plain one later, the step to that one
   can be out by a multiple of 256 m.
 - Apart from samples that are out of order and silences of over five minutes, a clock is believed.
+- A pause with samples inside it is only believed if its events are in their places among them, or
+  if the file's whole timer is listed before or after its samples. Otherwise its dates are taken to
+  be wrong, with a warning. A pause with wrong dates that's believed counts at those dates.
 - Distance that was covered in such a silence is left out, unless another file recorded it.
 - What's blank storage in a cut-off file is a guess too: 512 bytes in a row that are all `00` or all
   `ff`, or any of those at its end.
@@ -138,7 +141,11 @@ A *mark* is where one of the watch's laps ended.
   shortens a time just when it would be read back the same.
 - A file is cut into pieces wherever the timer ran for over five minutes without a sample, and
   otherwise only where the odometer fell by over 100 m. Each piece keeps the pauses that were found
-  in its time. Finding them from the timer's events, and mending their dates, is only tested.
+  in its time.
+- A stop and the next start are paused whole, as far as they're within the file's samples, if both
+  have dates and there's no sample between those, or if the timer is listed apart from the samples.
+  No other event changes that. Picking out the timer's events, mending wrong dates, and that nothing
+  else is paused, are only tested.
 - A fall of over 100 m is found to be a restart just if it isn't a dip. That the file is then cut at
   just those falls is only tested.
 - Leaving out false readings removes just those, and none from an odometer that never fell. Holding

@@ -31,7 +31,10 @@ pub fn add_pauses(edit run: Track, presses: [Press]) -> Int {
     or presses.all(press => press.samples_before == run.samples.size)
 
   var spans = believed_spans(run, presses, is_listed_apart), retimed = 0
+  spec believed = spans
   for (stop, start) in rests(run, presses, is_listed_apart) {
+    invariant every span in believed { spans.has(span) }
+
     if by_dates(run, stop, start, is_listed_apart) is some(span) {
       spans.push(span)
     } else {
@@ -41,14 +44,60 @@ pub fn add_pauses(edit run: Track, presses: [Press]) -> Int {
     }
   }
 
-  for span in merged(spans) { run.add_pause(span.from, span.to, :timer_stopped) }
+  add_spans(edit run, spans)
   retimed
+}
+
+fn add_spans(edit run: Track, spans: [Span]) {
+  proved require run.pauses.is_empty()
+  claim run.samples == old run.samples
+  claim every span in spans {
+    covers(run.pauses, max(span.from, run.start()), min(span.to, run.end()))
+  }
+
+  apart = merged(spans)
+  for at, span in apart {
+    invariant run.samples == old run.samples
+    invariant every pause in run.pauses {
+      any i in 0..at { pause.end <= apart[i].to }
+    }
+
+    invariant every i in 0..at {
+      covers(run.pauses, max(apart[i].from, run.start()), min(apart[i].to, run.end()))
+    }
+
+    run.add_pause(span.from, span.to, :timer_stopped)
+  }
 }
 
 // Tries every stop with the next start, so that a stray stop can't hide the pause after it.
 fn believed_spans(run: Track, presses: [Press], is_listed_apart: Bool) -> List<Span> {
+  claim every i, stop in presses {
+    every j, start in presses {
+      if is_next_start(presses, i, j)
+          and by_dates(run, stop, start, is_listed_apart) is some(span) {
+        result.has(span)
+      }
+    }
+  }
+
   var spans = List<Span>(), next_start: Press? = none
-  for press in reverse presses {
+  for at, press in reverse presses {
+    invariant every j in at..presses.size {
+      if presses[j].starts and every i in at..j { not presses[i].starts } {
+        next_start == presses[j]
+      }
+    }
+
+    invariant every i in at..presses.size {
+      every j, start in presses {
+        if is_next_start(presses, i, j)
+            and by_dates(run, presses[i], start, is_listed_apart) is some(span) {
+          spans.has(span)
+        }
+      }
+    }
+
     if press.starts {
       next_start = press
     } else if next_start is some(start)
@@ -69,8 +118,20 @@ fn by_dates(run: Track, stop: Press, start: Press, is_listed_apart: Bool) -> Spa
 // Puts the spans in order, and makes one of those that overlap. Two that only touch stay apart, as
 // a stopped timer and the gap after it do in a joined file.
 fn merged(spans: [Span]) -> List<Span> {
+  claim are_apart(result)
+  claim every span in spans {
+    any each in result { each.from <= span.from and span.to <= each.to }
+  }
+
+  in_order = spans.sorted_by(each => each.from)
   var apart = List<Span>()
-  for span in spans.sorted_by(each => each.from) {
+  for at, span in in_order {
+    invariant are_apart(apart)
+    invariant every each in apart { at > 0 and each.from <= in_order[at - 1].from }
+    invariant every i in 0..at {
+      any each in apart { each.from <= in_order[i].from and in_order[i].to <= each.to }
+    }
+
     if edit apart.last() is some(last) and span.from < last.to {
       last.to = max(last.to, span.to)
     } else {
@@ -81,19 +142,23 @@ fn merged(spans: [Span]) -> List<Span> {
   apart
 }
 
+spec fn are_apart(spans: [Span]) -> Bool {
+  every j in 0..spans.size {
+    every i in 0..j { spans[i].to <= spans[j].from }
+  }
+}
+
 spec fn is_next_start(presses: [Press], stop: Int, start: Int) -> Bool {
   0 <= stop < start < presses.size
     and presses[start].starts
     and every i in stop..start { not presses[i].starts }
 }
 
-// Whether the timer is listed apart, or the pause is within the run and has no sample inside it.
+// Whether the timer is listed apart, or the pause has no sample inside it.
 spec fn is_credible(from: Int, to: Int, presses: [Press], run: Track) -> Bool {
   (every press in presses { press.samples_before == 0 })
     or (every press in presses { press.samples_before == run.samples.size })
-    or (run.start() <= from
-      and to <= run.end()
-      and every sample in run.samples { not from < sample.time < to })
+    or every sample in run.samples { not from < sample.time < to }
 }
 
 spec fn covers(pauses: [Pause], from: Int, to: Int) -> Bool {
