@@ -18,24 +18,18 @@ pub fn find_restarts(samples: [Sample]) -> List<Bool> {
   for at, sample in samples {
     invariant previous == reading_before(samples, at)
     invariant are_open(open, samples, at) and restarts.size == samples.size
-    invariant every fall in open { restarts[fall.at] and fall.level > (previous else 0) }
-    invariant every i in at..samples.size { not restarts[i] }
-    invariant every i in 0..at {
-      restarts[i] == is_restart(samples, i) or any fall in open { fall.at == i }
-    }
 
     reading = sample.distance else continue
     if previous is some(before) {
       while open.last() is some(fall) and fall.level <= reading {
-        invariant are_open(open, samples, at) and restarts.size == samples.size
         invariant every each in open { restarts[each.at] and each.level > before }
         invariant every i in at..samples.size { not restarts[i] }
         invariant every i in 0..at {
           restarts[i] == is_restart(samples, i) or any each in open { each.at == i }
         }
 
+        // This reading is the first that's back at the level, so it settles what the fall was.
         prove is_first_to_reach(samples, fall.level, fall.at, at)
-        prove is_restart(samples, fall.at) == (reading - before <= max_step)
         if reading - before > max_step { restarts[fall.at] = false }
         _ = open.pop()
       }

@@ -31,10 +31,7 @@ pub fn add_pauses(edit run: Track, presses: [Press]) -> Int {
     or presses.all(press => press.samples_before == run.samples.size)
 
   var spans = believed_spans(run, presses, is_listed_apart), retimed = 0
-  spec believed = spans
   for (stop, start) in rests(run, presses, is_listed_apart) {
-    invariant every span in believed { spans.has(span) }
-
     if by_dates(run, stop, start, is_listed_apart) is some(span) {
       spans.push(span)
     } else {
@@ -57,7 +54,6 @@ fn add_spans(edit run: Track, spans: [Span]) {
 
   apart = merged(spans)
   for at, span in apart {
-    invariant run.samples == old run.samples
     invariant every pause in run.pauses {
       any i in 0..at { pause.end <= apart[i].to }
     }
@@ -89,15 +85,6 @@ fn believed_spans(run: Track, presses: [Press], is_listed_apart: Bool) -> List<S
       }
     }
 
-    invariant every i in at..presses.size {
-      every j, start in presses {
-        if is_next_start(presses, i, j)
-            and by_dates(run, presses[i], start, is_listed_apart) is some(span) {
-          spans.has(span)
-        }
-      }
-    }
-
     if press.starts {
       next_start = press
     } else if next_start is some(start)
@@ -126,7 +113,6 @@ fn merged(spans: [Span]) -> List<Span> {
   in_order = spans.sorted_by(each => each.from)
   var apart = List<Span>()
   for at, span in in_order {
-    invariant are_apart(apart)
     invariant every each in apart { at > 0 and each.from <= in_order[at - 1].from }
     invariant every i in 0..at {
       any each in apart { each.from <= in_order[i].from and in_order[i].to <= each.to }

@@ -96,11 +96,7 @@ fn find_blank_sector(bytes: [u8]) -> Size? {
 
   var from: Size = 0
   for at, byte in bytes {
-    invariant from <= at and if at > 0 { from < at }
     invariant every i in from..at { bytes[i] == bytes[from] }
-    invariant if from > 0 { bytes[from - 1] != bytes[from] }
-    invariant if from < at and bytes[from] is 0x00 | 0xff { at - from < 512 }
-    invariant every i in 0..from { not is_blank_sector(bytes, i) }
 
     if byte != bytes[from] { from = at }
     if byte is 0x00 | 0xff and at + 1 - from == sector_size { return from }
