@@ -195,6 +195,10 @@ fn cut_at_falls(recorded: [Sample], timeline: Track, edit repairs: Repairs) -> L
   repairs.distance_too_high += drop_false_readings(edit samples)
 
   restarts = falls.find_restarts(samples)
+
+  // Most odometers never restart, and then the samples needn't be copied again.
+  if not restarts.has(true) { return [to_piece(samples, timeline, edit repairs)] }
+
   var pieces = List<Track>(), from = 0
   for to in 1..samples.size + 1 {
     invariant from < to and (from == samples.size) == (to == samples.size + 1)
@@ -229,13 +233,14 @@ spec fn falls_between(earlier: Track, later: Track) -> Bool {
     and last.distance - first > 100 * 100
 }
 
-fn to_piece(recorded: [Sample], timeline: Track, edit repairs: Repairs) -> Track {
-  proved require recorded.size > 0 and is_in_time_order(recorded)
+fn to_piece(take samples: List<Sample>, timeline: Track, edit repairs: Repairs) -> Track {
+  proved require samples.size > 0 and is_in_time_order(samples)
   proved require repairs.distance_too_high >= 0 and repairs.distance_held >= 0
-  proved require every i in 1..recorded.size {
-    moving_between(timeline.pauses, recorded[i - 1].time, recorded[i].time) <= 300
+  proved require every i in 1..samples.size {
+    moving_between(timeline.pauses, samples[i - 1].time, samples[i].time) <= 300
   }
 
+  spec recorded = old samples
   claim are_mended_from(result.samples, recorded, repairs)
   claim result.samples[0].distance == recorded[0].distance
   claim every sample in recorded {
@@ -249,7 +254,6 @@ fn to_piece(recorded: [Sample], timeline: Track, edit repairs: Repairs) -> Track
   claim repairs.distance_too_high >= old repairs.distance_too_high
   claim repairs.distance_held >= old repairs.distance_held
 
-  var samples = copy recorded
   repairs.distance_held += hold_distance(edit samples)
 
   var piece = Track.new(samples)
