@@ -52,14 +52,14 @@ fn add_spans(edit run: Track, spans: [Span]) {
     covers(run.pauses, max(span.from, run.start()), min(span.to, run.end()))
   }
 
-  apart = merged(spans)
-  for at, span in apart {
+  separate = merged(spans)
+  for at, span in separate {
     invariant every pause in run.pauses {
-      any i in 0..at { pause.end <= apart[i].to }
+      any i in 0..at { pause.end <= separate[i].to }
     }
 
     invariant every i in 0..at {
-      covers(run.pauses, max(apart[i].from, run.start()), min(apart[i].to, run.end()))
+      covers(run.pauses, max(separate[i].from, run.start()), min(separate[i].to, run.end()))
     }
 
     run.add_pause(span.from, span.to, :timer_stopped)
@@ -105,30 +105,30 @@ fn by_dates(run: Track, stop: Press, start: Press, is_listed_apart: Bool) -> Spa
 // Puts the spans in order, and makes one of those that overlap. Two that only touch stay apart, as
 // a stopped timer and the gap after it do in a joined file.
 fn merged(spans: [Span]) -> List<Span> {
-  claim are_apart(result)
+  claim are_separate(result)
   claim every span in spans {
     any each in result { each.from <= span.from and span.to <= each.to }
   }
 
   in_order = spans.sorted_by(each => each.from)
-  var apart = List<Span>()
+  var separate = List<Span>()
   for at, span in in_order {
-    invariant every each in apart { at > 0 and each.from <= in_order[at - 1].from }
+    invariant every each in separate { at > 0 and each.from <= in_order[at - 1].from }
     invariant every i in 0..at {
-      any each in apart { each.from <= in_order[i].from and in_order[i].to <= each.to }
+      any each in separate { each.from <= in_order[i].from and in_order[i].to <= each.to }
     }
 
-    if edit apart.last() is some(last) and span.from < last.to {
+    if edit separate.last() is some(last) and span.from < last.to {
       last.to = max(last.to, span.to)
     } else {
-      apart.push(span)
+      separate.push(span)
     }
   }
 
-  apart
+  separate
 }
 
-spec fn are_apart(spans: [Span]) -> Bool {
+spec fn are_separate(spans: [Span]) -> Bool {
   every j in 0..spans.size {
     every i in 0..j { spans[i].to <= spans[j].from }
   }
