@@ -5,6 +5,10 @@
   just before it, and "the piece" runs on to the next silence. So of 900, 200, 0, 100, 200 and
   903 m, the fall to 200 is a dip, but the fall to 0 is a restart, and the run is 1,803 m. Holding
   the whole dip would give 903 m, but would also hide true restarts within what only looks like one.
+- **Does rule 16 cover a pause that has samples inside it, and is listed before or after them all?**
+  As before, it's only believed if the whole timer is listed there. So one more event elsewhere in
+  the file makes its dates count as wrong, with a warning. Believing it would let a last stop with a
+  wrong date pause real running.
 
 ## Rules that must always hold
 1. Every sample that's kept has exactly the time at which my watch took it.

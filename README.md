@@ -87,9 +87,9 @@ or an output that mustn't be replaced, and 3 if the output can't be written.
 - Whether a fall is a restart or a dip is a guess, from how the odometer gets back to its old level.
   - A restart is held as a dip, and loses distance, if the odometer had counted 100 m or less, or if
     it later passes its old level in one step of over 100 m, as it may with sparse samples.
-  - A dip is taken for a restart if it never ends, or if it jumps back to just below its old level.
-    Such a jump then counts as running, so that distance is counted twice. Each fall is judged by
-    itself, so this can also happen to a second fall within a dip.
+  - A dip is taken for a restart if it never ends, if it comes back in steps of 100 m or less, or if
+    it jumps back to just below its old level. Its way back then counts as running, so that distance
+    is counted twice. Each fall is judged by itself, so this can happen to a fall within a dip too.
   - Too high a reading that isn't found to be false, such as two in a row, counts as running, and
     the fall after it is a restart.
   - What was run between the two readings of a restart isn't counted. If they share a second, the
@@ -100,10 +100,10 @@ or an output that mustn't be replaced, and 3 if the output can't be written.
   hide it. And if a piece begins with packed ones and has a plain one later, the step to that one
   can be out by a multiple of 256 m.
 - Apart from samples that are out of order and silences of over five minutes, a clock is believed.
+- Distance that was covered in such a silence is left out, unless another file recorded it.
 - A pause with samples inside it is only believed if its events are in their places among them, or
   if the file's whole timer is listed before or after its samples. Otherwise its dates are taken to
   be wrong, with a warning. A pause with wrong dates that's believed counts at those dates.
-- Distance that was covered in such a silence is left out, unless another file recorded it.
 - What's blank storage in a cut-off file is a guess too: 512 bytes in a row that are all `00` or all
   `ff`, or any of those at its end.
   - Sound samples after such a stretch are left out, even if it was really part of a long message.
@@ -123,8 +123,9 @@ or an output that mustn't be replaced, and 3 if the output can't be written.
 
 ## What's proved
 The proofs cover every input, but they don't rule out a panic. Apart from one about blank storage,
-they start from a file's decoded messages and stop at the numbers. Decoding a file and accepting a sound one are only tested. So is
-putting the numbers in the joined file, the tables and the warnings.
+they start from a file's decoded messages and stop at the numbers. Decoding a file and accepting a
+sound one are only tested. So is putting the numbers in the joined file, the tables and the
+warnings.
 
 A *reading* is a sample's distance. A *piece* is a whole file, or the part of one between restarts.
 A *mark* is where one of the watch's laps ended.
@@ -133,8 +134,9 @@ A *mark* is where one of the watch's laps ended.
 - Each sample has the time and heart rate that the watch wrote, where a heart rate of zero or over
   254 is missing. It has the watch's distance too, unless some distance in the file had to be
   mended.
-- Two cut-off files that are the same as far as 512 blank bytes in a row have the same messages,
-  whatever follows. That the ones before those bytes are read is only tested.
+- If two cut-off files are the same up to the end of 512 bytes of `00`, or of `ff`, after their
+  header, they have the same messages whatever follows. That the messages before those bytes are
+  read, and that a half-written one isn't, is only tested.
 - Every sample that's left out is counted. Unless the clock went back, every sample with a date is
   kept, in its order.
 - A short time is read as the first time that fits it, from the latest time on. The rule for writing
@@ -142,15 +144,15 @@ A *mark* is where one of the watch's laps ended.
 - A file is cut into pieces wherever the timer ran for over five minutes without a sample, and
   otherwise only where the odometer fell by over 100 m. Each piece keeps the pauses that were found
   in its time.
-- A stop and the next start are paused whole, as far as they're within the file's samples, if both
-  have dates and there's no sample between those, or if the timer is listed apart from the samples.
-  No other event changes that. Picking out the timer's events, mending wrong dates, and that nothing
-  else is paused, are only tested.
+- If a stop and the next start both have dates, with no sample between those or with the whole timer
+  listed apart from the samples, then all of the file's time between them is found as one pause, or
+  within one. That's so whatever other pauses there are. Picking out the timer's events, mending
+  wrong dates, and that nothing else is paused, are only tested.
 - A fall of over 100 m is found to be a restart just if it isn't a dip. That the file is then cut at
   just those falls is only tested.
 - Leaving out false readings removes just those, and none from an odometer that never fell. Holding
-  a distance that dips keeps it at its highest so far. Neither step changes anything else. That false
-  readings are left out before restarts are looked for, and dips held after, is only tested.
+  a distance that dips keeps it at its highest so far. Neither step changes anything else. That
+  false readings are left out before restarts are looked for, and dips held after, is only tested.
 
 **Joining**
 
@@ -243,8 +245,9 @@ Besides what's named above:
 - That a crash or a failing disk never leaves part of a file.
 
 Two scripts check whole joins with a separate FIT reader in Python. One has runs of up to 48 hours,
-one of 13,800 files and one of 70,000 laps. The other compares the file and the tables with a slow
-model of NOTES.md, on 700 awkward pairs and 700 sets of three to five files, with each kind of lap.
+and runs of 13,800 files, 70,000 laps, 100,000 pauses and 100,000 odometer restarts. The other
+compares the file and the tables with a slow model of NOTES.md, on 700 awkward pairs and 700 sets of
+three to five files, with each kind of lap.
 
 Every test file is made up. No file from a real watch has been tried, and the output hasn't been
 given to Garmin's own tools.
