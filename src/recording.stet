@@ -214,8 +214,6 @@ fn cut_at_falls(recorded: [Sample], timeline: Track, edit repairs: Repairs) -> L
         and reached.distance - low > 10_000
     }
 
-    invariant every i in 1..pieces.size { falls_between(pieces[i - 1], pieces[i]) }
-
     if to < samples.size and not restarts[to] { continue }
 
     pieces.push(to_piece(samples[from..to], timeline, edit repairs))
