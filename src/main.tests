@@ -2,6 +2,7 @@
 import server/scenarios {
   CommandResult, check_all_or_nothing, check_concurrent, read_file_bytes, run_command, write_file,
 }
+import ./fit/framing
 import ./fit/message { Message }
 import ./fit/reader
 import ./fit/writer
@@ -1011,5 +1012,79 @@ test "a pause that's listed after the timer's last stop still counts" with scena
         "2027-01-05 08:05:00 0.900 1:40 timer stopped",
         "2027-01-05 08:16:40 3.000 16:40 not recorded",
       ]
+  })
+}
+
+// The timer's first start is the only event that isn't after the samples.
+test "a pause with samples inside it is believed only if the whole timer is apart" with scenarios {
+  with_recordings(() => {
+    expect summary(first_part() + rest(300, 400), second_part()) == [
+      "Total 6.000 31:40 5:17 18:20 -",
+      "2027-01-05 08:05:00 0.900 1:40 timer stopped",
+      "2027-01-05 08:16:40 3.000 16:40 not recorded",
+    ]
+    expect summary([timer_message(eight, 0)] + first_part() + rest(300, 400), second_part()) == [
+      "a.fit: timed 2 timer events by the nearest samples, since the clock was wrong",
+      "Total 6.000 33:20 5:33 16:40 -",
+      "2027-01-05 08:16:40 3.000 16:40 not recorded",
+    ]
+  })
+}
+
+// An activity with three undated samples and then `more`, whose header gives its size.
+fn finished_file(more: [u8]) -> List<u8> {
+  var file = concat([file_of_type(4), undated, more])
+  file[4] = u8(file.size - 12)
+  file.put_le16(framing.checksum(file))
+  file
+}
+
+test "a finished file that's damaged is refused, with the place" with scenarios {
+  var changed = finished_file([])
+  changed[37] += 1
+  (file, reason) = each(
+    (changed, "its checksum is wrong, so it's damaged"),
+    (finished_file([6]), "a message uses a slot that has no definition"),
+    (finished_file([1]), "its data ends in the middle of a message"),
+  )
+  with_recordings(() => {
+    write_file("a.fit", file)
+    write_file("b.fit", "")
+    expect run_command("a.fit b.fit -o out.fit") == refusal(1, "a.fit: {reason} (at byte 38)")
+    expect read_file_bytes("out.fit") is none
+  })
+}
+
+test "a sport that's a signed number is refused" with scenarios {
+  signed_sport: List<u8> = [0x41, 0, 0, 12, 0, 1, 0, 1, 1, 1, 1]
+  with_recordings(() => {
+    write_file("a.fit", file_of_type(4) + signed_sport + undated)
+    write_file("b.fit", "")
+    expect run_command("a.fit b.fit -o out.fit")
+      == refusal(1, "a.fit: field 0 of message type 12 isn't an unsigned number")
+    expect read_file_bytes("out.fit") is none
+  })
+}
+
+test "the output has to be named" with scenarios {
+  with_recordings(() => {
+    expect run_command("a.fit b.fit") == refusal(2, "--out is needed (see --help)")
+  })
+}
+
+test "--help lists the options" with scenarios {
+  with_recordings(() => {
+    expect run_command("--help") == CommandResult {
+      stdout: """
+        usage: runjoin [options] FIRST SECOND [MORE...]
+        Joins two or more FIT recordings of one run, in any order, and prints its splits and pauses.
+          MORE            any further recordings of the run
+          -o, --out FILE  where to save the joined recording (required)
+          --laps NAME     write a lap for each kilometer, or the watch's own laps (one of km, watch) (km by default)
+          --replace       replace the output if it's already a file, but never one of those to join
+          -h, --help
+
+        """,
+    }
   })
 }
