@@ -4,7 +4,7 @@ import ./details { Details }
 import ./falls
 import ./fit/message { Message }
 import ./fit/packed
-import ./fit/profile { EventType }
+import ./fit/profile
 import ./fit/reader
 import ./fit/timestamps { Time }
 import ./marks
@@ -121,7 +121,7 @@ pub fn from_messages(messages: [Message]) -> Recording {
   var repairs = Repairs {
     untimed: count - dated,
     out_of_order: dated - samples.size,
-    presses_retimed: timer.add_pauses(edit timeline, timer_presses(messages, kept)),
+    presses_retimed: timer.add_pauses(edit timeline, timer.find_presses(messages, kept)),
   }
 
   var pieces = cut_at_silences(samples, timeline, edit repairs)
@@ -282,11 +282,6 @@ spec fn is_mended_from(distance: Int?, recorded: Int?, repairs: Repairs) -> Bool
       and if distance is none { repairs.distance_too_high > 0 } else { repairs.distance_held > 0 })
 }
 
-fn calendar_time(message: Message) -> Time? {
-  time = try message.time
-  if time >= timestamps.first_calendar_time { time } else { none }
-}
-
 fn dated_samples(messages: [Message], declared: Apps) -> List<Sample> {
   claim if succeeds {
     are_read_from(result, messages.filter(each => is_dated_sample(each)), Repairs {})
@@ -312,7 +307,7 @@ fn to_sample(message: Message, declared: Apps) -> Sample? {
   claim if succeeds and result is some(sample) { is_read_from(sample, message, Repairs {}) }
 
   if message.kind() != profile.sample { return none }
-  time = try calendar_time(message)
+  time = try message.date()
 
   // Some watches write a heart rate of zero when the sensor has no contact.
   heart_rate = if message.get(profile.sample_heart_rate) is some(n) {
@@ -437,26 +432,4 @@ fn hold_distance(edit samples: List<Sample>) -> Int {
 spec fn highest_distance(samples: [Sample]) -> Int {
   last = samples.last() else return 0
   max(highest_distance(samples[..samples.size - 1]), last.distance else 0)
-}
-
-// `kept` has the positions, among the samples with a date, of those that are in the run.
-fn timer_presses(messages: [Message], kept: [Int]) -> List<timer.Press> {
-  var presses = List<timer.Press>(), dated = 0
-  for each in messages {
-    date = calendar_time(each)
-    if each.kind() == profile.sample and date is not none { dated += 1 }
-
-    change = timer_change(each) else continue
-    samples_before = kept.partition_point(at => at < dated)
-    presses.push(timer.Press { starts: change is :start, date, samples_before })
-  }
-
-  presses
-}
-
-fn timer_change(message: Message) -> EventType? {
-  if message.kind() != profile.event { return none }
-  if message.get(profile.event_subject) != profile.timer_subject { return none }
-  code = try message.get(profile.event_type)
-  EventType.all.first_where(each => each.code == code)
 }

@@ -1,6 +1,7 @@
 // Short ways for tests to write samples and tracks.
 import ./fit/message { Message }
 import ./fit/profile { Code }
+import ./recording { Recording }
 import ./track { Mark, Sample, Track }
 
 // Tests count their times from here, which is 2021-09-08 01:46:40 UTC.
@@ -28,6 +29,12 @@ pub fn track_of(samples: [Sample], pauses: [(Int, Int)] = []) -> Track {
   var track = Track.new(samples)
   for (start, end) in pauses { track.add_pause(zero + start, zero + end, :timer_stopped) }
   track
+}
+
+// The run in a file that has no restart in it.
+pub fn only_piece(found: Recording) -> Track {
+  expect found.pieces.size == 1
+  found.pieces[0]
 }
 
 pub fn with_marks(take track: Track, seconds: [Int], trigger: Code? = none) -> Track {

@@ -1,4 +1,6 @@
 // Finds a recording's pauses from the presses of its timer, whose dates may be wrong.
+import ./fit/message { Message }
+import ./fit/profile { EventType }
 import ./fit/timestamps { Time }
 import ./track { Pause, Track }
 
@@ -7,6 +9,28 @@ pub data Press { starts: Bool, date: Time?, samples_before: Size }
 
 // It's empty unless `from` is before `to`.
 data Span { from: Time, to: Time }
+
+// `kept` has the positions, among the samples with a date, of those that are in the run.
+pub fn find_presses(messages: [Message], kept: [Int]) -> List<Press> {
+  var presses = List<Press>(), dated = 0
+  for each in messages {
+    date = each.date()
+    if each.kind() == profile.sample and date is not none { dated += 1 }
+
+    change = timer_change(each) else continue
+    samples_before = kept.partition_point(at => at < dated)
+    presses.push(Press { starts: change is :start, date, samples_before })
+  }
+
+  presses
+}
+
+fn timer_change(message: Message) -> EventType? {
+  if message.kind() != profile.event { return none }
+  if message.get(profile.event_subject) != profile.timer_subject { return none }
+  code = try message.get(profile.event_type)
+  EventType.all.first_where(each => each.code == code)
+}
 
 // Returns how many presses were timed by the samples around them, in place of their own dates.
 pub fn add_pauses(edit run: Track, presses: [Press]) -> Int {

@@ -58,6 +58,12 @@ pub fn Message.new(kind: u16, time: Time? = none) -> Message {
 
 pub fn Message.kind(self) -> u16 { @layout.kind }
 
+// Returns the time, unless it's from before the watch's clock was set.
+pub fn Message.date(self) -> Time? {
+  time = try @time
+  if time >= timestamps.first_calendar_time { time } else { none }
+}
+
 // Returns a field's position in the layout, and where its bytes start.
 fn Layout.locate(self, number: u8) -> (Int, Int)? {
   at = try @fields.find_where(field => field.number == number)
