@@ -1,7 +1,7 @@
 // Finds the run in one file's messages, and counts what had to be mended on the way.
 import ./apps { Apps }
 import ./details { Details }
-import ./falls
+import ./mending
 import ./fit/message { Message }
 import ./fit/packed
 import ./fit/profile
@@ -11,13 +11,7 @@ import ./marks
 import ./ordering
 import ./stopwatch { Stopwatch, has_no_silence, moving_between, same_moving_time }
 import ./timer
-import ./track {
-  Centimeters, HeartRate, Sample, Track, differs_only_in_distance, distance_never_falls,
-  is_in_time_order, is_paused_like,
-}
-
-// A reading that's further than this above the next one may be false. It's 100 m.
-const max_believed_fall = 10_000
+import ./track { Centimeters, HeartRate, Sample, Track, is_in_time_order, is_paused_like }
 
 // If the timer runs for more seconds than this between two samples, that's a restart.
 const max_wait = 300
@@ -192,9 +186,9 @@ fn cut_at_falls(recorded: [Sample], timeline: Track, edit repairs: Repairs) -> L
   claim repairs.distance_held >= old repairs.distance_held
 
   var samples = copy recorded
-  repairs.distance_too_high += drop_false_readings(edit samples)
+  repairs.distance_too_high += mending.drop_false_readings(edit samples)
 
-  restarts = falls.find_restarts(samples)
+  restarts = mending.find_restarts(samples)
 
   // Most odometers never restart, and then the samples needn't be copied again.
   if not restarts.has(true) { return [to_piece(samples, timeline, edit repairs)] }
@@ -252,7 +246,7 @@ fn to_piece(take samples: List<Sample>, timeline: Track, edit repairs: Repairs) 
   claim repairs.distance_too_high >= old repairs.distance_too_high
   claim repairs.distance_held >= old repairs.distance_held
 
-  repairs.distance_held += hold_distance(edit samples)
+  repairs.distance_held += mending.hold_dips(edit samples)
 
   var piece = Track.new(samples)
   piece.copy_pauses(timeline)
@@ -349,87 +343,4 @@ spec fn is_read_from(sample: Sample, message: Message, repairs: Repairs) -> Bool
     })
     and message.get(profile.sample_distance) returns distance
     and is_mended_from(sample.distance, distance, repairs)
-}
-
-// Takes the distance from each sample whose reading is false, and returns how many there were. A
-// false reading is as good as missing, so it isn't the previous one of the reading after it.
-fn drop_false_readings(edit samples: List<Sample>) -> Int {
-  claim samples.size == old samples.size
-  claim every i, sample in old samples {
-    samples[i]
-      == if is_false(samples[..i], sample, (old samples)[i + 1..]) {
-        Sample { ..sample, distance: none }
-      } else {
-        sample
-      }
-  }
-
-  // An odometer that never fell is believed, however fast it rose.
-  claim if distance_never_falls(old samples) { samples == old samples }
-  claim result == range_list(0, samples.size).count(i => samples[i] != (old samples)[i])
-  claim result >= 0 and if result == 0 { samples == old samples }
-
-  var previous: Centimeters? = none, dropped = 0
-  for at in 0..samples.size {
-    invariant previous == samples[..at].last_where(each => each.distance is not none)?.distance
-
-    reading = samples[at].distance else continue
-    if previous is some(before)
-        and samples[at + 1..].first_where(each => each.distance is not none)?.distance is some(next)
-        and before <= next
-        and reading > next + max_believed_fall {
-      samples[at].distance = none
-      dropped += 1
-    } else {
-      previous = reading
-    }
-  }
-
-  dropped
-}
-
-spec fn is_false(before: [Sample], sample: Sample, after: [Sample]) -> Bool {
-  reading = sample.distance else return false
-  previous = before.last_where(each => each.distance is not none)?.distance else return false
-  next = after.first_where(each => each.distance is not none)?.distance else return false
-  reading - next > 100 * 100 and previous <= next
-}
-
-// Holds the distance at its highest value wherever it dips. Returns how many samples that changed.
-fn hold_distance(edit samples: List<Sample>) -> Int {
-  claim distance_never_falls(samples)
-  claim samples.size == old samples.size
-  claim if distance_never_falls(old samples) { samples == old samples }
-  claim every i, sample in samples { differs_only_in_distance(sample, (old samples)[i]) }
-  claim every i, sample in samples {
-    if sample.distance is some(distance) { distance == highest_distance((old samples)[..i + 1]) }
-  }
-
-  claim if result == 0 { samples == old samples }
-  claim result == range_list(0, samples.size).count(i => samples[i] != (old samples)[i])
-
-  var highest: Centimeters = 0, held = 0
-  for at in 0..samples.size {
-    invariant highest == highest_distance((old samples)[..at])
-    invariant if distance_never_falls(old samples) {
-      samples == old samples and every later in at..samples.size {
-        if samples[later].distance is some(distance) { highest <= distance }
-      }
-    }
-
-    distance = samples[at].distance else continue
-    if distance < highest {
-      samples[at].distance = highest
-      held += 1
-    } else {
-      highest = distance
-    }
-  }
-
-  held
-}
-
-spec fn highest_distance(samples: [Sample]) -> Int {
-  last = samples.last() else return 0
-  max(highest_distance(samples[..samples.size - 1]), last.distance else 0)
 }

@@ -1,8 +1,52 @@
-// Tells where an odometer restarted from where it only dipped.
-import ./track { Centimeters, Sample }
+// Mends an odometer's readings, where one is false, where it restarted and where it only dipped.
+import ./track { Centimeters, Sample, differs_only_in_distance, distance_never_falls }
 
 // A longer step between readings is a fall if it's down, and a jump if it's up. It's 100 m.
 const max_step = 10_000
+
+// Takes the distance from each sample whose reading is false, and returns how many there were. A
+// false reading is as good as missing, so it isn't the previous one of the reading after it.
+pub fn drop_false_readings(edit samples: List<Sample>) -> Int {
+  claim samples.size == old samples.size
+  claim every i, sample in old samples {
+    samples[i]
+      == if is_false(samples[..i], sample, (old samples)[i + 1..]) {
+        Sample { ..sample, distance: none }
+      } else {
+        sample
+      }
+  }
+
+  // An odometer that never fell is believed, however fast it rose.
+  claim if distance_never_falls(old samples) { samples == old samples }
+  claim result == range_list(0, samples.size).count(i => samples[i] != (old samples)[i])
+  claim result >= 0 and if result == 0 { samples == old samples }
+
+  var previous: Centimeters? = none, dropped = 0
+  for at in 0..samples.size {
+    invariant previous == samples[..at].last_where(each => each.distance is not none)?.distance
+
+    reading = samples[at].distance else continue
+    if previous is some(before)
+        and samples[at + 1..].first_where(each => each.distance is not none)?.distance is some(next)
+        and before <= next
+        and reading > next + max_step {
+      samples[at].distance = none
+      dropped += 1
+    } else {
+      previous = reading
+    }
+  }
+
+  dropped
+}
+
+spec fn is_false(before: [Sample], sample: Sample, after: [Sample]) -> Bool {
+  reading = sample.distance else return false
+  previous = before.last_where(each => each.distance is not none)?.distance else return false
+  next = after.first_where(each => each.distance is not none)?.distance else return false
+  reading - next > 100 * 100 and previous <= next
+}
 
 // The sample at `at` has a reading that fell from `level`.
 data Fall { at: Size, level: Centimeters }
@@ -88,4 +132,43 @@ pub spec fn reading_before(samples: [Sample], at: Int) -> Int? {
 
   if not 0 < at <= samples.size { return none }
   if samples[at - 1].distance is some(reading) { reading } else { reading_before(samples, at - 1) }
+}
+
+// Holds the distance at its highest value wherever it dips. Returns how many samples that changed.
+pub fn hold_dips(edit samples: List<Sample>) -> Int {
+  claim distance_never_falls(samples)
+  claim samples.size == old samples.size
+  claim if distance_never_falls(old samples) { samples == old samples }
+  claim every i, sample in samples { differs_only_in_distance(sample, (old samples)[i]) }
+  claim every i, sample in samples {
+    if sample.distance is some(distance) { distance == highest_distance((old samples)[..i + 1]) }
+  }
+
+  claim if result == 0 { samples == old samples }
+  claim result == range_list(0, samples.size).count(i => samples[i] != (old samples)[i])
+
+  var highest: Centimeters = 0, held = 0
+  for at in 0..samples.size {
+    invariant highest == highest_distance((old samples)[..at])
+    invariant if distance_never_falls(old samples) {
+      samples == old samples and every later in at..samples.size {
+        if samples[later].distance is some(distance) { highest <= distance }
+      }
+    }
+
+    distance = samples[at].distance else continue
+    if distance < highest {
+      samples[at].distance = highest
+      held += 1
+    } else {
+      highest = distance
+    }
+  }
+
+  held
+}
+
+spec fn highest_distance(samples: [Sample]) -> Int {
+  last = samples.last() else return 0
+  max(highest_distance(samples[..samples.size - 1]), last.distance else 0)
 }
