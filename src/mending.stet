@@ -1,12 +1,63 @@
 // Mends an odometer's readings, where one is false, where it restarted and where it only dipped.
-import ./track { Centimeters, Sample, differs_only_in_distance, distance_never_falls }
+import ./track {
+  Centimeters, Sample, Track, differs_only_in_distance, distance_never_falls, is_in_time_order,
+  samples_of,
+}
 
 // A longer step between readings is a fall if it's down, and a jump if it's up. It's 100 m.
 const max_step = 10_000
 
+// How many readings were left out as false, how often the odometer restarted, and how many readings
+// were held level.
+pub data Mends { too_high: Size = 0, restarts: Size = 0, held: Size = 0 }
+
+pub fn Mends.add(edit self, more: Mends) {
+  @too_high += more.too_high
+  @restarts += more.restarts
+  @held += more.held
+}
+
+// Returns a piece for each start of the odometer, with no pauses yet. The order of the steps
+// matters, since a false reading would look like a fall, and a fall that's held can't be seen.
+pub fn mend(recorded: [Sample]) -> (List<Track>, Mends) {
+  proved require recorded.size > 0 and is_in_time_order(recorded)
+  claim result.0.size > 0 and are_mended_from(samples_of(result.0), recorded, result.1)
+  claim result.0[0].start() == recorded[0].time
+  claim result.0[result.0.size - 1].end() == recorded[recorded.size - 1].time
+  claim every piece in result.0 { piece.pauses.is_empty() and piece.seams.is_empty() }
+  claim every i in 1..result.0.size { falls_between(result.0[i - 1], result.0[i]) }
+
+  var samples = copy recorded
+  too_high = drop_false_readings(edit samples)
+  (pieces, held) = take hold_each(cut_at_restarts(samples))
+  mends = Mends { too_high, restarts: pieces.size - 1, held }
+  (pieces, mends)
+}
+
+pub spec fn are_mended_from(samples: [Sample], recorded: [Sample], mends: Mends) -> Bool {
+  samples.size == recorded.size and every i, sample in samples {
+    sample.time == recorded[i].time
+      and sample.heart_rate == recorded[i].heart_rate
+      and is_mended_from(sample.distance, recorded[i].distance, mends)
+  }
+}
+
+// A distance is as it was recorded, unless some are counted as left out or as held.
+pub spec fn is_mended_from(distance: Int?, recorded: Int?, mends: Mends) -> Bool {
+  distance == recorded
+    or (recorded is not none and if distance is none { mends.too_high > 0 } else { mends.held > 0 })
+}
+
+// Whether a piece begins with a reading that's over 100 m below the last of the piece before it.
+pub spec fn falls_between(earlier: Track, later: Track) -> Bool {
+  earlier.last_reading is some(last)
+    and later.samples[0].distance is some(first)
+    and last.distance - first > 100 * 100
+}
+
 // Takes the distance from each sample whose reading is false, and returns how many there were. A
 // false reading is as good as missing, so it isn't the previous one of the reading after it.
-pub fn drop_false_readings(edit samples: List<Sample>) -> Int {
+fn drop_false_readings(edit samples: List<Sample>) -> Int {
   claim samples.size == old samples.size
   claim every i, sample in old samples {
     samples[i]
@@ -48,11 +99,49 @@ spec fn is_false(before: [Sample], sample: Sample, after: [Sample]) -> Bool {
   reading - next > 100 * 100 and previous <= next
 }
 
+fn cut_at_restarts(take samples: List<Sample>) -> List<List<Sample>> {
+  proved require samples.size > 0 and is_in_time_order(samples)
+  claim result.size > 0 and result.flat_map(part => part) == old samples
+  claim result[0].first()?.time == (old samples)[0].time
+  claim every part in result { part.size > 0 and is_in_time_order(part) }
+  claim every i in 1..result.size { begins_below(result[i], result[i - 1]) }
+
+  restarts = find_restarts(samples)
+
+  // Most odometers never restart, and then the samples needn't be copied again.
+  if not restarts.has(true) { return [samples] }
+
+  var parts = List<List<Sample>>(), from = 0
+  for to in 1..samples.size + 1 {
+    invariant from < to and (from == samples.size) == (to == samples.size + 1)
+    invariant (from == 0) == parts.is_empty()
+    invariant if parts.first() is some(first) { first.first()?.time == samples[0].time }
+    invariant parts.flat_map(part => part) == samples[..from]
+    invariant every part in parts { part.size > 0 and is_in_time_order(part) }
+    invariant if parts.last() is some(last) and from < samples.size {
+      begins_below(samples[from..], last)
+    }
+
+    if to < samples.size and not restarts[to] { continue }
+
+    parts.push(copy samples[from..to])
+    from = to
+  }
+
+  parts
+}
+
+// Whether `later` begins with a reading that's over 100 m below one of `earlier`'s.
+spec fn begins_below(later: [Sample], earlier: [Sample]) -> Bool {
+  low = later.first()?.distance else return false
+  any sample in earlier { sample.distance is some(high) and high - low > 100 * 100 }
+}
+
 // The sample at `at` has a reading that fell from `level`.
 data Fall { at: Size, level: Centimeters }
 
 // Says of each sample whether the odometer restarted at it.
-pub fn find_restarts(samples: [Sample]) -> List<Bool> {
+fn find_restarts(samples: [Sample]) -> List<Bool> {
   claim result.size == samples.size
   claim every at, restarted in result { restarted == is_restart(samples, at) }
 
@@ -104,7 +193,7 @@ spec fn are_open(open: [Fall], samples: [Sample], until: Int) -> Bool {
 }
 
 // It fell by over 100 m, and didn't get back to its old level by a jump of over 100 m.
-pub spec fn is_restart(samples: [Sample], at: Int) -> Bool {
+spec fn is_restart(samples: [Sample], at: Int) -> Bool {
   level = reading_before(samples, at) else return false
   step_to(samples, at) < -100 * 100 and not any back in at + 1..samples.size {
     is_first_to_reach(samples, level, at, back) and step_to(samples, back) > 100 * 100
@@ -125,7 +214,7 @@ spec fn step_to(samples: [Sample], at: Int) -> Int {
   reading - (reading_before(samples, at) else reading)
 }
 
-pub spec fn reading_before(samples: [Sample], at: Int) -> Int? {
+spec fn reading_before(samples: [Sample], at: Int) -> Int? {
   claim if 0 <= at <= samples.size {
     result == samples[..at].last_where(each => each.distance is not none)?.distance
   }
@@ -134,8 +223,49 @@ pub spec fn reading_before(samples: [Sample], at: Int) -> Int? {
   if samples[at - 1].distance is some(reading) { reading } else { reading_before(samples, at - 1) }
 }
 
+// Makes a piece of each part, with its dips held. Also returns how many samples that changed.
+fn hold_each(take parts: List<List<Sample>>) -> (List<Track>, Size) {
+  proved require every part in parts { part.size > 0 and is_in_time_order(part) }
+
+  spec given = old parts
+  claim are_mended_from(samples_of(result.0), given.flat_map(part => part), Mends {
+    held: result.1,
+  })
+
+  claim result.0.size == given.size and every i, piece in result.0 { is_held_from(piece, given[i]) }
+
+  var pieces = List<Track>(), held: Size = 0
+  for at, part in take parts {
+    invariant pieces.size == at and every i, piece in pieces { is_held_from(piece, given[i]) }
+    invariant are_mended_from(samples_of(pieces), given[..at].flat_map(each => each), Mends {
+      held,
+    })
+
+    var samples = part
+    held += hold_dips(edit samples)
+    pieces.push(Track.new(samples))
+    prove is_held_from(pieces[at], given[at])
+  }
+
+  (pieces, held)
+}
+
+// Whether a piece has no pauses yet, begins and ends as the part does, and gets as far.
+spec fn is_held_from(piece: Track, part: [Sample]) -> Bool {
+  piece.pauses.is_empty()
+    and piece.seams.is_empty()
+    and piece.start() == part.first()?.time
+    and piece.end() == part.last()?.time
+    and piece.samples[0].distance == part.first()?.distance
+    and every sample in part {
+      if sample.distance is some(distance) {
+        piece.last_reading is some(last) and last.distance >= distance
+      }
+    }
+}
+
 // Holds the distance at its highest value wherever it dips. Returns how many samples that changed.
-pub fn hold_dips(edit samples: List<Sample>) -> Int {
+fn hold_dips(edit samples: List<Sample>) -> Int {
   claim distance_never_falls(samples)
   claim samples.size == old samples.size
   claim if distance_never_falls(old samples) { samples == old samples }

@@ -1,6 +1,12 @@
 import ./recording { Recording, Repairs, from_messages }
 import ./sketch { centimeters, only_piece, sample_message }
 
+// What was done to the odometer of a file that needed no other repair.
+fn only_mends(found: Recording) -> Mends {
+  expect found.repairs == Repairs { odometer: found.repairs.odometer }
+  found.repairs.odometer
+}
+
 test "a distance that dips is held until it recovers" {
   recording = from_messages([
     sample_message(0, 100),
@@ -10,7 +16,7 @@ test "a distance that dips is held until it recovers" {
     sample_message(4, 101),
   ])
   expect centimeters(only_piece(recording)) == [some(10_000), 10_000, none, 10_000, 10_100]
-  expect recording.repairs == Repairs { distance_held: 2 }
+  expect only_mends(recording) == Mends { held: 2 }
 }
 
 test "a sample whose distance is held keeps all else that it had" {
@@ -25,11 +31,11 @@ fn with_meters(readings: [Int?]) -> Recording {
 }
 
 test "a reading is false just if it's over 100 m above the next, and the one before isn't" {
-  expect with_meters([5, none, 106, none, 5]).repairs == Repairs { distance_too_high: 1 }
-  expect with_meters([5, 105, 5]).repairs == Repairs { distance_held: 1 }
-  expect with_meters([6, 900, 5]).repairs == Repairs { odometer_restarts: 1 }
-  expect with_meters([none, 900, 5, 6]).repairs == Repairs { odometer_restarts: 1 }
-  expect with_meters([5, 6, 900, none]).repairs == Repairs {}
+  expect only_mends(with_meters([5, none, 106, none, 5])) == Mends { too_high: 1 }
+  expect only_mends(with_meters([5, 105, 5])) == Mends { held: 1 }
+  expect only_mends(with_meters([6, 900, 5])) == Mends { restarts: 1 }
+  expect only_mends(with_meters([none, 900, 5, 6])) == Mends { restarts: 1 }
+  expect only_mends(with_meters([5, 6, 900, none])) == Mends {}
 }
 
 test "a reading is judged before any is held" {
@@ -39,7 +45,7 @@ test "a reading is judged before any is held" {
 test "a false reading doesn't shield the one after it" {
   found = with_meters([0, 20_000, 10_000, 9])
   expect centimeters(only_piece(found)) == [some(0), none, none, 900]
-  expect found.repairs == Repairs { distance_too_high: 2 }
+  expect only_mends(found) == Mends { too_high: 2 }
 }
 
 // Gives how many samples each piece has.
@@ -51,7 +57,7 @@ test "a piece begins at the lower reading's sample, and its dips are held by its
   found = with_meters([400, 500, none, 20, none, 30, 10, 40])
   expect found.pieces.map(centimeters)
     == [[some(40_000), 50_000, none], [some(2000), none, 3000, 3000, 4000]]
-  expect found.repairs == Repairs { odometer_restarts: 1, distance_held: 1 }
+  expect only_mends(found) == Mends { restarts: 1, held: 1 }
 }
 
 test "a fall is a dip just if the first reading back at its level is a jump of over 100 m" {
@@ -67,13 +73,13 @@ test "each fall is judged by itself, even within a dip" {
 }
 
 test "a false reading is neither a fall nor the end of a dip" {
-  expect with_meters([500, 0, 3, 9000, 9]).repairs
-    == Repairs { odometer_restarts: 1, distance_too_high: 1 }
+  expect only_mends(with_meters([500, 0, 3, 9000, 9])) == Mends { restarts: 1, too_high: 1 }
 }
 
 test "a reading after a silence isn't the end of a dip" {
   found = from_messages([sample_message(0, 500), sample_message(1, 0), sample_message(302, 503)])
-  expect found.pieces.size == 3 and found.repairs == Repairs { odometer_restarts: 1 }
+  expect found.pieces.size == 3
+  expect found.repairs == Repairs { silences: 1, odometer: Mends { restarts: 1 } }
 }
 
 type Level = Int where 0 <= it <= 6

@@ -44,21 +44,21 @@ pub fn warnings(found: Recording, kind: LapKind) -> List<Text> {
     lines.push("left out {samples(repairs.out_of_order)} where the clock jumped")
   }
 
-  if found.pieces.size > 1 + repairs.odometer_restarts {
+  if repairs.silences > 0 {
     lines.push("over 5 minutes passed with no sample, so that's taken as a restart")
   }
 
-  if repairs.odometer_restarts > 0 {
+  if repairs.odometer.restarts > 0 {
     lines.push("its odometer restarted, so it's joined in pieces")
   }
 
-  if repairs.distance_too_high > 0 {
-    distances = repairs.distance_too_high.with_noun("distance that was", "distances that were")
+  if repairs.odometer.too_high > 0 {
+    distances = repairs.odometer.too_high.with_noun("distance that was", "distances that were")
     lines.push("left out {distances} too high")
   }
 
-  if repairs.distance_held > 0 {
-    lines.push("the distance fell, and was held level for {samples(repairs.distance_held)}")
+  if repairs.odometer.held > 0 {
+    lines.push("the distance fell, and was held level for {samples(repairs.odometer.held)}")
   }
 
   if repairs.presses_retimed > 0 {

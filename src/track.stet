@@ -77,6 +77,8 @@ spec fn is_last_reading(last: Reading?, samples: [Sample]) -> Bool {
     }
 }
 
+pub spec fn samples_of(pieces: [Track]) -> [Sample] { pieces.flat_map(piece => piece.samples) }
+
 pub spec fn never_overlap(pauses: [Pause]) -> Bool {
   every j in 0..pauses.size {
     every i in 0..j { pauses[i].end <= pauses[j].start }
