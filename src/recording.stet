@@ -8,11 +8,12 @@ import ./fit/profile
 import ./fit/reader
 import ./fit/timestamps { Time }
 import ./marks
-import ./mending { Mends, is_mended_from }
+import ./mending { Mends }
 import ./ordering
+import ./sampling { are_read_from, is_dated_sample, is_read_from }
 import ./stopwatch { has_no_silence }
 import ./timer
-import ./track { Centimeters, HeartRate, Sample, Track, samples_of }
+import ./track { Sample, Track, samples_of }
 
 // There's one more piece for each restart within the file, and each has its own odometer.
 pub type Recording {
@@ -96,20 +97,14 @@ pub fn from_messages(messages: [Message]) -> Recording {
   if count == 0 { fail Unusable.no_samples }
 
   declared = apps.find(messages)
-  var samples = dated_samples(messages, declared)
+  var samples = sampling.dated_samples(messages, declared)
   dated = samples.size
   kept = ordering.longest_in_order(samples.map(each => Int(each.time)))
   if kept.size < dated { samples = kept.map(at => samples[at]) }
   if samples.is_empty() { fail Unusable.clock_not_set }
 
   // The timer is the whole file's, but distances can't be mended until the pieces are known.
-  var timeline = Track.new(samples.map(each => Sample {
-    time: each.time,
-    distance: none,
-    heart_rate: none,
-    extras: Message.new(profile.sample),
-  }))
-
+  var timeline = times_alone(samples)
   presses_retimed = timer.add_pauses(edit timeline, timer.find_presses(messages, kept))
   var cut = cutting.into_pieces(samples, timeline)
   laps_left_out = marks.add_all(edit cut.pieces, messages)
@@ -125,67 +120,11 @@ pub fn from_messages(messages: [Message]) -> Recording {
   Recording { pieces: cut.pieces, details: found, apps: declared, repairs }
 }
 
-fn dated_samples(messages: [Message], declared: Apps) -> List<Sample> {
-  claim if succeeds {
-    are_read_from(result, messages.filter(each => is_dated_sample(each)), Mends {})
-  }
-
-  var samples = List<Sample>()
-  for at, message in messages {
-    invariant are_read_from(samples, messages[..at].filter(each => is_dated_sample(each)), Mends {})
-
-    if take to_sample(message, declared) is some(sample) { samples.push(sample) }
-  }
-
-  samples
-}
-
-// Returns none for another kind of message, or a sample that can't be placed in time.
-fn to_sample(message: Message, declared: Apps) -> Sample? {
-  claim if succeeds { (result is not none) == is_dated_sample(message) }
-  claim if succeeds and result is some(sample) { is_read_from(sample, message, Mends {}) }
-
-  if message.kind() != profile.sample { return none }
-  time = try message.date()
-
-  // Some watches write a heart rate of zero when the sensor has no contact.
-  heart_rate = if message.get(profile.sample_heart_rate) is some(n) {
-    HeartRate.of(n)
-  } else {
-    none
-  }
-
-  distance = if message.get(profile.sample_distance) is some(n) { Centimeters.of(n) } else { none }
-
-  var extras = Message { ..message, time: none }
-  extras.remove(profile.sample_heart_rate)
-  extras.remove(profile.sample_distance)
-  extras.renumber_apps(field => if declared.describes(field) { field.app } else { none })
-
-  // These would fall back to zero in the middle of the joined run.
-  for total in profile.sample_running_totals { extras.remove(total) }
-
-  Sample { time, distance, heart_rate, extras }
-}
-
-spec fn is_dated_sample(message: Message) -> Bool {
-  message.kind() == profile.sample and (message.time else 0) >= timestamps.first_calendar_time
-}
-
-spec fn are_read_from(samples: [Sample], messages: [Message], mends: Mends) -> Bool {
-  samples.size == messages.size
-    and every i, sample in samples { is_read_from(sample, messages[i], mends) }
-}
-
-spec fn is_read_from(sample: Sample, message: Message, mends: Mends) -> Bool {
-  message.kind() == profile.sample
-    and message.time == sample.time
-    and message.get(profile.sample_heart_rate) returns rate
-    and (if 0 < (rate else 0) < 255 {
-      sample.heart_rate == rate
-    } else {
-      sample.heart_rate is none
-    })
-    and message.get(profile.sample_distance) returns distance
-    and is_mended_from(sample.distance, distance, mends)
+fn times_alone(samples: [Sample]) -> Track {
+  Track.new(samples.map(each => Sample {
+    time: each.time,
+    distance: none,
+    heart_rate: none,
+    extras: Message.new(profile.sample),
+  }))
 }
