@@ -10,6 +10,9 @@ pub data Press { starts: Bool, date: Time?, samples_before: Size }
 // It's empty unless `from` is before `to`.
 data Span { from: Time, to: Time }
 
+// The spans may overlap. `retimed` is how many presses were timed by the samples around them.
+data Found { spans: List<Span> = [], retimed: Int = 0 }
+
 // `kept` has the positions, among the samples with a date, of those that are in the run.
 pub fn find_presses(messages: [Message], kept: [Int]) -> List<Press> {
   var presses = List<Press>(), dated = 0
@@ -54,19 +57,85 @@ pub fn add_pauses(edit run: Track, presses: [Press]) -> Int {
   is_listed_apart = presses.all(press => press.samples_before == 0)
     or presses.all(press => press.samples_before == run.samples.size)
 
-  var spans = believed_spans(run, presses, is_listed_apart), retimed = 0
-  for (stop, start) in rests(run, presses, is_listed_apart) {
-    if by_dates(run, stop, start, is_listed_apart) is some(span) {
-      spans.push(span)
-    } else {
-      (from, to) = (time_in_place(run, stop), time_in_place(run, start))
-      spans.push(Span { from, to })
-      retimed += [stop.date != from, start.date != to].count(is_moved => is_moved)
+  // Each start ends the stops that are listed since the start before it.
+  var found = Found {}, first_stop = 0
+  for at, press in presses {
+    invariant first_stop <= at and (first_stop == 0 or presses[first_stop - 1].starts)
+    invariant every i in 0..at {
+      every j in 0..at {
+        if is_next_start(presses, i, j) {
+          has_if_believed(found.spans, presses[i], presses[j], run, is_listed_apart)
+        }
+      }
     }
+
+    if not press.starts { continue }
+    found.add_rest(presses[first_stop..at], press, run, is_listed_apart)
+    first_stop = at + 1
   }
 
-  add_spans(edit run, spans)
-  retimed
+  found.add_last_rest(presses[first_stop..], run, is_listed_apart)
+  add_spans(edit run, found.spans)
+  found.retimed
+}
+
+// The first stop makes a pause even if its dates have to be mended. Any other makes one only if its
+// dates are believed, so that a stray stop can't hide the true one after it.
+fn Found.add_rest(edit self, stops: [Press], start: Press, run: Track, is_listed_apart: Bool) {
+  claim every span in old @spans { @spans.has(span) }
+  claim every stop in stops { has_if_believed(@spans, stop, start, run, is_listed_apart) }
+
+  first = stops.find_where(stop => can_be_timed(stop, is_listed_apart))
+  for at, stop in stops {
+    if stop.date is some(from)
+        and start.date is some(to)
+        and are_believed(from, to, run, is_listed_apart) {
+      @spans.push(Span { from, to })
+    } else if at == first {
+      from = @mended_date(stop, run)
+      to = @mended_date(start, run)
+      @spans.push(Span { from, to })
+    }
+  }
+}
+
+// No start follows these stops, so the first of them pauses the rest of the run.
+fn Found.add_last_rest(edit self, stops: [Press], run: Track, is_listed_apart: Bool) {
+  stop = stops.first_where(each => can_be_timed(each, is_listed_apart)) else return
+
+  // A stop at or after the last sample is how a run ends. So that date is believed wherever it's
+  // listed, and leaves nothing to pause.
+  from = match stop.date {
+    some(date) if date >= run.end() => return
+    some(date) if are_believed(date, run.end(), run, is_listed_apart) => date
+    else => @mended_date(stop, run)
+  }
+
+  @spans.push(Span { from, to: run.end() })
+}
+
+// A stop with no date can only be timed by a sample that it's known to come after.
+fn can_be_timed(stop: Press, is_listed_apart: Bool) -> Bool {
+  stop.date is not none or (stop.samples_before > 0 and not is_listed_apart)
+}
+
+// The samples bear out a pause that has none of them inside it, wherever it is in the file.
+fn are_believed(from: Time, to: Time, run: Track, is_listed_apart: Bool) -> Bool {
+  if is_listed_apart { return true }
+
+  next = run.samples.partition_point(sample => sample.time <= from)
+  run.start() <= from <= to <= (run.samples.get(next)?.time else run.end())
+}
+
+// Returns a press's date if that's in order with the samples around it in the file. If it isn't, a
+// stop counts from the sample before it, and a start from the sample after it.
+fn Found.mended_date(edit self, press: Press, run: Track) -> Time {
+  before = run.samples.get(press.samples_before - 1)?.time
+  after = run.samples.get(press.samples_before)?.time
+  if press.date is some(date) and (before else date) <= date <= (after else date) { return date }
+
+  @retimed += 1
+  if press.starts { after else run.end() } else { before else run.start() }
 }
 
 fn add_spans(edit run: Track, spans: [Span]) {
@@ -88,42 +157,6 @@ fn add_spans(edit run: Track, spans: [Span]) {
 
     run.add_pause(span.from, span.to, :timer_stopped)
   }
-}
-
-// Tries every stop with the next start, so that a stray stop can't hide the pause after it.
-fn believed_spans(run: Track, presses: [Press], is_listed_apart: Bool) -> List<Span> {
-  claim every i, stop in presses {
-    every j, start in presses {
-      if is_next_start(presses, i, j)
-          and by_dates(run, stop, start, is_listed_apart) is some(span) {
-        result.has(span)
-      }
-    }
-  }
-
-  var spans = List<Span>(), next_start: Press? = none
-  for at, press in reverse presses {
-    invariant every j in at..presses.size {
-      if presses[j].starts and every i in at..j { not presses[i].starts } {
-        next_start == presses[j]
-      }
-    }
-
-    if press.starts {
-      next_start = press
-    } else if next_start is some(start)
-        and by_dates(run, press, start, is_listed_apart) is some(span) {
-      spans.push(span)
-    }
-  }
-
-  spans
-}
-
-// Returns none unless the dates of both presses are believed.
-fn by_dates(run: Track, stop: Press, start: Press, is_listed_apart: Bool) -> Span? {
-  (from, to) = (try stop.date, try start.date)
-  if is_listed_apart or is_between_samples(run, from, to) { Span { from, to } } else { none }
 }
 
 // Puts the spans in order, and makes one of those that overlap. Two that only touch stay apart, as
@@ -158,6 +191,20 @@ spec fn are_separate(spans: [Span]) -> Bool {
   }
 }
 
+spec fn has_if_believed(
+  spans: [Span],
+  stop: Press,
+  start: Press,
+  run: Track,
+  is_listed_apart: Bool,
+) -> Bool {
+  if stop.date is some(from)
+      and start.date is some(to)
+      and are_believed(from, to, run, is_listed_apart) {
+    spans.has(Span { from, to })
+  }
+}
+
 spec fn is_next_start(presses: [Press], stop: Int, start: Int) -> Bool {
   0 <= stop < start < presses.size
     and presses[start].starts
@@ -173,40 +220,4 @@ spec fn is_credible(from: Int, to: Int, presses: [Press], run: Track) -> Bool {
 
 spec fn covers(pauses: [Pause], from: Int, to: Int) -> Bool {
   from >= to or any pause in pauses { pause.start <= from and to <= pause.end }
-}
-
-// Pairs each first stop with the next start, or else with the end of the run. A stop with no date
-// is ignored if it's from before the run, or if its place says nothing. A start always counts.
-fn rests(run: Track, presses: [Press], is_listed_apart: Bool) -> List<(Press, Press)> {
-  var pairs = List<(Press, Press)>(), stopped: Press? = none
-  for press in presses {
-    if press.starts {
-      if stopped.take() is some(stop) { pairs.push((stop, press)) }
-    } else if stopped is none
-        and (press.date is not none or (press.samples_before > 0 and not is_listed_apart)) {
-      stopped = press
-    }
-  }
-
-  if stopped is some(stop) and (stop.date else 0) < run.end() {
-    pairs.push((stop, Press { starts: true, date: run.end(), samples_before: run.samples.size }))
-  }
-
-  pairs
-}
-
-// The samples bear out a pause that has none of them inside it, wherever it is in the file.
-fn is_between_samples(run: Track, from: Time, to: Time) -> Bool {
-  next = run.samples.partition_point(sample => sample.time <= from)
-  run.start() <= from <= to <= (run.samples.get(next)?.time else run.end())
-}
-
-// Returns a press's date if that's in order with the samples around it in the file. If it isn't, a
-// stop counts from the sample before it, and a start from the sample after it.
-fn time_in_place(run: Track, press: Press) -> Time {
-  before = run.samples.get(press.samples_before - 1)?.time
-  after = run.samples.get(press.samples_before)?.time
-  if press.date is some(date) and (before else date) <= date <= (after else date) { return date }
-
-  if press.starts { after else run.end() } else { before else run.start() }
 }

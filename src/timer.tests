@@ -101,6 +101,12 @@ test "only the timer events that were given another time are counted" {
     == Repairs { presses_retimed: count }
 }
 
+test "a last stop that's dated at or after the run's end is ignored, wherever it's listed" {
+  var messages = List.filled_by(3, i => sample_message(10 * i, 0))
+  messages.insert(each(0..=3), timer_message(each(20, 86_400), 4))
+  expect pauses_in(messages).is_empty() and from_messages(messages).repairs == Repairs {}
+}
+
 test "a timer event is placed among the samples that are kept" {
   run = only_piece(from_messages([
     Message.new(20),
