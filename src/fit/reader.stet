@@ -2,12 +2,10 @@
 must only panic explicitly
 
 import cursor { ByteOrder, Cursor }
+import ./blank { Body, is_blank_sector }
 import ./framing
 import ./message { AppField, Field, Layout, Message }
 import ./timestamps { ShortTime, Time }
-
-// This many bytes in a row that are all 0x00, or all 0xff, are blank storage wherever they are.
-const sector_size = 512
 
 pub table Fault  | message: LogLine {
   not_fit        | "it isn't a FIT file"
@@ -76,73 +74,38 @@ pub proof fn stops_at_blank_storage(a: [u8], b: [u8], at: Int) {
   }
 }
 
+// Reads as far as the last message that's whole, makes sense and isn't spoiled by blank storage.
 // `rest` is all that follows the header. After its first `size` bytes may come half a checksum.
 fn read_unfinished(rest: [u8], size: Size) -> Contents {
   require size <= rest.size
 
-  (messages, used) = if find_blank_sector(rest) is some(at) {
-    whole_messages(rest[..min(at, size)], erased: none)
-  } else {
-    whole_messages(rest[..size], erased: (rest.find_last_where(byte => byte != 0xff) else -1) + 1)
-  }
-
+  (messages, used) = whole_messages(blank.find(rest, size))
   Contents { messages, is_finished: false, unread: size - used }
 }
 
-// Returns where the first sector's worth of blank storage begins.
-fn find_blank_sector(bytes: [u8]) -> Size? {
-  claim if result is some(at) { is_blank_sector(bytes, at) }
-  claim every at in 0..(result else bytes.size) { not is_blank_sector(bytes, at) }
-
-  var from: Size = 0
-  for at, byte in bytes {
-    invariant every i in from..at { bytes[i] == bytes[from] }
-
-    if byte != bytes[from] { from = at }
-    if byte is 0x00 | 0xff and at + 1 - from == sector_size { return from }
-  }
-
-  none
-}
-
-pub spec fn is_blank_sector(bytes: [u8], at: Int) -> Bool {
-  0 <= at <= bytes.size - 512
-    and bytes[at] is 0x00 | 0xff
-    and every i in at..at + 512 { bytes[i] == bytes[at] }
-}
-
-// Reads as far as the last message that's whole and makes sense, and says how many bytes that took.
-// `erased` is where the 0xff bytes that end the file begin, unless it ends at a blank sector.
-fn whole_messages(body: [u8], erased: Size?) -> (List<Message>, Size) {
-  blank = blank_start(body)
-  var decoder = Decoder.new(), messages = List<Message>(), input = cursor.new(body), good: Size = 0
-  while good < blank {
+// Also returns how many bytes the messages took.
+fn whole_messages(body: Body) -> (List<Message>, Size) {
+  var decoder = Decoder.new(), messages = List<Message>(), input = cursor.new(body.bytes)
+  var start: Size = 0
+  while not body.is_blank_from(start) {
     next = decoder.next(edit input) catch _ { break }
-
-    // If its last byte is blank and so is the next, in the same way, it may never have been
-    // written.
     end = input.position()
-    if end > blank and body.get(end) == body[end - 1] { break }
+    if body.is_blank_across(end) { break }
 
     if take next is some(message) {
       // A missing value is 0xff from its first byte on, so this one was only half written.
-      if erased is some(at) and good < at < end and decoder.is_within_field(body[good], at - good) {
+      if body.erased_offset(start, end) is some(offset)
+          and decoder.is_within_field(body.bytes[start], offset) {
         break
       }
 
       messages.push(message)
     }
 
-    good = end
+    start = end
   }
 
-  (messages, good)
-}
-
-// Returns where the 0x00 and 0xff bytes at the end begin. Storage that was never written looks like
-// that, and would otherwise be read as samples.
-fn blank_start(body: [u8]) -> Size {
-  if body.find_last_where(byte => byte is not 0x00 | 0xff) is some(at) { at + 1 } else { 0 }
+  (messages, start)
 }
 
 // Returns where the header says that the messages start and end.
