@@ -5,13 +5,13 @@ and missing readings, ties, every overlap, and laps and heights that are as awkw
 joined with both kinds of lap, and again in another order."""
 import os
 import random
-import subprocess
 from collections import namedtuple
 from datetime import datetime, timedelta
 from fractions import Fraction
 from pathlib import Path
 
 import plain_fit as fit
+import program
 
 Sample = namedtuple("Sample", "time distance heart_rate height piece", defaults=[None, None])
 Pause = namedtuple("Pause", "start end cause")
@@ -19,7 +19,7 @@ Run = namedtuple("Run", "samples pauses")
 Mark = namedtuple("Mark", "time trigger intensity")
 File = namedtuple("File", "pieces marks watch has_silence has_fall")
 Split = namedtuple("Split", "start end origin distance moving rates up down")
-START, KILOMETER, SESSION_END = 1_168_070_400, 100_000, 7
+KILOMETER, SESSION_END = 100_000, 7
 
 
 def make_up_height(rng):
@@ -48,7 +48,7 @@ def record(rng, extra_rng, name, watch_number):
     """Saves a made-up recording, and returns what should be read from it."""
     watch = fit.Watch(rng.choice("<>"))
     watch.add(fit.FILE_ID, None, [(0, fit.ENUM, 4), (1, fit.UINT16, watch_number)])
-    time = START + rng.choice([0, 0, 1, 40, 400, 4000])
+    time = fit.START + rng.choice([0, 0, 1, 40, 400, 4000])
     odometer = rng.choice([0, 0, 7, 250_000])
     has_distance, stopped_at, samples, stops = rng.choice([0, 0.7, 1, 1]), None, [], []
     has_height, has_lap, marks = extra_rng.choice([0, 0.6, 1, 1]), extra_rng.choice([0, 0.3, 0.6]), []
@@ -282,10 +282,7 @@ def average(rates):
 
 
 def check_file(file, first_watch, run, splits, ends, total):
-    messages = fit.read(file)
-    [watch], samples, events, laps, [session] = (
-        [values for each, values in messages if each == kind]
-        for kind in (fit.FILE_ID, fit.SAMPLE, fit.EVENT, fit.LAP, fit.SESSION))
+    watch, samples, events, laps, session = fit.read(file)
     assert watch[1] == first_watch
     assert [each[:3] for each in run.samples] == [
         (each[fit.TIME], each[fit.DISTANCE], each[fit.HEART_RATE]) for each in samples]
@@ -343,9 +340,9 @@ def printed_lines(run, splits, laps, total, unused):
     return lines
 
 
-def run_program(names, options):
+def join_afresh(names, options):
     Path("out.fit").unlink(missing_ok=True)
-    return subprocess.run([os.environ["PROGRAM"], *names, "-o", "out.fit", *options], capture_output=True, text=True)
+    return program.run(names, "out.fit", *options)
 
 
 def try_files(seed, count):
@@ -363,7 +360,7 @@ def try_files(seed, count):
     has_tie = len({(each.samples[0].time, each.samples[-1].time) for each in pieces}) < len(pieces)
 
     for options in [], ["--laps", "watch"]:
-        result = run_program(names, options)
+        result = join_afresh(names, options)
 
         def warned_of(word):
             return [line.split(": ")[2] for line in result.stderr.splitlines() if word in line]
@@ -387,7 +384,7 @@ def try_files(seed, count):
         assert printed == printed_lines(run, splits, laps if options else None, total, unused), result.stdout
 
         if not has_tie:
-            reordered = run_program(rng.sample(names[1:], count - 1) + names[:1], options)
+            reordered = join_afresh(rng.sample(names[1:], count - 1) + names[:1], options)
             assert reordered.stdout == result.stdout and Path("out.fit").read_bytes() == saved, reordered
 
 

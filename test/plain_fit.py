@@ -1,9 +1,13 @@
 """A plain FIT writer and reader for the scripts. It shares no code with the program."""
 import struct
+from collections import namedtuple
 
 TIME, ALTITUDE, HEART_RATE, CADENCE, DISTANCE, ENHANCED_ALTITUDE = 253, 2, 3, 4, 5, 78
 FILE_ID, SESSION, LAP, SAMPLE, EVENT, ACTIVITY = 0, 18, 19, 20, 21, 34
 ENUM, UINT8, UINT16, SINT32, UINT32 = 0x00, 0x02, 0x84, 0x85, 0x86
+
+# 08:00:00 on 2027-01-05.
+START = 1_168_070_400
 
 # Each base type's struct code, and the value that means "missing".
 TYPES = {
@@ -63,7 +67,7 @@ class Watch:
         return struct.pack("<BBHI4s", 12, 0x10, 100, 0, b".FIT") + self.body + b"\xa1\x12"
 
 
-def read(file):
+def decode(file):
     """Returns each message as (kind, {field: value or None}), and asserts that the file is valid."""
     header_size, _, _, size, signature = struct.unpack_from("<BBHI4s", file)
     assert signature == b".FIT" and len(file) == header_size + size + 2
@@ -98,3 +102,15 @@ def read(file):
 
     assert at == header_size + size
     return messages
+
+
+Activity = namedtuple("Activity", "file_id samples events laps session")
+
+
+def read(file):
+    """Returns a joined file's messages by kind, each as {field: value or None}."""
+    messages = decode(file)
+    assert messages[0][0] == FILE_ID and messages[-1][0] == ACTIVITY
+    [file_id], samples, events, laps, [session] = (
+        [values for each, values in messages if each == kind] for kind in (FILE_ID, SAMPLE, EVENT, LAP, SESSION))
+    return Activity(file_id, samples, events, laps, session)

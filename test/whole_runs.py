@@ -2,14 +2,14 @@
 """Records made-up runs in pieces, joins them with $PROGRAM, and checks every sample that comes out."""
 import os
 import random
-import subprocess
 from collections import namedtuple
 from pathlib import Path
 
 import plain_fit as fit
+import program
+from plain_fit import START
 
 Moment = namedtuple("Moment", "time distance heart_rate latitude")
-START = 1_168_070_400
 
 
 def make_run(rng, count, steps):
@@ -39,11 +39,13 @@ def record(name, piece, order, is_saved):
 
 
 def join(names, out, *options):
-    result = subprocess.run([os.environ["PROGRAM"], *names, "-o", out, "--replace", *options], capture_output=True)
+    """Returns the joined file."""
+    result = program.run(names, out, "--replace", *options)
     assert result.returncode == 0, result.stderr
+    return Path(out).read_bytes()
 
 
-def check(name, run, pieces):
+def check(file, run, pieces):
     """Each piece is a range of positions in the run that a watch recorded."""
     expected, gaps, unseen, last = [], [], 0, -1
     for piece in pieces:
@@ -55,12 +57,7 @@ def check(name, run, pieces):
                 distance=moment.distance - unseen, heart_rate=moment.heart_rate or None))
         last = max(last, piece[-1])
 
-    messages = fit.read(Path(name).read_bytes())
-    assert messages[0][0] == fit.FILE_ID and messages[-1][0] == fit.ACTIVITY
-    samples, events, laps, [session] = (
-        [values for each, values in messages if each == kind]
-        for kind in (fit.SAMPLE, fit.EVENT, fit.LAP, fit.SESSION))
-
+    _, samples, events, laps, session = fit.read(file)
     assert expected == [
         Moment(each[fit.TIME], each[fit.DISTANCE], each[fit.HEART_RATE], each[0]) for each in samples]
 
@@ -83,91 +80,125 @@ def try_pieces(rng, run, pieces):
     for name, piece in zip(names, pieces):
         record(name, run[piece.start:piece.stop], rng.choice("<>"), rng.random() < 0.5)
 
-    join(rng.sample(names, len(names)), "at-once.fit")
-    check("at-once.fit", run, pieces)
+    check(join(rng.sample(names, len(names)), "at-once.fit"), run, pieces)
 
     so_far = names[0]
     for name in names[1:]:
-        join(rng.sample([so_far, name], 2), f"up-to-{name}")
+        file = join(rng.sample([so_far, name], 2), f"up-to-{name}")
         so_far = f"up-to-{name}"
-    check(so_far, run, pieces)
+    check(file, run, pieces)
 
 
-for seed in range(100):
-    print("seed", seed)
-    rng = random.Random(seed)
-    run = make_run(rng, 300, [1, 1, 1, 5, 31, 32, 33, 64])
-    starts = [0] + sorted(rng.sample(range(1, 300), rng.choice([1, 2])))
-    try_pieces(rng, run, [range(start, rng.randrange(start, 300) + 1) for start in starts])
+def short_runs_in_two_or_three_pieces():
+    for seed in range(100):
+        print("seed", seed)
+        rng = random.Random(seed)
+        run = make_run(rng, 300, [1, 1, 1, 5, 31, 32, 33, 64])
+        starts = [0] + sorted(rng.sample(range(1, 300), rng.choice([1, 2])))
+        try_pieces(rng, run, [range(start, rng.randrange(start, 300) + 1) for start in starts])
 
-print("a table that can't be printed")
-reading_end, writing_end = os.pipe()
-os.close(reading_end)
-command = [os.environ["PROGRAM"], "piece0.fit", "piece1.fit", "-o", "unprinted.fit"]
-result = subprocess.run(command, stdout=writing_end, stderr=subprocess.PIPE)
-assert result.returncode == 3 and b"saved, but not its table" in result.stderr, result
-assert Path("unprinted.fit").read_bytes() == Path("up-to-piece1.fit").read_bytes()
 
-print("48 hours, at a sample each second")
-try_pieces(rng, make_run(rng, 172_800, [1]), [range(0, 86_000), range(86_400, 172_800)])
+def a_table_that_cannot_be_printed():
+    run = make_run(random.Random(0), 300, [1])
+    names = ["first.fit", "second.fit"]
+    record(names[0], run[:100], "<", False)
+    record(names[1], run[200:], "<", True)
 
-print("as many restarts as fit in 49 days")
-run = [Moment(START + 310 * (i // 10) + i % 10, 300 * i, None, 0) for i in range(138_000)]
-record("first.fit", run[:69_000], "<", True)
-record("second.fit", run[69_000:], "<", True)
-join(["first.fit", "second.fit"], "restarts.fit")
-check("restarts.fit", run, [range(at, at + 10) for at in range(0, len(run), 10)])
+    reading_end, writing_end = os.pipe()
+    os.close(reading_end)
+    result = program.run(names, "unprinted.fit", stdout=writing_end)
+    assert result.returncode == 3 and "saved, but not its table" in result.stderr, result
+    assert Path("unprinted.fit").read_bytes() == join(names, "printed.fit")
 
-print("each of those pieces in a file of its own")
-names = [f"{at}.fit" for at in range(0, len(run), 10)]
-for at, name in zip(range(0, len(run), 10), names):
-    record(name, run[at:at + 10], "<", True)
-join(rng.sample(names, len(names)), "many.fit")
-assert Path("many.fit").read_bytes() == Path("restarts.fit").read_bytes()
 
-print("all of those pieces within one recording that has no distances")
-record("pieces.fit", run, "<", True)
-times = range(START - 10, run[-1].time, 10)
-watch = fit.Watch()
-for time in sorted({*times, *(moment.time for moment in run[9::10])}):
-    watch.add(fit.SAMPLE, time, [(fit.HEART_RATE, fit.UINT8, 140)])
-Path("unmeasured.fit").write_bytes(watch.saved())
-join(["unmeasured.fit", "pieces.fit"], "filled.fit")
-[session] = [values for kind, values in fit.read(Path("filled.fit").read_bytes()) if kind == fit.SESSION]
-assert session[9] == 9 * 300 * 13_800 and session[8] == (run[-1].time - times[0]) * 1000, session
+def a_sample_each_second_for_48_hours():
+    rng = random.Random(0)
+    try_pieces(rng, make_run(rng, 172_800, [1]), [range(0, 86_000), range(86_400, 172_800)])
 
-print("more laps than FIT can count, in an overlap, on a steady slope")
-for name, start, height in ("low.fit", START, 0), ("high.fit", START + 30_000, 1_000_000):
+
+def run_of_13_800_pieces():
+    """That's as many restarts as fit in 49 days. Returns the run, and its pieces of ten samples."""
+    run = [Moment(START + 310 * (i // 10) + i % 10, 300 * i, None, 0) for i in range(138_000)]
+    return run, [range(at, at + 10) for at in range(0, len(run), 10)]
+
+
+def many_pieces_in_two_files_or_in_a_file_each():
+    run, pieces = run_of_13_800_pieces()
+    record("first.fit", run[:69_000], "<", True)
+    record("second.fit", run[69_000:], "<", True)
+    file = join(["first.fit", "second.fit"], "restarts.fit")
+    check(file, run, pieces)
+
+    names = [f"{piece.start}.fit" for piece in pieces]
+    for name, piece in zip(names, pieces):
+        record(name, run[piece.start:piece.stop], "<", True)
+    assert join(random.Random(0).sample(names, len(names)), "many.fit") == file
+
+
+def many_pieces_within_a_recording_that_has_no_distances():
+    run, pieces = run_of_13_800_pieces()
+    record("pieces.fit", run, "<", True)
+    times = range(START - 10, run[-1].time, 10)
     watch = fit.Watch()
-    for i in range(40_001):
-        watch.add(fit.SAMPLE, start + i, [
-            (fit.DISTANCE, fit.UINT32, 300 * i), (fit.ENHANCED_ALTITUDE, fit.UINT32, height + i)])
-    for i in reversed(range(40_001)):
-        watch.add(fit.LAP, start + i, [(24, fit.ENUM, 0)])
-    Path(name).write_bytes(watch.saved())
-join(["low.fit", "high.fit"], "laps.fit", "--laps", "watch")
-messages = fit.read(Path("laps.fit").read_bytes())
-laps, [session] = ([values for each, values in messages if each == kind] for kind in (fit.LAP, fit.SESSION))
-assert [(lap[fit.TIME], lap[9], lap[13]) for lap in laps] == [(START + i, 300, 3000) for i in range(1, 70_001)]
-assert sum(lap[21] for lap in laps) == session[22] == 3 * (40_000 // 15 + 29_999 // 15) and session[26] is None
+    for time in sorted({*times, *(run[piece[-1]].time for piece in pieces)}):
+        watch.add(fit.SAMPLE, time, [(fit.HEART_RATE, fit.UINT8, 140)])
+    Path("unmeasured.fit").write_bytes(watch.saved())
 
-print("an odometer that restarts 100,000 times, and never gets back to its old level")
-watch = fit.Watch()
-for i in range(200_000):
-    watch.add(fit.SAMPLE, START + i, [(fit.DISTANCE, fit.UINT32, 20_000 * (100_000 - i // 2) + 300 * (i % 2))])
-Path("falls.fit").write_bytes(watch.saved())
-join(["falls.fit", "falls.fit"], "fallen.fit")
-[session] = [values for kind, values in fit.read(Path("fallen.fit").read_bytes()) if kind == fit.SESSION]
-assert session[9] == 300 * 100_000 and session[8] == 1000 * 100_000, session
+    session = fit.read(join(["unmeasured.fit", "pieces.fit"], "filled.fit")).session
+    assert session[9] == 9 * 300 * 13_800 and session[8] == (run[-1].time - times[0]) * 1000, session
 
-print("100,000 pauses, listed from the last to the first")
-watch = fit.Watch()
-for i in range(100_001):
-    watch.add(fit.SAMPLE, START + 3 * i, [(fit.DISTANCE, fit.UINT32, 300 * i)])
-for i in reversed(range(100_000)):
-    watch.timer(START + 3 * i + 1, False)
-    watch.timer(START + 3 * i + 3, True)
-Path("rests.fit").write_bytes(watch.interrupted())
-join(["rests.fit", "rests.fit"], "rested.fit")
-[session] = [values for kind, values in fit.read(Path("rested.fit").read_bytes()) if kind == fit.SESSION]
-assert session[9] == 300 * 100_000 and session[8] == 1000 * 100_000, session
+
+def more_laps_than_fit_can_count():
+    """The two recordings overlap, on a steady slope."""
+    for name, start, height in ("low.fit", START, 0), ("high.fit", START + 30_000, 1_000_000):
+        watch = fit.Watch()
+        for i in range(40_001):
+            watch.add(fit.SAMPLE, start + i, [
+                (fit.DISTANCE, fit.UINT32, 300 * i), (fit.ENHANCED_ALTITUDE, fit.UINT32, height + i)])
+        for i in reversed(range(40_001)):
+            watch.add(fit.LAP, start + i, [(24, fit.ENUM, 0)])
+        Path(name).write_bytes(watch.saved())
+
+    *_, laps, session = fit.read(join(["low.fit", "high.fit"], "laps.fit", "--laps", "watch"))
+    assert [(lap[fit.TIME], lap[9], lap[13]) for lap in laps] == [(START + i, 300, 3000) for i in range(1, 70_001)]
+    assert sum(lap[21] for lap in laps) == session[22] == 3 * (40_000 // 15 + 29_999 // 15) and session[26] is None
+
+
+def an_odometer_that_restarts_100_000_times():
+    """It never gets back to its old level."""
+    watch = fit.Watch()
+    for i in range(200_000):
+        watch.add(fit.SAMPLE, START + i, [(fit.DISTANCE, fit.UINT32, 20_000 * (100_000 - i // 2) + 300 * (i % 2))])
+    Path("falls.fit").write_bytes(watch.saved())
+
+    session = fit.read(join(["falls.fit", "falls.fit"], "fallen.fit")).session
+    assert session[9] == 300 * 100_000 and session[8] == 1000 * 100_000, session
+
+
+def a_timer_with_100_000_pauses_from_last_to_first():
+    watch = fit.Watch()
+    for i in range(100_001):
+        watch.add(fit.SAMPLE, START + 3 * i, [(fit.DISTANCE, fit.UINT32, 300 * i)])
+    for i in reversed(range(100_000)):
+        watch.timer(START + 3 * i + 1, False)
+        watch.timer(START + 3 * i + 3, True)
+    Path("rests.fit").write_bytes(watch.interrupted())
+
+    session = fit.read(join(["rests.fit", "rests.fit"], "rested.fit")).session
+    assert session[9] == 300 * 100_000 and session[8] == 1000 * 100_000, session
+
+
+CASES = [
+    short_runs_in_two_or_three_pieces,
+    a_table_that_cannot_be_printed,
+    a_sample_each_second_for_48_hours,
+    many_pieces_in_two_files_or_in_a_file_each,
+    many_pieces_within_a_recording_that_has_no_distances,
+    more_laps_than_fit_can_count,
+    an_odometer_that_restarts_100_000_times,
+    a_timer_with_100_000_pauses_from_last_to_first,
+]
+
+for case in CASES:
+    print(case.__name__)
+    case()
