@@ -5,6 +5,7 @@ from collections import namedtuple
 TIME, ALTITUDE, HEART_RATE, CADENCE, DISTANCE, ENHANCED_ALTITUDE = 253, 2, 3, 4, 5, 78
 FILE_ID, SESSION, LAP, SAMPLE, EVENT, ACTIVITY = 0, 18, 19, 20, 21, 34
 ENUM, UINT8, UINT16, SINT32, UINT32 = 0x00, 0x02, 0x84, 0x85, 0x86
+SESSION_END = 7
 
 # 08:00:00 on 2027-01-05.
 START = 1_168_070_400
