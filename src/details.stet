@@ -34,10 +34,11 @@ fn find_file_id(messages: [Message]) -> Message? {
 
 fn find_sport(messages: [Message], kind: u16, field: u8, sub_field: u8) -> Sport? {
   found = try messages.first_where(each => each.kind() == kind)
-  Sport { code: try code_in(found, field), sub_code: code_in(found, sub_field) }
+  Sport { code: try checked_code(found, field), sub_code: checked_code(found, sub_field) }
 }
 
-fn code_in(message: Message, field: u8) -> Code? { Code.of(try message.get(field)) }
+// Fails if the field isn't an unsigned number, which refuses the file.
+fn checked_code(message: Message, field: u8) -> Code? { Code.of(try message.get(field)) }
 
 fn find_utc_offset(messages: [Message]) -> Int? {
   activity = try messages.first_where(each => each.kind() == profile.activity)

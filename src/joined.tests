@@ -56,23 +56,23 @@ test "only the later recording's app fields are renumbered, after an overlap too
   }) == [(0, 11), (0, 12), (1, 22)]
 }
 
-// Each of the details is `mark`, so that it shows which recording it came from.
-fn recording_with_details(second: Int, mark: Int, more: [Message] = []) -> Recording {
+// Each of the details is `tag`, so that it shows which recording it came from.
+fn recording_with_details(second: Int, tag: Int, more: [Message] = []) -> Recording {
   var watch = Message.new(0), sport = Message.new(12), summary = Message.new(34, zero)
   watch.set(0, :choice, 4)
-  watch.set(1, :uint16, mark)
-  sport.set(0, :choice, mark)
-  summary.set(5, :uint32, zero + mark)
+  watch.set(1, :uint16, tag)
+  sport.set(0, :choice, tag)
+  summary.set(5, :uint32, zero + tag)
   recording.from_messages([watch, sport, sample_message(second, 0)] + more + [summary])
 }
 
 test "the file has the earlier recording's watch, sport and time zone, or else the later one's" {
-  (earlier, mark) =
+  (earlier, tag) =
     each((recording_with_details(0, 11), 11), (recording.from_messages([sample_message(0, 0)]), 22))
   later = recording_with_details(60, 22)
   found = recording.from_file(each(of([earlier, later]), of([later, earlier])).to_file()).details
   watch = found.file_id else panic("every joined file names a watch")
-  expect watch.get(1) == u32(mark) and found.sport?.code == mark and found.utc_offset == mark
+  expect watch.get(1) == u32(tag) and found.sport?.code == tag and found.utc_offset == tag
 }
 
 test "of two recordings of just the same time, the first named is kept" {

@@ -48,8 +48,8 @@ fn add(edit pieces: List<Track>, lap: Message) -> Bool {
   edit piece = pieces[started - 1]
   piece.add_mark(Mark {
     time: min(time, piece.end()),
-    trigger: code_in(lap, profile.lap_trigger),
-    intensity: code_in(lap, profile.lap_intensity),
+    trigger: code_if_unsigned(lap, profile.lap_trigger),
+    intensity: code_if_unsigned(lap, profile.lap_intensity),
   })
 
   true
@@ -65,4 +65,4 @@ fn end_of(lap: Message) -> Int? {
   Int(try lap.time)
 }
 
-fn code_in(lap: Message, field: u8) -> Code? { Code.of(try lap.get_if_unsigned(field)) }
+fn code_if_unsigned(lap: Message, field: u8) -> Code? { Code.of(try lap.get_if_unsigned(field)) }

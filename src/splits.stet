@@ -42,7 +42,7 @@ pub fn by_kilometer(run: Track) -> List<Split> {
 
   // Each split ends at the next whole kilometer, unless the run ends first.
   claim every split in result {
-    split.to.distance == min(next_mark(split.from.distance), finish_line(run).distance)
+    split.to.distance == min(next_kilometer(split.from.distance), finish_line(run).distance)
   }
 
   // Each kilometer ends when the readings on either side of it say that it does.
@@ -52,7 +52,7 @@ pub fn by_kilometer(run: Track) -> List<Split> {
   claim result.size == 1 or every split in result { split.distance() > 0 }
 
   stopwatch = Stopwatch.new(run)
-  var ends = kilometer_marks(run, stopwatch)
+  var ends = kilometer_crossings(run, stopwatch)
   ends.push(finish_line(run))
   divide(run, ends, stopwatch)
 }
@@ -107,7 +107,7 @@ fn divide(run: Track, ends: [Reading], stopwatch: Stopwatch) -> List<Split> {
   claim divides(result, run)
   claim result.size == ends.size and every i, split in result { split.to == ends[i] }
 
-  // A sample that's exactly on a mark belongs to the split that ends there.
+  // A sample that's exactly between two splits belongs to the earlier.
   var splits = List<Split>(), from = start_line(run), rest = run.samples[..]
   for at, to in ends {
     invariant splits.size == at and from == if at == 0 { start_line(run) } else { ends[at - 1] }
@@ -158,52 +158,52 @@ fn finish_line(run: Track) -> Reading {
 }
 
 // Returns when each whole kilometer between the start and the finish was reached.
-fn kilometer_marks(run: Track, stopwatch: Stopwatch) -> List<Reading> {
+fn kilometer_crossings(run: Track, stopwatch: Stopwatch) -> List<Reading> {
   proved require stopwatch.follows(run)
-  spec first = next_mark(start_line(run).distance)
-  claim every k, mark in result {
-    mark.distance == first + k * kilometer and mark.distance < finish_line(run).distance
+  spec first = next_kilometer(start_line(run).distance)
+  claim every k, crossing in result {
+    crossing.distance == first + k * kilometer and crossing.distance < finish_line(run).distance
   }
 
   claim finish_line(run).distance <= first + result.size * kilometer
-  claim every mark in result { run.start() <= mark.time <= run.end() }
+  claim every crossing in result { run.start() <= crossing.time <= run.end() }
   claim every k in 1..result.size { result[k - 1].time <= result[k].time }
-  claim every mark in result { is_on_pace(mark, run.readings(), run.pauses) }
+  claim every crossing in result { is_on_pace(crossing, run.readings(), run.pauses) }
 
   readings = run.readings()
   finish = finish_line(run).distance
 
-  var marks = List<Reading>(), next = (start_line(run).distance / kilometer + 1) * kilometer
+  var crossings = List<Reading>(), next = (start_line(run).distance / kilometer + 1) * kilometer
   for i in 1..readings.size {
-    invariant next == first + marks.size * kilometer
+    invariant next == first + crossings.size * kilometer
 
     while next <= readings[i].distance and next < finish {
-      // The last mark is before these two readings, or else was timed between them as this will be.
-      invariant if marks.last() is some(mark) {
-        mark.time <= readings[i - 1].time
-          or is_crossing(mark, readings[i - 1], readings[i], run.pauses)
+      // The last one is before these two readings, or else was timed between them as this will be.
+      invariant if crossings.last() is some(crossing) {
+        crossing.time <= readings[i - 1].time
+          or is_crossing(crossing, readings[i - 1], readings[i], run.pauses)
       }
 
       time = crossing_time(readings[i - 1], readings[i], next, stopwatch)
-      spec mark = Reading { time, distance: next }
-      prove if marks.last() is some(previous) and previous.time > readings[i - 1].time {
+      spec crossing = Reading { time, distance: next }
+      prove if crossings.last() is some(previous) and previous.time > readings[i - 1].time {
         previous.time <= time
       } by {
         crossings_are_in_order(
-          marks[marks.size - 1],
-          mark,
+          crossings[crossings.size - 1],
+          crossing,
           readings[i - 1],
           readings[i],
           run.pauses,
         )
       }
 
-      marks.push(Reading { time, distance: next })
+      crossings.push(Reading { time, distance: next })
       next += kilometer
     }
   }
 
-  marks
+  crossings
 }
 
 // Assumes an even pace over the moving time between two readings, and rounds to a second.
@@ -242,14 +242,14 @@ fn measure(from: Reading, to: Reading, samples: [Sample], stopwatch: Stopwatch) 
   Split { from, to, moving, pulse: pulse.summarize(rates) }
 }
 
-spec fn next_mark(distance: Int) -> Int { (distance / 100_000 + 1) * 100_000 }
+spec fn next_kilometer(distance: Int) -> Int { (distance / 100_000 + 1) * 100_000 }
 
 spec fn is_timed(split: Split, pauses: [Pause]) -> Bool {
   split.moving == moving_between(pauses, split.from.time, split.to.time)
 }
 
-// A sample on a mark belongs to the split that ends there, and the first split has those at its
-// start too.
+// A sample between two splits belongs to the earlier, and the first split has those at its start
+// too.
 spec fn samples_in(run: Track, split: Split, is_first: Bool) -> [Sample] {
   first = if is_first { 0 } else { count_by(run, split.from.time) }
   run.samples[first..max(first, count_by(run, split.to.time))]
@@ -277,23 +277,24 @@ spec fn counted_rate(sample: Sample, pauses: [Pause]) -> HeartRate? {
   }
 }
 
-spec fn is_on_pace(mark: Reading, readings: [Reading], pauses: [Pause]) -> Bool {
-  any i in 1..readings.size { is_crossing(mark, readings[i - 1], readings[i], pauses) }
+spec fn is_on_pace(crossing: Reading, readings: [Reading], pauses: [Pause]) -> Bool {
+  any i in 1..readings.size { is_crossing(crossing, readings[i - 1], readings[i], pauses) }
 }
 
-// Whether `mark` is within half a second of an even pace between two readings, leaving out pauses.
-// Of the times in a pause, only the first will do.
-spec fn is_crossing(mark: Reading, before: Reading, after: Reading, pauses: [Pause]) -> Bool {
+// Whether `crossing` is within half a second of an even pace between two readings, leaving out
+// pauses. Of the times in a pause, only the first will do.
+spec fn is_crossing(crossing: Reading, before: Reading, after: Reading, pauses: [Pause]) -> Bool {
   opaque
-  before.distance < mark.distance <= after.distance
-    and before.time <= mark.time <= after.time
+  before.distance < crossing.distance <= after.distance
+    and before.time <= crossing.time <= after.time
     and is_rounded_share(
-      moving_between(pauses, before.time, mark.time),
+      moving_between(pauses, before.time, crossing.time),
       moving_between(pauses, before.time, after.time),
-      mark.distance - before.distance,
+      crossing.distance - before.distance,
       after.distance - before.distance,
     )
-    and (mark.time == before.time or moving_between(pauses, mark.time - 1, mark.time) > 0)
+    and (crossing.time == before.time
+      or moving_between(pauses, crossing.time - 1, crossing.time) > 0)
 }
 
 // Whether `share` is the nearest number to `amount * part / whole`.

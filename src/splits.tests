@@ -17,7 +17,7 @@ test "a pause doesn't count toward a split's time" {
     == [(1000, 300, 100), (1000, 300, 0)]
 }
 
-test "a pause that starts on a mark belongs to the next split" {
+test "a pause that starts on a whole kilometer belongs to the next split" {
   run = track_of(
     [sample(0, 0), sample(300, 1000), sample(400, 1000), sample(430, 1100)],
     [(300, 400)],

@@ -3,21 +3,21 @@ import ./fit/timestamps { Time }
 import ./track { Cause, Pause, Track, is_paused, never_overlap }
 
 // `moving` is the seconds on the stopwatch throughout the pause.
-data Stop { pause: Pause, moving: Int }
+data TimedPause { pause: Pause, moving: Int }
 
-pub type Stopwatch { pub readonly start: Time, stops: List<Stop> }
-  claim every stop in @stops { @start <= stop.pause.start }
-  claim every j in 0..@stops.size {
+pub type Stopwatch { pub readonly start: Time, timed: List<TimedPause> }
+  claim every entry in @timed { @start <= entry.pause.start }
+  claim every j in 0..@timed.size {
     every i in 0..j {
-      @stops[i].pause.end <= @stops[j].pause.start and @stops[i].moving <= @stops[j].moving
+      @timed[i].pause.end <= @timed[j].pause.start and @timed[i].moving <= @timed[j].moving
     }
   }
-  claim every at, stop in @stops {
-    stop.moving
+  claim every at, entry in @timed {
+    entry.moving
       == if at == 0 {
-        stop.pause.start - @start
+        entry.pause.start - @start
       } else {
-        @stops[at - 1].moving + stop.pause.start - @stops[at - 1].pause.end
+        @timed[at - 1].moving + entry.pause.start - @timed[at - 1].pause.end
       }
   }
 
@@ -80,7 +80,7 @@ proof fn one_second(pauses: [Pause], time: Int) {
 pub spec fn Stopwatch.pauses(self) -> [Pause] {
   claim never_overlap(result)
 
-  @stops.map(stop => stop.pause)
+  @timed.map(each => each.pause)
 }
 
 pub spec fn Stopwatch.follows(self, run: Track) -> Bool {
@@ -90,23 +90,23 @@ pub spec fn Stopwatch.follows(self, run: Track) -> Bool {
 pub fn Stopwatch.new(run: Track) -> Stopwatch {
   claim result.follows(run)
 
-  var stops = List<Stop>(), paused = 0
+  var timed = List<TimedPause>(), paused = 0
   for pause in run.pauses {
-    stops.push(Stop { pause, moving: pause.start - run.start() - paused })
+    timed.push(TimedPause { pause, moving: pause.start - run.start() - paused })
     paused += pause.end - pause.start
   }
 
-  Stopwatch { start: run.start(), stops }
+  Stopwatch { start: run.start(), timed }
 }
 
 // Returns the seconds of moving time from the start of the run to `time`.
 pub fn Stopwatch.moving_at(self, time: Time) -> Int {
   claim result == time - @start - paused_before(@pauses(), time)
 
-  spec count = @stops.partition_point(each => each.pause.start < time)
+  spec count = @timed.partition_point(each => each.pause.start < time)
   proof @paused_in_first(count, time)
-  stop = @last_stop_before(time) else return time - @start
-  stop.moving + max(time - stop.pause.end, 0)
+  last = @last_pause_before(time) else return time - @start
+  last.moving + max(time - last.pause.end, 0)
 }
 
 // Returns the first time at which the stopwatch showed `moving`.
@@ -115,39 +115,39 @@ pub fn Stopwatch.time_at(self, moving: Int) -> Time {
   claim result >= @start and @moving_at(result) == moving
   claim if result > @start { @moving_at(result - 1) < moving }
 
-  stop = @stops[..@stops.partition_point(each => each.moving < moving)].last()
+  last = @timed[..@timed.partition_point(each => each.moving < moving)].last()
     else return @start + moving
-  stop.pause.end + moving - stop.moving
+  last.pause.end + moving - last.moving
 }
 
 // The seconds at which a pause starts and ends count as moving.
 pub fn Stopwatch.is_paused_at(self, time: Time) -> Bool {
   claim result == any pause in @pauses() { pause.start < time < pause.end }
 
-  @last_stop_before(time) is some(stop) and time < stop.pause.end
+  @last_pause_before(time) is some(last) and time < last.pause.end
 }
 
-fn Stopwatch.last_stop_before(self, time: Time) -> Stop? {
-  try @stops[..@stops.partition_point(each => each.pause.start < time)].last()
+fn Stopwatch.last_pause_before(self, time: Time) -> TimedPause? {
+  try @timed[..@timed.partition_point(each => each.pause.start < time)].last()
 }
 
-// If just the first `count` stops begin before `time`, the last of those says how long was paused.
+// If just the first `count` pauses begin before `time`, the last of those says how long was paused.
 proof fn Stopwatch.paused_in_first(self, count: Int, time: Int) {
-  require 0 <= count <= @stops.size
-  require every at, stop in @stops { (at < count) == (stop.pause.start < time) }
+  require 0 <= count <= @timed.size
+  require every at, entry in @timed { (at < count) == (entry.pause.start < time) }
   claim paused_before(@pauses(), time)
     == if count == 0 {
       0
     } else {
-      min(time, @stops[count - 1].pause.end) - @start - @stops[count - 1].moving
+      min(time, @timed[count - 1].pause.end) - @start - @timed[count - 1].moving
     }
 
-  prove every n in 0..=@stops.size {
+  prove every n in 0..=@timed.size {
     paused_before(@pauses()[..n], time)
       == if min(n, count) == 0 {
         0
       } else {
-        min(time, @stops[min(n, count) - 1].pause.end) - @start - @stops[min(n, count) - 1].moving
+        min(time, @timed[min(n, count) - 1].pause.end) - @start - @timed[min(n, count) - 1].moving
       }
   }
 }

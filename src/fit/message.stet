@@ -98,7 +98,7 @@ pub fn Message.get_if_unsigned(self, number: u8) -> u32? {
   @get(number) catch NotANumber(_) { none }
 }
 
-// Replaces or adds a field. A value of none is written as the type's mark for "missing".
+// Replaces or adds a field. A value of none is written as the type's value for "missing".
 pub fn Message.set(edit self, number: u8, unsigned: Unsigned, value: Int?) {
   require if value is some(known) { 0 <= known < unsigned.missing }
 
