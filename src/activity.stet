@@ -17,12 +17,7 @@ TooLong is Shown {
   }
 }
 
-pub fn to_messages(
-  run: Track,
-  details: Details,
-  apps: Apps = Apps {},
-  kind: LapKind = :km,
-) -> List<Message> {
+pub fn to_messages(run: Track, details: Details, apps: Apps, kind: LapKind) -> List<Message> {
   Laps { list, total } = laps.of(run, kind)
   if total.split.elapsed() * 1000 >= 0xffff_ffff { fail TooLong {} }
 

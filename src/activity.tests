@@ -8,10 +8,13 @@ fn paused_run() -> Track {
   )
 }
 
+// With a lap for each kilometer, and no details or apps.
+fn plain_messages(run: Track) -> List<Message> { to_messages(run, Details {}, Apps {}, :km) }
+
 fn fields(message: Message, numbers: [u8]) -> List<u32?> { numbers.map(n => message.get(n)) }
 
 test "messages come in time order, with every sample inside a running timer" {
-  outline = to_messages(paused_run(), Details {}).map(each => {
+  outline = plain_messages(paused_run()).map(each => {
     name = match each.kind() {
       0 => "file"
       18 => "session"
@@ -32,7 +35,7 @@ test "messages come in time order, with every sample inside a running timer" {
 
 test "laps and the session have their totals, and a lap with no heart rate has none" {
   details = Details { sport: Sport { code: 11, sub_code: 3 }, utc_offset: 3600 }
-  messages = to_messages(paused_run(), details)
+  messages = to_messages(paused_run(), details, Apps {}, :km)
   [first, second] = messages.filter(each => each.kind() == 19) else panic("there are two laps")
   [.., session, activity] = messages else panic("there are summaries")
 
@@ -47,13 +50,13 @@ test "laps and the session have their totals, and a lap with no heart rate has n
 
 // The check before saving can't see this, since the reader takes a zero for missing too.
 test "a missing heart rate or distance is written as missing, and not as zero" {
-  messages = to_messages(track_of([sample(0, none)]), Details {})
+  messages = plain_messages(track_of([sample(0, none)]))
   [written] = messages.filter(each => each.kind() == 20) else panic("there's one sample")
   expect written.bytes(3) == [0xff] and written.bytes(5) == [0xff, 0xff, 0xff, 0xff]
 }
 
 test "with no details, the file is still a running activity that other programs can place" {
-  messages = to_messages(paused_run(), Details {})
+  messages = plain_messages(paused_run())
   [file_id, .., last_lap, whole, summary] = messages else panic("there are summaries")
   expect fields(file_id, [0, 1, 4]) == [some(4), 255, zero]
   expect fields(last_lap, [0, 1]) == [some(9), 1]
@@ -62,13 +65,13 @@ test "with no details, the file is still a running activity that other programs 
 }
 
 test "laps are numbered only as far as FIT's index goes" {
-  messages = to_messages(track_of([sample(0, 0), sample(4097, 4_097_000)]), Details {})
+  messages = plain_messages(track_of([sample(0, 0), sample(4097, 4_097_000)]))
   indexes = messages.filter(each => each.kind() == 19).map(each => each.get(254))
   expect indexes[4094..] == [some(4094), 4095, none]
 }
 
 test "a run with no distances has no total distance" {
-  messages = to_messages(track_of([sample(0, none), sample(9, none)]), Details {})
+  messages = plain_messages(track_of([sample(0, none), sample(9, none)]))
   expect messages.filter(each => each.kind() is 18 | 19).map(each => each.get(9)) == [none, none]
 }
 
@@ -79,17 +82,17 @@ test "the messages give back the track, with a mark where each lap ends" {
     track_of([sample(0, 0), sample(5, 9), sample(9, 9)], [(0, 5), (5, 9)]),
   )
   ends = splits.by_kilometer(run).map(split => split.to.time - zero)
-  expect recording.from_messages(to_messages(run, Details {})).pieces == [with_marks(run, ends)]
+  expect recording.from_messages(plain_messages(run)).pieces == [with_marks(run, ends)]
 }
 
 test "a run that's too long for FIT's totals is refused" {
-  expect to_messages(track_of([sample(0, 0), sample(4_294_967, 42_949_672)]), Details {}) succeeds
-  expect to_messages(track_of([sample(0, 0), sample(4_294_968, 0)]), Details {}) fails TooLong {}
+  expect plain_messages(track_of([sample(0, 0), sample(4_294_967, 42_949_672)])) succeeds
+  expect plain_messages(track_of([sample(0, 0), sample(4_294_968, 0)])) fails TooLong {}
 }
 
 // Gives a field of each lap, and then one of the session.
 fn figures(run: Track, in_lap: u8, in_session: u8) -> List<u32?> {
-  to_messages(run, Details {})
+  plain_messages(run)
     .filter(each => each.kind() is 18 | 19)
     .map(each => each.get(if each.kind() == 19 { in_lap } else { in_session }))
 }
@@ -140,7 +143,7 @@ test "an ascent or a descent that FIT can't hold is missing" {
 test "a count of laps that FIT can't hold is missing" {
   (count, written) = each((65_534, some(u32(65_534))), (65_535, none))
   run = with_marks(track_of([sample(0, 0), sample(count, 9)]), List.filled_by(count, at => at + 1))
-  messages = to_messages(run, Details {}, kind: :watch)
+  messages = to_messages(run, Details {}, Apps {}, :watch)
   expect messages.count(each => each.kind() == 19) == count
   expect messages[messages.size - 2].get(26) == written
 }

@@ -241,7 +241,7 @@ spec fn differs_only_in_app_fields(a: Sample, b: Sample) -> Bool {
     and a.extras.layout.order == b.extras.layout.order
 }
 
-pub fn Joined.to_file(self, kind: LapKind = :km) -> List<u8> {
+pub fn Joined.to_file(self, kind: LapKind) -> List<u8> {
   // This holds because of the check below, which runs every time.
   claim if succeeds { reads_back_as(result, @track) }
 

@@ -29,7 +29,7 @@ fn sample_with(second: Int, values: [(u8, u8)]) -> List<Message> {
 test "each app's values stay with that app, though its number changed in the restart" {
   before = app_messages(0, 100) + sample_with(0, [(0, 11), (9, 99)])
   after = app_messages(0, 200) + app_messages(1, 100) + sample_with(60, [(0, 22), (1, 12)])
-  file = of([recording.from_messages(after), recording.from_messages(before)]).to_file()
+  file = of([recording.from_messages(after), recording.from_messages(before)]).to_file(:km)
 
   var makers = Map<u32, u32>(), found = List<(u32, u8)>()
   for each in reader.read(file).messages {
@@ -70,7 +70,7 @@ test "the file has the earlier recording's watch, sport and time zone, or else t
   (earlier, tag) =
     each((recording_with_details(0, 11), 11), (recording.from_messages([sample_message(0, 0)]), 22))
   later = recording_with_details(60, 22)
-  found = recording.from_file(each(of([earlier, later]), of([later, earlier])).to_file()).details
+  found = recording.from_file(each(of([earlier, later]), of([later, earlier])).to_file(:km)).details
   watch = found.file_id else panic("every joined file names a watch")
   expect watch.get(1) == u32(tag) and found.sport?.code == tag and found.utc_offset == tag
 }
@@ -170,11 +170,13 @@ test "a sample with as many fields as FIT allows still has room for its own" {
   }
 
   found = recording.from_file(writer.write([crowded]))
-  expect recording.from_file(of([found, found]).to_file()).pieces
+  expect recording.from_file(of([found, found]).to_file(:km)).pieces
     == [sketch.with_marks(found.pieces[0], [0])]
 }
 
-fn file_of(run: Track) -> List<u8> { writer.write(activity.to_messages(run, Details {})) }
+fn file_of(run: Track) -> List<u8> {
+  writer.write(activity.to_messages(run, Details {}, Apps {}, :km))
+}
 
 fn ending_with(last: Sample, pauses: [(Int, Int)] = [(10, 20)]) -> Track {
   track_of([sample(0, 0, 140), last], pauses)
@@ -252,7 +254,7 @@ test "any two files that can be read make a file that reads back" (a: [Scribble]
 
   // `of` claims just when that happens.
   whole = of([first, second]) catch WouldBeLost(_) { return }
-  expect recording.from_file(whole.to_file()).pieces.map(each => each.samples)
+  expect recording.from_file(whole.to_file(:km)).pieces.map(each => each.samples)
     == [whole.track.samples]
 }
 
