@@ -1,12 +1,14 @@
 # runjoin
 
-Your watch restarted in the middle of a run and left two or more FIT files. `runjoin` makes them
+If your watch restarts in the middle of a run, it leaves two or more FIT files. `runjoin` makes them
 one, with the distance carried across each break and the break itself marked as a pause. It also
 prints your kilometer splits and pauses.
 
-Build it with `stet build -o tmp/runjoin`, and name the recordings in any order:
+## Joining a run
+Build the program with `stet build -o tmp/runjoin`. Then name the recordings, in any order, and the
+file to save:
 
-    $ tmp/runjoin examples/before.fit examples/after.fit -o tmp/joined.fit
+    $ tmp/runjoin examples/before.fit examples/after.fit -o tmp/joined.fit --replace
     runjoin: warning: examples/before.fit: it was cut off, so it has no checksum to verify it by
     runjoin: warning: examples/before.fit: left out 2 bytes at its end
     Split     Km  Moving  Pace/km  Paused  Heart rate
@@ -22,49 +24,61 @@ Build it with `stet build -o tmp/runjoin`, and name the recordings in any order:
     2027-01-03 08:07:00  1.357    0:45  timer stopped
     2027-01-03 08:14:45  2.709    2:14  not recorded
 
-A `-` means that nothing was measured. If the watch restarted more than once, name all the files:
+A `-` means that nothing was measured. The warnings are usual for a file that a restart cut off.
 
-    $ tmp/runjoin a.fit b.fit c.fit -o tmp/joined.fit
-    ...
-    Total  32.400  3:00:00     5:33    5:00         150
+`--replace` lets you run this again. Without it, nothing is read or saved if the output is already a
+file, or a link to one. Even with it, a file that you named to be joined is never replaced.
 
-    Paused at (UTC)          Km  Length  Cause
-    2027-01-05 09:00:00  10.800    2:00  not recorded
-    2027-01-05 10:02:00  21.600    3:00  not recorded
+The joined file has your samples, with their positions, cadence and other fields, including those of
+add-on apps. Its timer events and totals are new. Of the watch's laps, at most their ends, triggers
+and intensities are kept, and its other messages aren't copied, so keep the originals.
 
-If the output is already a file, or a link to one, nothing is read or saved unless you add
-`--replace`. Even that never replaces a file that you named to be joined.
+A restart can also be within one file. If the timer ran for over five minutes without a sample, the
+watch froze or its clock was wrong. That's taken as a restart, with a warning, and the pieces are
+joined like separate recordings. So is an odometer that falls by over 100 m, unless it later jumps
+back to where it was.
 
 A join that would lose a whole file, because it falls between two samples of another, is refused.
 The message names that file, so that you can leave it out.
 
-If the timer ran for over five minutes without a sample, the watch froze or its clock was wrong.
-That's taken as a restart, with a warning, and the pieces are joined like separate recordings. So is
-an odometer that falls by over 100 m, unless it later jumps back to where it was.
+The program exits with 1 if the recordings can't be joined, and with 3 if the output can't be
+written. It exits with 2 for a wrong argument, a file that can't be read or an output that mustn't be
+replaced. [NOTES.md](NOTES.md) has the finer rules.
 
-The joined file has a lap for each kilometer (`--laps km`). With `--laps watch` it has your own laps
-in their place, and they're printed between the splits and the pauses, like this:
+## More files, and your own laps
+If the watch restarted more than once, name all the files. The joined file has a lap for each
+kilometer, unless you add `--laps watch`. Then it has your own laps, and they're printed too:
 
-    Lap        Km   Moving  Pace/km  Paused  Heart rate   Up  Down
-    1       1.800    10:00     5:33    0:00         150   24     0
-    2       7.200    40:00     5:33    0:00         150   96     0
-    3       3.600    20:00     5:33    2:00         150   24    24
-    4       9.000    50:00     5:33    0:00         150    0   120
-    Total  21.600  2:00:00     5:33    2:00         150  144   144
+    $ tmp/runjoin examples/*.fit -o tmp/laps.fit --laps watch --replace
+    runjoin: warning: examples/before.fit: it was cut off, so it has no checksum to verify it by
+    runjoin: warning: examples/before.fit: left out 2 bytes at its end
+    Split     Km  Moving  Pace/km  Paused  Heart rate
+    1      1.000    5:08     5:08    0:00         151
+    2      1.000    5:13     5:13    0:45         150
+    3      1.000    5:07     5:07    2:14         148
+    4      1.000    5:08     5:08    0:00           -
+    5      1.000    5:06     5:06    0:00           -
+    6      1.000    5:08     5:08    1:20         148
+    7      1.000    5:07     5:07    0:00         149
+    8      0.411    2:03     4:59    0:00         151
+    Total  7.411   38:00     5:08    4:19         150
 
-The lap that a restart interrupted goes on across the gap.
+    Lap       Km  Moving  Pace/km  Paused  Heart rate  Up  Down
+    1      5.837   30:00     5:08    4:19         150   0     0
+    2      0.778    4:00     5:08    0:00         149  24     0
+    3      0.795    4:00     5:02    0:00         150   0    24
+    Total  7.411   38:00     5:08    4:19         150  24    24
+
+    Paused at (UTC)         Km  Length  Cause
+    2027-01-03 08:07:00  1.357    0:45  timer stopped
+    2027-01-03 08:14:45  2.709    2:14  not recorded
+    2027-01-03 08:30:59  5.443    1:20  not recorded
+
+A lap that a restart interrupted goes on across the gap, as the first one does here.
 
 Every lap of either kind, and the whole run, has an average speed, an ascent and a descent. `Up` and
 `Down` are in meters. A change of height counts once it reaches 3 m, and never in a pause or across
 a restart.
-
-The joined file has the samples, with their positions, cadence and other fields, including those of
-add-on apps. Its timer events and totals are new. Of the watch's laps, at most their ends, triggers
-and intensities are kept, and its other messages aren't copied, so keep the originals.
-[NOTES.md](NOTES.md) has the finer rules.
-
-It exits with 1 if the recordings can't be joined, 2 for a wrong argument, a file that can't be read
-or an output that mustn't be replaced, and 3 if the output can't be written.
 
 ## Limits
 - It reads and writes only FIT.
