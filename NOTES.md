@@ -42,9 +42,9 @@ Reading a file
   on from the latest plain distance, if there is one.
 
 The timer
-- A pause lasts from the timer's first stop to its next start. Its dates are believed if it has no
-  sample inside it, or if the whole timer is listed before or after the samples. A further stop also
-  begins a pause, up to that start, if those two dates are believed.
+- A pause lasts from the timer's first stop to its next start. One with no sample inside it is
+  believed, wherever it's listed. A further stop also begins a pause, up to that start, if those two
+  dates are believed.
 - If a pause's dates aren't believed, each is kept if it's in order with the samples around it in
   the file. Otherwise, or if it's missing, a stop counts from the sample before it and a start from
   the one after it, with a warning.
@@ -59,7 +59,8 @@ Restarts and the odometer, in this order, once the pauses are known
   between the pieces on either side is recorded, even if the timer was stopped for part of it.
 - A reading is false if it's more than 100 m above the next, and the previous one is no higher than
   that next one. Its sample stays, without a distance, with a warning. This is judged between
-  silences, so the first and last readings there are never false.
+  silences, so the first and last readings there are never false. A false reading isn't the previous
+  one of the next, so of 0, 20,000, 10,000 and 9 m, both in the middle are false.
 - A fall of over 100 m is only a dip if the first later reading at or above the higher one, before
   any silence, is over 100 m above the reading before it. If it's a restart, the new piece begins at
   the lower reading's sample.

@@ -81,45 +81,60 @@ Every lap of either kind, and the whole run, has an average speed, an ascent and
 a restart.
 
 ## Limits
-- It reads and writes only FIT.
-- The recording that started first wins an overlap. It takes distances from the other only if it
-  has none at all. So if its odometer only goes quiet, and the later one has no reading after the
-  earlier one's end, that stretch isn't counted.
-- A recording that takes distances from the other starts them at the distance so far. So if it has
-  no sample at the other's first or last reading, up to one wait between its samples goes uncounted
-  at that end.
-- If it takes them from several that overlap each other, each carries on from the last distance that
-  was taken. What one measured before that isn't counted, even if no other had a reading there.
-  So if one measured only the end, and another that started just after it measured the rest, only
-  the end counts.
+You're likeliest to meet these:
+- The program reads and writes only FIT. It has only been tried on made-up files, and its output
+  hasn't been given to Garmin's own tools. Its totals have no calories.
 - A later odometer counts only from its first reading. If that's 360 m, those are left out.
-- There's no speed limit. A reading is only left out as false if the next is over 100 m lower, and
-  no lower than the one before. A packed distance always counts forward, so a small dip in one adds
-  nearly 256 m.
-- A false reading isn't "the one before" for the reading after it. So of 0, 20,000, 10,000 and 9 m,
-  both in the middle are left out.
+- If the timer runs for over five minutes without a sample, the distance that you covered in that
+  silence is left out, unless another file recorded it.
+- A false last reading, or an odometer that's restored after its first reading, adds distance. One
+  false height adds climb.
+- A last stop that's dated after the run is ignored. A stop with no start pauses the rest of its
+  file, and can pause all of it if it's dated too early.
+- A stale size in a header gets the file refused, and a local time of zero is taken for a time zone.
+- Apart from samples that are out of order and silences of over five minutes, a clock is believed.
+  So a clock that's set back shortens the run, and an older run's leftover samples can replace
+  today's.
+- A piece with no distances gets no warning if another in its file has some.
+- The recording that started first wins an overlap, even while it's paused. It takes distances from
+  the other only if it has none at all. So if its odometer only goes quiet, and the later one has no
+  reading after the earlier one's end, that stretch isn't counted.
+- A joined file is one recording if it's joined again. Its gaps are then listed as "timer stopped",
+  and its laps are taken for yours, even if they're kilometers. A step between two altimeters at an
+  overlap then counts as climb.
+- Two apps that are declared alike become one in a later file. One app becomes two if a later file
+  describes another field for it.
+
+The rest need an unusual file. These are about the odometer:
 - Whether a fall is a restart or a dip is a guess, from how the odometer gets back to its old level.
   - A restart is held as a dip, and loses distance, if the odometer had counted 100 m or less, or if
     it later passes its old level in one step of over 100 m, as it may with sparse samples.
   - A dip is taken for a restart if it never ends, if it comes back in steps of 100 m or less, or if
-    it jumps back to just below its old level. Its way back then counts as running, so that distance
-    is counted twice. Each fall is judged by itself, so this can happen to a fall within a dip too.
-  - Too high a reading that isn't found to be false, such as two in a row, counts as running, and
-    the fall after it is a restart.
+    it jumps back to just below its old level. Its way back is then counted twice. Each fall is
+    judged by itself, so this can happen to a fall within a dip too.
   - What was run between the two readings of a restart isn't counted. If they share a second, the
     pieces overlap, and one of them loses its samples from that second.
-  - A packed distance never falls, so its restart isn't seen.
-- In a file that mixes packed and plain distances, the packed ones are unpacked first, counting
-  forward through the whole file. So those just after a false plain reading inherit its error, and
-  hide it. And if a piece begins with packed ones and has a plain one later, the step to that one
-  can be out by a multiple of 256 m.
-- Apart from samples that are out of order and silences of over five minutes, a clock is believed.
-- Distance that was covered in such a silence is left out, unless another file recorded it.
+- There's no speed limit. Too high a reading that isn't found to be false, such as two equal ones in
+  a row, counts as running, and the fall after it is a restart.
+- A recording that takes distances from another starts them at the distance so far. So if it has no
+  sample at the other's first or last reading, up to one wait between its samples goes uncounted at
+  that end.
+- If it takes them from several that overlap each other, each carries on from the last distance that
+  was taken. So if one measured only the end, and another that started just after it measured the
+  rest, only the end counts.
+- A packed distance, as older watches write, always counts forward. So its restart isn't seen, and a
+  small dip in it adds nearly 256 m.
+- In a file that mixes packed and plain distances, the packed ones just after a false plain reading
+  inherit its error, and hide it. If a piece begins with packed ones and has a plain one later, the
+  step to that one can be out by a multiple of 256 m.
+
+These are about the timer, files that were cut off, and the largest figures:
 - A pause with samples inside it is only believed if its events are in their places among them, or
-  if the file's whole timer is listed before or after its samples. Otherwise its dates are taken to
-  be wrong, with a warning. A pause with wrong dates that's believed counts at those dates.
-- What's blank storage in a cut-off file is a guess too: 512 bytes in a row that are all `00` or all
-  `ff`, or any of those at its end.
+  if the file's whole timer is listed before or after its samples. So one more event elsewhere makes
+  its dates count as wrong, with a warning. A pause with wrong dates that's believed counts at those
+  dates.
+- What's blank storage in a cut-off file is a guess: 512 bytes in a row that are all `00` or all
+  `ff`, or any mix of those at its end.
   - Sound samples after such a stretch are left out, even if it was really part of a long message.
     A shorter stretch with other bytes after it is read as data, and can make up samples or distance.
   - The last message is left out if the `ff` bytes that end the file begin partway through a field,
@@ -127,141 +142,43 @@ a restart.
     `00` just to its end, or with `ff` just to its end and `00` after that.
   - A file that has a size in its header, and is long enough to hold its checksum, isn't cut off. If
     blank storage spoils that checksum, it's refused.
-- A joined file is one recording if it's joined again. It doesn't show where an overlap changed from
-  one recording to another, so a step between their altimeters there then counts as climb.
-  Its gaps are then listed as "timer stopped", and its laps are taken for yours, even if they're
-  kilometers.
 - A speed of 65.535 m/s or more, or an ascent or descent of 65,535 m or more, is missing, since FIT
   can't hold it. Such a climb is `-` in the table too, so the laps that are left may not add up to
-  the total. There are no calories.
+  the total.
 
 ## What's proved
-The proofs cover every input, but they don't rule out a panic. Apart from one about blank storage,
-they start from a file's decoded messages and stop at the numbers. Decoding a file and accepting a
-sound one are only tested. So is putting the numbers in the joined file, the tables and the
-warnings.
+The proofs cover every input, though they don't rule out a crash. Those about the run start from a
+file's decoded messages, and stop at the numbers.
+- Each sample that's kept has the time and heart rate that the watch wrote. A heart rate that's
+  missing or zero stays missing, and is left out of the averages.
+- The distance never falls, and doesn't grow across a gap. After a gap or an overlap, it carries on
+  by just what the later odometer counted.
+- Every gap is a pause, and there's never over five minutes of moving time between two samples.
+- A pause whose dates are believed is found whole, whatever other pauses its file has.
+- The splits and the laps add up to the run in distance and time, and the laps do in climb too.
+  Height that's gained or lost in a pause or across a restart isn't climb.
+- Unless two pieces both start and end together, their order doesn't change the run.
+- What follows 512 blank bytes in a cut-off file changes none of its messages.
+- The only change to your files is one save, to the output, after a check that it isn't an original.
+  Without `--replace`, that save can't replace a file, unless the output was just seen to be
+  something else, such as a device.
 
-A *reading* is a sample's distance. A *piece* is a whole file, or the part of one between restarts.
-A *mark* is where one of the watch's laps ended.
-
-**Reading a file**
-- Each sample has the time and heart rate that the watch wrote, where a heart rate of zero or over
-  254 is missing. It has the watch's distance too, unless some distance in the file had to be
-  mended.
-- If two cut-off files are the same up to the end of 512 bytes of `00`, or of `ff`, after their
-  header, they have the same messages whatever follows. That the messages before those bytes are
-  read, and that a half-written one isn't, is only tested.
-- Every sample that's left out is counted. Unless the clock went back, every sample with a date is
-  kept, in its order.
-- A short time is read as the first time that fits it, from the latest time on. The rule for writing
-  shortens a time just when it would be read back the same.
-- A file is cut into pieces wherever the timer ran for over five minutes without a sample, and
-  otherwise only where the odometer fell by over 100 m. Each piece keeps the pauses that were found
-  in its time.
-- If a stop and the next start both have dates, with no sample between those or with the whole timer
-  listed apart from the samples, then all of the file's time between them is found as one pause, or
-  within one. That's so whatever other pauses there are. Picking out the timer's events, mending
-  wrong dates, and that nothing else is paused, are only tested.
-- A fall of over 100 m is found to be a restart just if it isn't a dip. That the file is then cut at
-  just those falls is only tested.
-- Leaving out false readings removes just those, and none from an odometer that never fell. Holding
-  a distance that dips keeps it at its highest so far. Neither step changes anything else. That
-  false readings are left out before restarts are looked for, and dips held after, is only tested.
-
-**Joining**
-
-The pieces of all the files are joined one at a time, in order of start. At each join, the earlier
-recording is the run so far, and the later one is the next piece.
-- All of the earlier recording's samples are kept, and all of the later one's that come after them.
-  The rest of an overlap is left out, even where the earlier recording has no samples for it.
-- A join changes no sample's time, heart rate or other field of the watch's own, apart from its
-  distance. A missing heart rate stays missing.
-- The distance never falls, and is the same on both sides of a gap. After a gap or an overlap, it's
-  the earlier recording's last distance plus what the later odometer counted since. Whatever that
-  odometer showed at its first reading isn't counted.
-- The earlier recording's distances stay as they are, unless it ends with a piece that had none.
-  Then its samples after its last reading are filled in, wherever the later odometer was measuring.
-  They carry on from the distance so far.
-- Between two readings, an odometer goes evenly by its own moving time, or by the clock if there's
-  none.
-- A gap is a pause, from the last sample before it to the first one after it. Any other second is
-  paused just if it was in the recording that supplies it.
-
-And of the finished run:
-- It never has over five minutes of moving time between one sample and the next.
-- It has a sample from the time of each file, or else the join is refused for the first file given
-  that has none. Working out when a file starts and ends is only tested.
-- The watch, sport and time zone each come from the earliest file that has one. Finding them in a
-  file is only tested.
-- Unless two pieces both start and end together, the order of the pieces doesn't change the run, and
-  the order of the files doesn't change the watch, sport or time zone. That the saved file and the
-  tables then come out the same is only tested.
-
-**Splits**
-- The splits run from the first sample to the last, with nothing between them. Each ends at the
-  odometer's next whole kilometer, or at the finish. So all are a kilometer long but the last, and
-  the first if the odometer didn't start on a whole kilometer.
-- A kilometer ends within half a second of an even pace between the readings on either side of it.
-- A split's paused time is the part of the pauses that falls within it, and the rest is moving. No
-  time or distance is negative, and the distances and both kinds of time add up to the run's.
-- A split's heart rate, and the run's, is the rounded mean of its samples' heart rates, without
-  those that are missing or inside a pause. If that leaves none, it's missing.
-
-**Laps, speed and climb**
-- A mark goes to the latest piece of its file that has started, no later than that piece's last
-  sample. It's left out just if it has no time or no such piece. Reading the marks from a file, and
-  placing every one of them, is only tested.
-- Each join keeps the earlier recording's marks, and just those of the later one that come after
-  the earlier one's last sample.
-- The watch's laps end at the marks that are kept, at the joined odometer's distance. But none ends
-  at the run's first second, or at a "session end" before the finish.
-- Each of those laps has the trigger and intensity of the mark that ends it, or of the first if
-  several do. If no mark ends the last lap, its trigger is "session end".
-- Laps of either kind run from the first sample to the last, with times and heart rates by the
-  splits' rules. Their distances, times, ascents and descents add up to the run's, and the run's
-  totals are the same with either kind.
-- A speed is the distance over the moving time, rounded down, and there's none without moving time.
-- Climb follows the 3 m rule. It skips heights inside a pause, and starts afresh after each pause or
-  change of piece. So the ascent is never more than the heights rose while the timer ran within one
-  piece, and likewise the descent. Reading a sample's height is only tested.
-- A lap's climb is the run's at its end less that at its start, each rounded down. It's missing just
-  if the lap has no heights that count.
-
-**Saving**
-- The command changes files only by a single save, to the file that `--out` names, and only after
-  its check against overwriting an original has passed. An original is a file that's named to be
-  joined. That the check recognizes one is only tested, through links too.
-- Without `--replace`, the save is of a kind that fails if the name is taken, unless the output was
-  just seen to be something other than a file, such as a device. That an existing file is refused
-  before any recording is read is only tested.
-- The file and the tables are made from the join of all the recordings that were named, with the
-  kind of lap that was asked for. The command doesn't succeed without saving the file.
-
-## What's checked on every run
-Before it's saved, the joined file is decoded again, and must give the same samples and the same
-pause times, with no restart and nothing to mend. It's proved that the check can't be skipped, and
-that it compares all of that. It uses the program's own reader, so it can't see a mistake that the
-reader shares with the writer, or tell a heart rate written as zero from a missing one. Tests cover
-those.
+One rule is checked on every run. Before the joined file is saved, the program's own reader decodes
+it again, and must find the same samples and pause times, with nothing to mend.
 
 ## What's only tested
-Besides what's named above:
-- That the rules for joining lose no stretch of a true run and count none twice, within the limits
-  above.
-- The count of unused samples in the overlap note.
-- Keeping a sample's other fields as it's read, and keeping apps' fields through a join.
-- That the samples, splits and pauses are the same with either kind of lap.
-- Encoding the file, so that the check passes, and its checksums, laps and totals. That includes
-  leaving out the figures that FIT can't hold.
-- Reading a file that was cut off, unpacking packed distances, and dropping running totals.
-- That the fewest samples are left out when the clock jumps, and which ones if there's a choice.
-- That files are read and warned of in the order named, up to the first that's refused.
-- That a crash or a failing disk never leaves part of a file.
+Everything else is only tested, unless a claim in src/ says more. That includes:
+- Decoding a file, accepting a sound one, and finding its timer events, laps and heights.
+- Which samples are left out when the clock jumps, how wrong dates are mended, and that nothing is
+  paused that shouldn't be.
+- That a file is cut at just its odometer's restarts, and that the rules lose no stretch of a true
+  run and count none twice, within the limits above.
+- Carrying over each sample's other fields, and those of apps.
+- Putting the right numbers in the joined file, the tables and the warnings, in whatever order the
+  files are named.
+- That an original is recognized under any of its names, and that a crash or a failing disk never
+  leaves part of a file.
 
-Two scripts check whole joins with a separate FIT reader in Python. One has runs of up to 48 hours,
-and runs of 13,800 files, 70,000 laps, 100,000 pauses and 100,000 odometer restarts. The other
-compares the file and the tables with a slow model of NOTES.md, on 700 awkward pairs and 700 sets of
-three to five files, with each kind of lap.
-
-Every test file is made up. No file from a real watch has been tried, and the output hasn't been
-given to Garmin's own tools.
+`stet prove` checks the proofs, and `stet test --scripts` runs the tests. The scripts read the joined
+files with a separate FIT reader. They try runs of up to 48 hours or 13,800 files, and compare 1,400
+awkward sets of files with a slow model of the rules.
