@@ -25,7 +25,6 @@ pub fn into_pieces(samples: [Sample], timeline: Track) -> Cut {
   var pieces = List<Track>(), mends = Mends {}
   for at, stretch in stretches {
     invariant are_mended_from(samples_of(pieces), stretches[..at].flat_map(each => each), mends)
-    invariant (at == 0) == pieces.is_empty()
     invariant if pieces.last() is some(last) {
       last.end() == stretches[at - 1][stretches[at - 1].size - 1].time
     }

@@ -114,10 +114,8 @@ fn cut_at_restarts(take samples: List<Sample>) -> List<List<Sample>> {
   var parts = List<List<Sample>>(), from = 0
   for to in 1..samples.size + 1 {
     invariant from < to and (from == samples.size) == (to == samples.size + 1)
-    invariant (from == 0) == parts.is_empty()
     invariant if parts.first() is some(first) { first.first()?.time == samples[0].time }
     invariant parts.flat_map(part => part) == samples[..from]
-    invariant every part in parts { part.size > 0 and is_in_time_order(part) }
     invariant if parts.last() is some(last) and from < samples.size {
       begins_below(samples[from..], last)
     }

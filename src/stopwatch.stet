@@ -61,8 +61,10 @@ pub proof fn same_moving_time(a: [Pause], b: [Pause], from: Int, to: Int) {
   if from < to {
     same_moving_time(a, b, from, to - 1)
 
-    // The last second counts alike for both.
+    // The last second is paused or moving by `a`.
     one_second(a, to - 1)
+
+    // It counts alike by `b`.
     one_second(b, to - 1)
   }
 }

@@ -18,12 +18,6 @@ pub proof fn Odometer.never_falls(self, a: Int, b: Int) {
   } by {
     @is_between_readings(time)
   }
-
-  if @readings.find_where(each => each.time > a) is some(next)
-      and next > 0
-      and b < @readings[next].time {
-    prove @readings.find_where(each => each.time > b) == next
-  }
 }
 
 pub proof fn Odometer.is_between_readings(self, time: Int) {
