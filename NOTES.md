@@ -15,8 +15,8 @@
 11. The choice of laps changes no sample, split, pause or total.
 12. Unless pieces tie, the order in which I name the files changes neither the joined file nor the
     tables.
-13. The joined file is a valid recording, written whole or not at all. It never replaces an original,
-    and replaces another file of mine only if I ask for that.
+13. The joined file is a valid recording, written whole or not at all. It never replaces an
+    original, and replaces another file of mine only if I ask for that.
 
 ## Other rules
 These add to SPEC.md and README.md. A *reading* is a sample's distance, and a *piece* is a whole

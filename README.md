@@ -42,8 +42,8 @@ A join that would lose a whole file, because it falls between two samples of ano
 The message names that file, so that you can leave it out.
 
 The program exits with 1 if the recordings can't be joined, and with 3 if the output can't be
-written. It exits with 2 for a wrong argument, a file that can't be read or an output that mustn't be
-replaced. [NOTES.md](NOTES.md) has the finer rules.
+written. It exits with 2 for a wrong argument, a file that can't be read or an output that mustn't
+be replaced. [NOTES.md](NOTES.md) has the finer rules.
 
 ## More files, and your own laps
 If the watch restarted more than once, name all the files. The joined file has a lap for each
@@ -135,8 +135,8 @@ These are about the timer, files that were cut off, and the largest figures:
   dates.
 - What's blank storage in a cut-off file is a guess: 512 bytes in a row that are all `00` or all
   `ff`, or any mix of those at its end.
-  - Sound samples after such a stretch are left out, even if it was really part of a long message.
-    A shorter stretch with other bytes after it is read as data, and can make up samples or distance.
+- Sound samples after such a stretch are left out, even if it was really part of a long message. A
+shorter stretch with other bytes after it is read as data, and can make up samples or distance.
   - The last message is left out if the `ff` bytes that end the file begin partway through a field,
     even if that was its true value. One that's half written is still believed if it was filled with
     `00` just to its end, or with `ff` just to its end and `00` after that.
@@ -154,7 +154,8 @@ file's decoded messages, and stop at the numbers.
 - The distance never falls, and doesn't grow across a gap. After a gap or an overlap, it carries on
   by just what the later odometer counted.
 - Every gap is a pause, and there's never over five minutes of moving time between two samples.
-- A pause whose dates are believed is found whole, whatever other pauses its file has.
+- If a stop and the next start both have dates, with no sample between those, then all of the file's
+  time between them is found as a pause, whatever other pauses it has.
 - The splits and the laps add up to the run in distance and time, and the laps do in climb too.
   Height that's gained or lost in a pause or across a restart isn't climb.
 - Unless two pieces both start and end together, their order doesn't change the run.
@@ -179,6 +180,6 @@ Everything else is only tested, unless a claim in src/ says more. That includes:
 - That an original is recognized under any of its names, and that a crash or a failing disk never
   leaves part of a file.
 
-`stet prove` checks the proofs, and `stet test --scripts` runs the tests. The scripts read the joined
-files with a separate FIT reader. They try runs of up to 48 hours or 13,800 files, and compare 1,400
-awkward sets of files with a slow model of the rules.
+`stet prove` checks the proofs, and `stet test --scripts` runs the tests. The scripts read the
+joined files with a separate FIT reader. They try runs of up to 48 hours or 13,800 files, and
+compare 1,400 awkward sets of files with a slow model of the rules.
