@@ -135,8 +135,9 @@ These are about the timer, files that were cut off, and the largest figures:
   dates.
 - What's blank storage in a cut-off file is a guess: 512 bytes in a row that are all `00` or all
   `ff`, or any mix of those at its end.
-- Sound samples after such a stretch are left out, even if it was really part of a long message. A
-shorter stretch with other bytes after it is read as data, and can make up samples or distance.
+  - Sound samples after such a stretch are left out, even if it was really part of a long message.
+    A shorter stretch with other bytes after it is read as data, and can make up samples or
+    distance.
   - The last message is left out if the `ff` bytes that end the file begin partway through a field,
     even if that was its true value. One that's half written is still believed if it was filled with
     `00` just to its end, or with `ff` just to its end and `00` after that.
